@@ -3,7 +3,13 @@
 
 pub module
 
+import ./block
+import ./recorder
 import ./wire
+
+pub type Block = block.Block
+pub type Mistake = recorder.Mistake
+pub type Recorder = recorder.Recorder
 
 pub type Align = wire.Align
 pub type Area = wire.Area
@@ -12,6 +18,18 @@ pub type Command = wire.Command
 pub type Damaged = wire.Damaged
 pub type Pen = wire.Pen
 pub type Reader = wire.Reader
+
+// Makes a block from the commands that draw records.
+pub fn record<E>(draw: fn(edit Recorder) fails E) -> Block fails Mistake | E {
+  Block(recorder.recorded(draw))
+}
+
+// Returns an opaque color from 0xRRGGBB.
+pub fn rgb(bits: u32) -> Color {
+  require bits <= 0xff_ffff
+
+  Color { rgba: (bits << 8) | 0xff }
+}
 
 // Returns the commands of a submitted block, for a `for` loop, without allocating. If the bytes are
 // damaged, the loop fails when it gets to the damage.
