@@ -1,0 +1,99 @@
+// Formulas of one parameter, and the values that they can take without overflowing.
+//
+// A formula's accepted range is worked out once, when it's recorded. Binding then needs only two
+// comparisons to know that every hole will fit.
+
+pub type Positive = Int where it > 0
+
+// All the numbers from low to high, including both.
+pub data Range { low: Int, high: Int } where low <= high
+
+internal const any_int = Range { low: Int.min_value(), high: Int.max_value() }
+internal const any_i32 = Range { low: -0x8000_0000, high: 0x7fff_ffff }
+
+pub fn Range.has(self, number: Int) -> Bool { @low <= number <= @high }
+
+internal fn Range.overlap(self, other: Range) -> Range? {
+  ints_between(max(@low, other.low), min(@high, other.high))
+}
+
+internal type Step = plus(Int) | times(Int) | over(Positive) | modulo(Positive) | clamp(Range)
+
+// Works out a formula, for a value that's in its accepted range.
+internal fn evaluate(steps: [Step], value: Int) -> Int {
+  var number = value
+  for step in steps { number = step.apply(number) }
+  number
+}
+
+inline fn Step.apply(self, number: Int) -> Int {
+  match self {
+    :plus(amount) => number + amount
+    :times(factor) => number * factor
+    :over(divisor) => number.floor_div(divisor)
+    :modulo(divisor) => number.floor_mod(divisor)
+    :clamp(range) => number.clamp(range.low, range.high)
+  }
+}
+
+// Returns the values for which no step overflows and the answer is in the target. It returns none
+// if there aren't any, or if only some of a `modulo` step's remainders would do.
+internal fn accepted_range(steps: [Step], target: Range) -> Range? {
+  var range = target
+  for step in reverse steps { range = try step.inputs_for(range) }
+  range
+}
+
+fn Step.inputs_for(self, target: Range) -> Range? {
+  low = i128(target.low)
+  high = i128(target.high)
+  match self {
+    :plus(amount) => ints_between(low - amount, high - amount)
+    :times(factor) if factor > 0 => multiples_between(low, high, factor)
+    :times(factor) if factor < 0 => multiples_between(-high, -low, -i128(factor))
+    :times(_) => if target.has(0) { any_int } else { none }
+    :over(divisor) => ints_between(low * divisor, (high + 1) * divisor - 1)
+    :modulo(divisor) => if target.has(0) and target.has(divisor - 1) { any_int } else { none }
+    :clamp(limits) => {
+      reached = try target.overlap(limits)
+      Range {
+        low: if reached.low == limits.low { any_int.low } else { reached.low },
+        high: if reached.high == limits.high { any_int.high } else { reached.high },
+      }
+    }
+  }
+}
+
+// Returns the numbers whose product with the factor is from low to high.
+fn multiples_between(low: i128, high: i128, factor: i128) -> Range? {
+  require factor > 0
+
+  ints_between(-(-low).floor_div(factor), high.floor_div(factor))
+}
+
+fn ints_between(low: i128, high: i128) -> Range? {
+  first = max(low, i128(any_int.low))
+  last = min(high, i128(any_int.high))
+  if first <= last { Range { low: Int(first), high: Int(last) } } else { none }
+}
+
+// A formula that only adds and multiplies, folded into one of each. Its arithmetic wraps, which
+// gives the exact low 32 bits of the answer, and an accepted value's answer has no others.
+internal data Linear { factor: u32, offset: u32 }
+
+internal fn Linear.of(steps: [Step]) -> Linear? {
+  var factor = u32(1), offset = u32(0)
+  for step in steps {
+    match step {
+      :plus(amount) => offset = offset +% u32.wrap(amount)
+      :times(by) => (factor, offset) = (factor *% u32.wrap(by), offset *% u32.wrap(by))
+      else => return none
+    }
+  }
+
+  Linear { factor, offset }
+}
+
+internal inline fn Linear.word_for(self, value: Int) -> u32 {
+  u32.wrap(value) *% @factor +% @offset
+}
