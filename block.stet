@@ -1,10 +1,110 @@
-// A finished recording.
+// A finished recording, whose holes are patched in place.
 
-import ./recorder { Recorder }
+import ./formula { Range, evaluate }
+import ./holes { Hole, Kind, Mention }
+import ./recorder { Mistake, Recorder }
+import ./wire { Color }
 
-pub type Block { bytes: List<u8> }
+pub type Value = number(Int) | color(Color)
 
-internal fn Block.new(take recording: Recorder) -> Block { Block { bytes: take recording.bytes } }
+// Why a value wasn't bound. Each case starts with the parameter's name.
+pub type Refusal =
+  | unknown(Text)
+  | wrong_kind(Text, Kind)     // This has the kind that's needed.
+  | out_of_range(Text, Range)  // This has the numbers that would fit.
 
-// Returns the bytes for a renderer, without copying them.
-pub fn Block.submit(self) -> [u8] { @bytes }
+Refusal is Shown {
+  fn text(self) -> Text {
+    match self {
+      :unknown(name) => "the block has no parameter named {name}"
+      :wrong_kind(name, kind) => "{name} needs a {kind.name}"
+      :out_of_range(name, range) => "{name} must be from {range.low} to {range.high}"
+    }
+  }
+}
+
+// The parameters that need values before a block can be submitted.
+pub data Unfilled { names: List<Text> }
+
+Unfilled is Shown {
+  fn text(self) -> Text { "no value has been bound for {@names.join(", ")}" }
+}
+
+pub type Block {
+  bytes: List<u8>,
+  parameters: List<Parameter> = [],
+  index_by_name: Map<Text, Size> = Map(),
+  unfilled_count: Size = 0,
+}
+
+type Parameter {
+  name: Text,
+  kind: Kind,
+  accepts: Range,  // The values that fit all of its holes.
+  holes: List<Hole> = [],
+  number: Int? = none,  // Its value as a number, once it has one.
+}
+
+internal fn Block.new(take recording: Recorder) -> Block fails Mistake {
+  var block = Block { bytes: take recording.bytes }
+  for mention in take recording.mentions { block.add_hole(mention) }
+  block
+}
+
+fn Block.add_hole(edit self, take mention: Mention) fails Mistake {
+  Mention { name, kind, accepts, hole } = take mention
+  index = @index_by_name.get_or_insert(name, @parameters.size)
+  if index == @parameters.size { @parameters.push(Parameter { name, kind, accepts }) }
+
+  edit parameter = @parameters[index]
+  if parameter.kind != kind { fail :mixed_kinds(parameter.name) }
+  parameter.accepts = parameter.accepts.overlap(accepts) else fail :overflowing(parameter.name)
+  parameter.holes.push(hole)
+  @unfilled_count += 1
+}
+
+// Gives a parameter a value, and returns how many holes were rewritten. That's none of them if it
+// had that value already. A value that's refused changes nothing.
+pub fn Block.bind(edit self, name: Str, value: Value) -> ignorable Size fails Refusal {
+  index = @index_by_name.get(name) else fail :unknown(name)
+  @patch(index, @parameters[index].checked_number(value))
+}
+
+// Returns the value as a number, if it fits every hole.
+inline fn Parameter.checked_number(self, value: Value) -> Int fails Refusal {
+  (kind, number) = match value {
+    :number(number) => (Kind.number, number)
+    :color(color) => (Kind.color, Int(color.rgba))
+  }
+
+  if kind != @kind { fail :wrong_kind(@name, @kind) }
+  if not @accepts.has(number) { fail :out_of_range(@name, @accepts) }
+  number
+}
+
+fn Block.patch(edit self, index: Size, number: Int) -> Size {
+  edit parameter = @parameters[index]
+  if parameter.number == number { return 0 }
+
+  for hole in parameter.holes {
+    match hole.patch {
+      :linear(linear) => @bytes.store_le32(hole.at, linear.word_for(number))
+      :computed(steps) => @bytes.store_le32(hole.at, u32.wrap(evaluate(steps, number)))
+    }
+  }
+
+  if parameter.number is none { @unfilled_count -= parameter.holes.size }
+  parameter.number = number
+  parameter.holes.size
+}
+
+// Returns the bytes for a renderer, without copying them. There's no other way to get at them.
+pub fn Block.submit(self) -> [u8] fails Unfilled {
+  if @unfilled_count > 0 { fail Unfilled { names: @unfilled() } }
+  @bytes
+}
+
+// Returns the names of the parameters that keep the block from being submitted.
+pub fn Block.unfilled(self) -> List<Text> {
+  @parameters.filter_map(parameter => if parameter.number is none { parameter.name } else { none })
+}

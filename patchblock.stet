@@ -4,13 +4,29 @@
 pub module
 
 import ./block
+import ./formula
+import ./holes
+import ./operands
 import ./recorder
 import ./wire
 
-pub type Block = block.Block
-pub type Mistake = recorder.Mistake
-pub type Recorder = recorder.Recorder
+pub type Positive = formula.Positive
 
+// Recording.
+pub type Recorder = recorder.Recorder
+pub type Formula = operands.Formula
+pub type ColorHole = operands.ColorHole
+pub type Mistake = recorder.Mistake
+
+// Binding and submitting.
+pub type Block = block.Block
+pub type Value = block.Value
+pub type Kind = holes.Kind
+pub type Range = formula.Range
+pub type Refusal = block.Refusal
+pub type Unfilled = block.Unfilled
+
+// Reading.
 pub type Align = wire.Align
 pub type Area = wire.Area
 pub type Color = wire.Color
@@ -23,6 +39,12 @@ pub type Reader = wire.Reader
 pub fn record<E>(draw: fn(edit Recorder) fails E) -> Block fails Mistake | E {
   Block(recorder.recorded(draw))
 }
+
+// A hole for a number. Its methods add steps, as in `number("share").times(400).over(100)`.
+pub fn number(name: Str) -> Formula { Formula { name } }
+
+// A hole for a color.
+pub fn color(name: Str) -> ColorHole { ColorHole { name } }
 
 // Returns an opaque color from 0xRRGGBB.
 pub fn rgb(bits: u32) -> Color {

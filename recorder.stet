@@ -1,6 +1,9 @@
-// Writes commands as records.
+// Writes commands as records, and remembers where their holes are.
 
-import ./wire { Align, Color, Opcode, alignment, header_size, word_size }
+import ./formula { Range, accepted_range, any_i32, any_int }
+import ./holes { Hole, Kind, Mention, Patch }
+import ./operands { ColorOperand, Field, NumberOperand }
+import ./wire { Align, Opcode, alignment, header_size, word_size }
 
 // Sizes and offsets are 32 bits wide.
 const max_block_size = 0xffff_ffff
@@ -9,39 +12,59 @@ const max_block_size = 0xffff_ffff
 pub type Mistake =
   | out_of_range(Int)  // A fixed number doesn't fit in an i32.
   | too_large
+  | overflowing(Text)  // This parameter's formulas don't fit their holes, whatever its value.
+  | mixed_kinds(Text)  // This name is used for two kinds of parameter.
 
 Mistake is Shown {
   fn text(self) -> Text {
     match self {
       :out_of_range(number) => "{number} doesn't fit in a command's 32 bits"
       :too_large => "a block must be smaller than 4 GiB"
+      :overflowing(name) => "the formulas that use {name} would overflow"
+      :mixed_kinds(name) => "{name} is used for two kinds of value"
     }
   }
 }
 
 // Collects the commands of a block. A method that fails adds nothing.
-pub type Recorder { internal bytes: List<u8> = [] }
+//
+// A number can be an Int or a Formula, and a color can be a Color or a ColorHole.
+pub type Recorder { internal bytes: List<u8> = [], internal mentions: List<Mention> = [] }
 
-pub fn Recorder.rect(edit self, x: Int, y: Int, width: Int, height: Int, color: Color)
-    fails Mistake {
-  @add(:rect, [x, y, width, height, color_field(color)])
+pub fn Recorder.rect(
+  edit self,
+  x: any NumberOperand,
+  y: any NumberOperand,
+  width: any NumberOperand,
+  height: any NumberOperand,
+  color: any ColorOperand,
+) fails Mistake {
+  @add(:rect, [x.field(), y.field(), width.field(), height.field(), color.field()])
 }
 
 // Draws one of the renderer's pictures, which it knows by their ids.
-pub fn Recorder.image(edit self, x: Int, y: Int, width: Int, height: Int, id: Int) fails Mistake {
-  @add(:image, [x, y, width, height, id])
+pub fn Recorder.image(
+  edit self,
+  x: any NumberOperand,
+  y: any NumberOperand,
+  width: any NumberOperand,
+  height: any NumberOperand,
+  id: any NumberOperand,
+) fails Mistake {
+  @add(:image, [x.field(), y.field(), width.field(), height.field(), id.field()])
 }
 
 pub fn Recorder.text(
   edit self,
-  x: Int,
-  y: Int,
-  size: Int,
-  color: Color,
+  x: any NumberOperand,
+  y: any NumberOperand,
+  size: any NumberOperand,
+  color: any ColorOperand,
   text: Str,
   align: Align = :left,
 ) fails Mistake {
-  tail = @add(:text, [x, y, size, color_field(color), Int(align)], word_size + text.size)
+  fields = [x.field(), y.field(), size.field(), color.field(), :fixed(Int(align))]
+  tail = @add(:text, fields, word_size + text.size)
   @bytes.store_le32(tail, u32(text.size))
   @bytes[tail + word_size..][..text.size].copy_from(text)
 }
@@ -49,33 +72,45 @@ pub fn Recorder.text(
 // Draws a number in decimal, padded with zeros to at least min_digits.
 pub fn Recorder.digits(
   edit self,
-  x: Int,
-  y: Int,
-  size: Int,
-  color: Color,
-  value: Int,
+  x: any NumberOperand,
+  y: any NumberOperand,
+  size: any NumberOperand,
+  color: any ColorOperand,
+  value: any NumberOperand,
   align: Align = :left,
   min_digits: u8 = 1,
 ) fails Mistake {
-  @add(:digits, [x, y, size, color_field(color), Int(align), value, Int(min_digits)])
+  @add(:digits, [
+    x.field(),
+    y.field(),
+    size.field(),
+    color.field(),
+    :fixed(Int(align)),
+    value.field(),
+    :fixed(min_digits),
+  ])
 }
 
 // Moves all that draw records by x and y.
-pub fn Recorder.offset<E>(edit self, x: Int, y: Int, draw: fn(edit Recorder) fails E)
-    fails Mistake | E {
-  @enclose(:push_offset, [x, y], recorded(draw))
+pub fn Recorder.offset<E>(
+  edit self,
+  x: any NumberOperand,
+  y: any NumberOperand,
+  draw: fn(edit Recorder) fails E,
+) fails Mistake | E {
+  @enclose(:push_offset, [x.field(), y.field()], recorded(draw))
 }
 
 // Hides whatever draw records outside an area.
 pub fn Recorder.clip<E>(
   edit self,
-  x: Int,
-  y: Int,
-  width: Int,
-  height: Int,
+  x: any NumberOperand,
+  y: any NumberOperand,
+  width: any NumberOperand,
+  height: any NumberOperand,
   draw: fn(edit Recorder) fails E,
 ) fails Mistake | E {
-  @enclose(:push_clip, [x, y, width, height], recorded(draw))
+  @enclose(:push_clip, [x.field(), y.field(), width.field(), height.field()], recorded(draw))
 }
 
 // Each closure gets a recorder of its own, so one that fails can't leave a push without its pop.
@@ -85,34 +120,61 @@ internal fn recorded<E>(draw: fn(edit Recorder) fails E) -> Recorder fails E {
   recorder
 }
 
-fn color_field(color: Color) -> Int { i32.wrap(color.rgba) }
-
-fn Recorder.enclose(edit self, push: Opcode, fields: [Int], inner: Recorder) {
+fn Recorder.enclose(edit self, push: Opcode, fields: [Field], take inner: Recorder) {
   @check_room(record_size(fields.size * word_size) + inner.bytes.size + header_size)
   @add(push, fields)
-  @bytes.extend(inner.bytes)
+  @append(inner)
   @add(:pop, [])
 }
 
-// Adds a record. After its fields comes a tail of zeros, whose offset is returned.
-fn Recorder.add(edit self, opcode: Opcode, fields: [Int], tail_size: Size = 0) -> ignorable Size {
-  for field in fields {
-    if i32.of(field) is none { fail Mistake.out_of_range(field) }
-  }
+// Adds another recording to the end of this one, and relocates its holes.
+fn Recorder.append(edit self, take inner: Recorder) {
+  start = u32(@bytes.size)
+  for edit mention in inner.mentions { mention.hole.at += start }
+  @bytes.extend(inner.bytes)
+  @mentions.append(take inner.mentions)
+}
 
+// Adds a record. After its fields comes a tail of zeros, whose offset is returned.
+fn Recorder.add(edit self, opcode: Opcode, fields: [Field], tail_size: Size = 0) -> ignorable Size {
   size = record_size(fields.size * word_size + tail_size)
   @check_room(size)
+
   start = @bytes.size
-  @bytes.grow_by(size, 0)
-  @bytes.store_le32(start, opcode.code())
-  @bytes.store_le32(start + word_size, u32(size))
-  var at = start + header_size
-  for field in fields {
-    @bytes.store_le32(at, u32.wrap(field))
-    at += word_size
+  mention_count = @mentions.size
+  @add_header(opcode, size)
+  @bytes.grow_to(start + size, 0)
+  for index, field in fields {
+    @set_field(u32(start + header_size + index * word_size), field) catch mistake {
+      @bytes.truncate(start)
+      @mentions.truncate(mention_count)
+      fail mistake
+    }
   }
 
-  at
+  start + header_size + fields.size * word_size
+}
+
+fn Recorder.add_header(edit self, opcode: Opcode, size: Int) {
+  @bytes.put_le32(opcode.code())
+  @bytes.put_le32(u32(size))
+}
+
+inline fn Recorder.set_field(edit self, at: u32, field: Field) {
+  match field {
+    :fixed(number) => {
+      @bytes.store_le32(at, u32.wrap(i32.of(number) else fail Mistake.out_of_range(number)))
+    }
+    :number(name, steps) => {
+      accepts = accepted_range(steps, any_i32) else fail Mistake.overflowing(name)
+      @mention(name, :number, accepts, at, Patch.of(steps))
+    }
+    :color(name) => @mention(name, :color, any_int, at, Patch.of([]))
+  }
+}
+
+fn Recorder.mention(edit self, name: Str, kind: Kind, accepts: Range, at: u32, take patch: Patch) {
+  @mentions.push(Mention { name, kind, accepts, hole: Hole { at, patch } })
 }
 
 fn record_size(content_size: Int) -> Int { (header_size + content_size).round_up(alignment) }

@@ -1,4 +1,4 @@
-import ./patchblock { Area, Pen, decode, record, rgb }
+import ./patchblock { Area, Color, Pen, decode, record, rgb }
 
 const red = rgb(0xff0000)
 

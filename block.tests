@@ -1,0 +1,98 @@
+import ./patchblock { color, decode, number, record, rgb }
+
+const red = rgb(0xff0000)
+const blue = rgb(0x0000ff)
+
+fn meter() -> Block {
+  record((edit r) => {
+    r.rect(number("x"), 0, number("share").times(400).over(100), 20, color("team"))
+    r.offset(number("x").plus(10), 0, (edit moved) => {
+      moved.digits(0, 0, 18, color("team"), number("share").clamp(0, 100))
+    })
+  })
+}
+
+fn fixed_meter(x: Int, share: Int, team: Color) -> Block {
+  record((edit r) => {
+    r.rect(x, 0, share * 4, 20, team)
+    r.offset(x + 10, 0, (edit moved) => moved.digits(0, 0, 18, team, share.clamp(0, 100)))
+  })
+}
+
+fn bound_meter() -> Block {
+  var block = meter()
+  block.bind("x", :number(5))
+  block.bind("share", :number(60))
+  block.bind("team", :color(red))
+  block
+}
+
+test "a patched block has the bytes of a fresh recording" {
+  var block = bound_meter()
+  expect block.submit() == fixed_meter(5, 60, red).submit()
+
+  expect block.bind("x", :number(-70)) == 2
+  expect block.bind("share", :number(120)) == 2
+  expect block.bind("team", :color(blue)) == 2
+  expect block.submit() == fixed_meter(-70, 120, blue).submit()
+}
+
+test "only a changed parameter's holes are written" {
+  // Writing the same bytes again wouldn't show, so the block is scribbled on first.
+  var block = bound_meter()
+  block.bytes.fill(0xee)
+  expect block.bind("x", :number(5)) == 0
+  expect block.bytes.all(byte => byte == 0xee)
+
+  expect block.bind("x", :number(6)) == 2
+  written = List.filled_by(block.bytes.size, at => at).filter(at => block.bytes[at] != 0xee)
+  expect written == [8, 9, 10, 11, 40, 41, 42, 43]
+}
+
+test "a block can't be submitted until its holes are filled" {
+  var block = meter()
+  expect block.submit() fails Unfilled { names: ["x", "share", "team"] }
+
+  // Zero is what an unfilled hole holds, but binding it still counts.
+  expect block.bind("share", :number(0)) == 2
+  block.bind("share", :number(1))
+  block.bind("team", :color(red))
+  expect block.submit() fails Unfilled { names: ["x"] }
+  block.bind("x", :number(0))
+  expect block.submit() succeeds
+}
+
+test "a value that's refused changes nothing" {
+  var block = bound_meter()
+  expect block.bind("y", :number(1)) fails :unknown("y")
+  expect block.bind("team", :number(1)) fails :wrong_kind("team", :color)
+
+  // This would fit the first hole for x, but not the second.
+  expect block.bind("x", :number(0x7fff_fff6)) fails :out_of_range("x", Range {
+    low: -0x8000_0000,
+    high: 0x7fff_fff5,
+  })
+
+  expect block == bound_meter()
+}
+
+test "a formula can work with numbers that are too large for a command" {
+  var block = record((edit r) => r.image(0, 0, 0, 0, number("ms").over(1000).modulo(60)))
+  block.bind("ms", :number(1_798_761_642_000))
+  expect decode(block.submit()) is [:image(_, 42)]
+}
+
+test "holes that could never be filled are refused as they're recorded" {
+  expect record((edit r) => r.rect(number("a"), 0, 0, 0, color("a"))) fails Mistake.mixed_kinds("a")
+  expect record(
+    (edit r) => r.rect(number("a"), number("a").plus(1 << 32), 0, 0, red)
+  ) fails Mistake.overflowing("a")
+
+  block = record((edit r) => {
+    expect r.rect(number("a"), number("b").times(0).plus(1 << 31), 0, 0, red) fails :overflowing(
+      "b"
+    )
+  })
+
+  expect block.submit().is_empty()
+}

@@ -1,0 +1,55 @@
+// What a command can be given: fixed values, or holes that name a parameter.
+
+import ./formula { Positive, Range, Step }
+import ./wire { Color }
+
+// A number parameter, and the steps that turn its value into a hole's. Steps apply in the order
+// that they're written.
+pub type Formula { internal name: Text, internal steps: List<Step> = [] }
+
+pub fn Formula.plus(take self, amount: Int) -> Formula { @then(:plus(amount)) }
+pub fn Formula.times(take self, factor: Int) -> Formula { @then(:times(factor)) }
+
+// Divides, and rounds down.
+pub fn Formula.over(take self, divisor: Positive) -> Formula { @then(:over(divisor)) }
+
+// Takes the remainder of `over`, which is never negative.
+pub fn Formula.modulo(take self, divisor: Positive) -> Formula { @then(:modulo(divisor)) }
+
+pub fn Formula.clamp(take self, low: Int, high: Int) -> Formula {
+  require low <= high
+
+  @then(:clamp(Range { low, high }))
+}
+
+fn Formula.then(take self, step: Step) -> Formula {
+  @steps.push(step)
+  self
+}
+
+pub type ColorHole { internal name: Text }
+
+// One word of a record.
+internal type Field = fixed(Int) | number(Str, [Step]) | color(Str)
+
+// An Int or a Formula.
+internal trait NumberOperand { field(self) -> Field }
+
+Int is NumberOperand {
+  fn field(self) -> Field { :fixed(self) }
+}
+
+pub Formula is NumberOperand {
+  fn field(self) -> Field { :number(@name, @steps) }
+}
+
+// A Color or a ColorHole.
+internal trait ColorOperand { field(self) -> Field }
+
+Color is ColorOperand {
+  fn field(self) -> Field { :fixed(i32.wrap(@rgba)) }
+}
+
+pub ColorHole is ColorOperand {
+  fn field(self) -> Field { :color(@name) }
+}
