@@ -1,17 +1,18 @@
 // A finished recording, whose holes are patched in place.
 
 import ./formula { Range, evaluate }
-import ./holes { Hole, Kind, Mention }
+import ./holes { Hole, Kind, Mention, text_at, write_text }
 import ./recorder { Mistake, Recorder }
 import ./wire { Color }
 
-pub type Value = number(Int) | color(Color)
+pub type Value = number(Int) | color(Color) | text(Str)
 
 // Why a value wasn't bound. Each case starts with the parameter's name.
 pub type Refusal =
   | unknown(Text)
   | wrong_kind(Text, Kind)     // This has the kind that's needed.
   | out_of_range(Text, Range)  // This has the numbers that would fit.
+  | too_long(Text, Int)        // This has the most bytes that would fit.
 
 Refusal is Shown {
   fn text(self) -> Text {
@@ -19,6 +20,7 @@ Refusal is Shown {
       :unknown(name) => "the block has no parameter named {name}"
       :wrong_kind(name, kind) => "{name} needs a {kind.name}"
       :out_of_range(name, range) => "{name} must be from {range.low} to {range.high}"
+      :too_long(name, max_bytes) => "{name} can have at most {max_bytes} bytes"
     }
   }
 }
@@ -42,7 +44,7 @@ type Parameter {
   kind: Kind,
   accepts: Range,  // The values that fit all of its holes.
   holes: List<Hole> = [],
-  number: Int? = none,  // Its value as a number, once it has one.
+  number: Int? = none,  // Its value as a number, once it has one. For a text, it's the length.
 }
 
 internal fn Block.new(take recording: Recorder) -> Block fails Mistake {
@@ -67,7 +69,7 @@ fn Block.add_hole(edit self, take mention: Mention) fails Mistake {
 // had that value already. A value that's refused changes nothing.
 pub fn Block.bind(edit self, name: Str, value: Value) -> ignorable Size fails Refusal {
   index = @index_by_name.get(name) else fail :unknown(name)
-  @patch(index, @parameters[index].checked_number(value))
+  @patch(index, @parameters[index].checked_number(value), value.text_bytes())
 }
 
 // Returns the value as a number, if it fits every hole.
@@ -75,21 +77,38 @@ inline fn Parameter.checked_number(self, value: Value) -> Int fails Refusal {
   (kind, number) = match value {
     :number(number) => (Kind.number, number)
     :color(color) => (Kind.color, Int(color.rgba))
+    :text(text) => (Kind.text, Int(text.size))
   }
 
   if kind != @kind { fail :wrong_kind(@name, @kind) }
-  if not @accepts.has(number) { fail :out_of_range(@name, @accepts) }
+  if not @accepts.has(number) {
+    if kind is :text { fail :too_long(@name, @accepts.high) }
+    fail :out_of_range(@name, @accepts)
+  }
+
   number
 }
 
-fn Block.patch(edit self, index: Size, number: Int) -> Size {
+inline fn Value.text_bytes(self) -> [u8] {
+  if self is :text(text) { text } else { [] }
+}
+
+// A text is only kept in its holes, so that binding one doesn't allocate.
+fn Parameter.text_in(self, bytes: [u8]) -> [u8] {
+  from bytes
+
+  if @kind is :text { text_at(bytes, @holes[0].at) } else { [] }
+}
+
+fn Block.patch(edit self, index: Size, number: Int, text: [u8]) -> Size {
   edit parameter = @parameters[index]
-  if parameter.number == number { return 0 }
+  if parameter.number == number and parameter.text_in(@bytes) == text { return 0 }
 
   for hole in parameter.holes {
     match hole.patch {
       :linear(linear) => @bytes.store_le32(hole.at, linear.word_for(number))
       :computed(steps) => @bytes.store_le32(hole.at, u32.wrap(evaluate(steps, number)))
+      :text => write_text(edit @bytes, hole.at, text)
     }
   }
 

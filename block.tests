@@ -1,4 +1,4 @@
-import ./patchblock { color, decode, number, record, rgb }
+import ./patchblock { color, decode, number, record, rgb, text }
 
 const red = rgb(0xff0000)
 const blue = rgb(0x0000ff)
@@ -95,4 +95,43 @@ test "holes that could never be filled are refused as they're recorded" {
   })
 
   expect block.submit().is_empty()
+}
+
+fn caption() -> Block {
+  record((edit r) => {
+    r.text(0, 0, 30, red, text("name", 20))
+    r.text(2, 2, 30, blue, text("name", 9))
+  })
+}
+
+test "a text is replaced in each of its holes, and leaves no trace" (first: Text, second: Text) {
+  name = second.first_bytes(9)
+  var block = caption(), unused = caption()
+  block.bind("name", :text(first.first_bytes(9)))
+  block.bind("name", :text(name))
+  unused.bind("name", :text(name))
+  expect decode(block.submit()) is [:text(_, a), :text(_, b)] and a == name and b == name
+  expect block.submit() == unused.submit()
+}
+
+test "a text is only rewritten if it differs" {
+  var block = caption()
+  expect block.bind("name", :text("")) == 2
+  expect block.bind("name", :text("Saka")) == 2
+  expect block.bind("name", :text("Saka")) == 0
+  expect block.bind("name", :text("Rice")) == 2
+}
+
+test "a text has to fit the smallest of its holes, in bytes" {
+  var block = caption()
+  block.bind("name", :text("Ødegaard"))
+  expect block.bind("name", :text("Ødegaards")) fails :too_long("name", 9)
+  expect decode(block.submit()) is [:text(_, "Ødegaard"), :text(_, "Ødegaard")]
+}
+
+test "a block whose offsets wouldn't fit in 32 bits is refused" {
+  expect record(
+    (edit r) => r.text(0, 0, 9, red, text("name", (1 << 32) - 32))
+  ) fails Mistake.too_large
+  expect record((edit r) => r.text(0, 0, 9, red, text("name", 1 << 56))) fails Mistake.too_large
 }

@@ -1,14 +1,16 @@
 // The places in a block that parameters fill, and how each is written.
 
 import ./formula { Linear, Range, Step }
+import ./wire { word_size }
 
-pub type Kind = number | color
+pub type Kind = number | color | text
 
 internal data Hole { at: u32, patch: Patch }
 
 internal type Patch =
   | linear(Linear)  // Most holes are this kind, which takes one multiplication to fill.
   | computed(Frozen<List<Step>>)
+  | text  // The hole starts at the length, which the text follows.
 
 internal fn Patch.of(steps: [Step]) -> Patch {
   if Linear.of(steps) is some(linear) {
@@ -18,5 +20,20 @@ internal fn Patch.of(steps: [Step]) -> Patch {
   }
 }
 
-// A hole as it's recorded, with the parameter that it needs and the values that would fit it.
+// A hole as it's recorded, with the parameter that it needs and the values that would fit it. For
+// a text, those are lengths.
 internal data Mention { name: Text, kind: Kind, accepts: Range, hole: Hole }
+
+// Returns the text whose length is stored at this offset.
+internal fn text_at(bytes: [u8], at: u32) -> [u8] {
+  bytes[Int(at) + word_size..][..bytes.load_le32(at)]
+}
+
+// Replaces that text. What's left of a longer one is erased, so that it isn't sent with the block.
+internal fn write_text(edit bytes: [u8], at: u32, text: [u8]) {
+  start = Int(at) + word_size
+  old_size = Int(bytes.load_le32(at))
+  bytes.store_le32(at, u32(text.size))
+  bytes[start..start + text.size].copy_from(text)
+  if old_size > text.size { bytes[start + text.size..start + old_size].fill(0) }
+}

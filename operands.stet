@@ -28,6 +28,7 @@ fn Formula.then(take self, step: Step) -> Formula {
 }
 
 pub type ColorHole { internal name: Text }
+pub type TextHole { internal name: Text, internal max_bytes: Size }
 
 // One word of a record.
 internal type Field = fixed(Int) | number(Str, [Step]) | color(Str)
@@ -52,4 +53,21 @@ Color is ColorOperand {
 
 pub ColorHole is ColorOperand {
   fn field(self) -> Field { :color(@name) }
+}
+
+internal type Wording = fixed(Str) | hole(Str, Size)
+
+// A Str, a Text or a TextHole.
+internal trait TextOperand { wording(self) -> Wording }
+
+Str is TextOperand {
+  fn wording(self) -> Wording { :fixed(self) }
+}
+
+Text is TextOperand {
+  fn wording(self) -> Wording { :fixed(self) }
+}
+
+pub TextHole is TextOperand {
+  fn wording(self) -> Wording { :hole(@name, @max_bytes) }
 }

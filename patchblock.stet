@@ -16,6 +16,7 @@ pub type Positive = formula.Positive
 pub type Recorder = recorder.Recorder
 pub type Formula = operands.Formula
 pub type ColorHole = operands.ColorHole
+pub type TextHole = operands.TextHole
 pub type Mistake = recorder.Mistake
 
 // Binding and submitting.
@@ -45,6 +46,9 @@ pub fn number(name: Str) -> Formula { Formula { name } }
 
 // A hole for a color.
 pub fn color(name: Str) -> ColorHole { ColorHole { name } }
+
+// A hole for a text. The block keeps room for max_bytes of UTF-8, and refuses a longer one.
+pub fn text(name: Str, max_bytes: Size) -> TextHole { TextHole { name, max_bytes } }
 
 // Returns an opaque color from 0xRRGGBB.
 pub fn rgb(bits: u32) -> Color {

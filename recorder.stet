@@ -1,8 +1,8 @@
 // Writes commands as records, and remembers where their holes are.
 
 import ./formula { Range, accepted_range, any_i32, any_int }
-import ./holes { Hole, Kind, Mention, Patch }
-import ./operands { ColorOperand, Field, NumberOperand }
+import ./holes { Hole, Kind, Mention, Patch, write_text }
+import ./operands { ColorOperand, Field, NumberOperand, TextOperand }
 import ./wire { Align, Opcode, alignment, header_size, word_size }
 
 // Sizes and offsets are 32 bits wide.
@@ -28,7 +28,8 @@ Mistake is Shown {
 
 // Collects the commands of a block. A method that fails adds nothing.
 //
-// A number can be an Int or a Formula, and a color can be a Color or a ColorHole.
+// A number can be an Int or a Formula, a color can be a Color or a ColorHole, and a text can be a
+// Str, a Text or a TextHole.
 pub type Recorder { internal bytes: List<u8> = [], internal mentions: List<Mention> = [] }
 
 pub fn Recorder.rect(
@@ -60,13 +61,20 @@ pub fn Recorder.text(
   y: any NumberOperand,
   size: any NumberOperand,
   color: any ColorOperand,
-  text: Str,
+  text: any TextOperand,
   align: Align = :left,
 ) fails Mistake {
   fields = [x.field(), y.field(), size.field(), color.field(), :fixed(Int(align))]
-  tail = @add(:text, fields, word_size + text.size)
-  @bytes.store_le32(tail, u32(text.size))
-  @bytes[tail + word_size..][..text.size].copy_from(text)
+  match text.wording() {
+    :fixed(words) => {
+      at = @add(:text, fields, word_size + words.size)
+      write_text(edit @bytes, at, words)
+    }
+    :hole(name, max_bytes) => {
+      at = @add(:text, fields, word_size + max_bytes)
+      @mention(name, :text, Range { low: 0, high: max_bytes }, at, :text)
+    }
+  }
 }
 
 // Draws a number in decimal, padded with zeros to at least min_digits.
@@ -136,7 +144,7 @@ fn Recorder.append(edit self, take inner: Recorder) {
 }
 
 // Adds a record. After its fields comes a tail of zeros, whose offset is returned.
-fn Recorder.add(edit self, opcode: Opcode, fields: [Field], tail_size: Size = 0) -> ignorable Size {
+fn Recorder.add(edit self, opcode: Opcode, fields: [Field], tail_size: Int = 0) -> ignorable u32 {
   size = record_size(fields.size * word_size + tail_size)
   @check_room(size)
 
@@ -152,7 +160,7 @@ fn Recorder.add(edit self, opcode: Opcode, fields: [Field], tail_size: Size = 0)
     }
   }
 
-  start + header_size + fields.size * word_size
+  u32(start + header_size + fields.size * word_size)
 }
 
 fn Recorder.add_header(edit self, opcode: Opcode, size: Int) {
