@@ -3,9 +3,10 @@
 import ./formula { Range, evaluate }
 import ./holes { Hole, Kind, Mention, text_at, write_text }
 import ./recorder { Mistake, Recorder }
-import ./wire { Color }
+import ./sections { Sections }
+import ./wire { Color, Opcode }
 
-pub type Value = number(Int) | color(Color) | text(Str)
+pub type Value = number(Int) | color(Color) | text(Str) | flag(Bool)
 
 // Why a value wasn't bound. Each case starts with the parameter's name.
 pub type Refusal =
@@ -34,9 +35,9 @@ Unfilled is Shown {
 
 pub type Block {
   bytes: List<u8>,
+  sections: Sections,
   parameters: List<Parameter> = [],
   index_by_name: Map<Text, Size> = Map(),
-  unfilled_count: Size = 0,
 }
 
 type Parameter {
@@ -48,7 +49,7 @@ type Parameter {
 }
 
 internal fn Block.new(take recording: Recorder) -> Block fails Mistake {
-  var block = Block { bytes: take recording.bytes }
+  var block = Block { bytes: take recording.bytes, sections: Sections(recording.section_parents) }
   for mention in take recording.mentions { block.add_hole(mention) }
   block
 }
@@ -61,8 +62,8 @@ fn Block.add_hole(edit self, take mention: Mention) fails Mistake {
   edit parameter = @parameters[index]
   if parameter.kind != kind { fail :mixed_kinds(parameter.name) }
   parameter.accepts = parameter.accepts.overlap(accepts) else fail :overflowing(parameter.name)
+  @sections.add_hole(hole.section)
   parameter.holes.push(hole)
-  @unfilled_count += 1
 }
 
 // Gives a parameter a value, and returns how many holes were rewritten. That's none of them if it
@@ -78,6 +79,7 @@ inline fn Parameter.checked_number(self, value: Value) -> Int fails Refusal {
     :number(number) => (Kind.number, number)
     :color(color) => (Kind.color, Int(color.rgba))
     :text(text) => (Kind.text, Int(text.size))
+    :flag(is_set) => (Kind.flag, Int(is_set))
   }
 
   if kind != @kind { fail :wrong_kind(@name, @kind) }
@@ -109,21 +111,37 @@ fn Block.patch(edit self, index: Size, number: Int, text: [u8]) -> Size {
       :linear(linear) => @bytes.store_le32(hole.at, linear.word_for(number))
       :computed(steps) => @bytes.store_le32(hole.at, u32.wrap(evaluate(steps, number)))
       :text => write_text(edit @bytes, hole.at, text)
+      :marker(section, test) => {
+        is_on = test.passes(number)
+        @bytes.store_le32(hole.at, if is_on { Opcode.enter.code() } else { Opcode.skip.code() })
+        @sections.switch(section, is_on)
+      }
     }
   }
 
-  if parameter.number is none { @unfilled_count -= parameter.holes.size }
+  if parameter.number is none {
+    for hole in parameter.holes { @sections.fill_hole(hole.section) }
+  }
+
   parameter.number = number
   parameter.holes.size
 }
 
 // Returns the bytes for a renderer, without copying them. There's no other way to get at them.
 pub fn Block.submit(self) -> [u8] fails Unfilled {
-  if @unfilled_count > 0 { fail Unfilled { names: @unfilled() } }
+  if @sections.is_blocked() { fail Unfilled { names: @unfilled() } }
   @bytes
 }
 
 // Returns the names of the parameters that keep the block from being submitted.
 pub fn Block.unfilled(self) -> List<Text> {
-  @parameters.filter_map(parameter => if parameter.number is none { parameter.name } else { none })
+  active = @sections.active()
+  var names = List<Text>()
+  for parameter in @parameters {
+    if parameter.number is none and parameter.holes.any(hole => active[hole.section]) {
+      names.push(parameter.name)
+    }
+  }
+
+  names
 }

@@ -97,3 +97,10 @@ internal fn Linear.of(steps: [Step]) -> Linear? {
 internal inline fn Linear.word_for(self, value: Int) -> u32 {
   u32.wrap(value) *% @factor +% @offset
 }
+
+// Whether a formula's answer is inside a range, or if it's negated, outside it.
+internal data Test { steps: List<Step> = [], range: Range, is_negated: Bool = false }
+
+internal fn Test.passes(self, value: Int) -> Bool {
+  @range.has(evaluate(@steps, value)) != @is_negated
+}

@@ -1,16 +1,18 @@
 // The places in a block that parameters fill, and how each is written.
 
-import ./formula { Linear, Range, Step }
+import ./formula { Linear, Range, Step, Test }
 import ./wire { word_size }
 
-pub type Kind = number | color | text
+pub type Kind = number | color | text | flag
 
-internal data Hole { at: u32, patch: Patch }
+// A hole is at an offset in the block, and belongs to the innermost section around it.
+internal data Hole { at: u32, section: u32, patch: Patch }
 
 internal type Patch =
   | linear(Linear)  // Most holes are this kind, which takes one multiplication to fill.
   | computed(Frozen<List<Step>>)
-  | text  // The hole starts at the length, which the text follows.
+  | text                       // The hole starts at the length, which the text follows.
+  | marker(u32, Frozen<Test>)  // The hole is the opcode that enters or skips this section.
 
 internal fn Patch.of(steps: [Step]) -> Patch {
   if Linear.of(steps) is some(linear) {

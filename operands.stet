@@ -1,6 +1,7 @@
 // What a command can be given: fixed values, or holes that name a parameter.
 
-import ./formula { Positive, Range, Step }
+import ./formula { Positive, Range, Step, Test, any_int }
+import ./holes { Kind }
 import ./wire { Color }
 
 // A number parameter, and the steps that turn its value into a hole's. Steps apply in the order
@@ -24,6 +25,30 @@ pub fn Formula.clamp(take self, low: Int, high: Int) -> Formula {
 
 fn Formula.then(take self, step: Step) -> Formula {
   @steps.push(step)
+  self
+}
+
+// Says when a section is switched on.
+pub type Condition { internal name: Text, internal kind: Kind, internal test: Test }
+
+pub fn Formula.is_at_least(take self, low: Int) -> Condition {
+  @is_within(Range { low, high: any_int.high })
+}
+
+pub fn Formula.is_at_most(take self, high: Int) -> Condition {
+  @is_within(Range { low: any_int.low, high })
+}
+
+pub fn Formula.is_exactly(take self, number: Int) -> Condition {
+  @is_within(Range { low: number, high: number })
+}
+
+fn Formula.is_within(take self, range: Range) -> Condition {
+  Condition { name: @name, kind: :number, test: Test { steps: @steps, range } }
+}
+
+pub fn Condition.negated(take self) -> Condition {
+  @test.is_negated = not @test.is_negated
   self
 }
 

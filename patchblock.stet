@@ -17,6 +17,7 @@ pub type Recorder = recorder.Recorder
 pub type Formula = operands.Formula
 pub type ColorHole = operands.ColorHole
 pub type TextHole = operands.TextHole
+pub type Condition = operands.Condition
 pub type Mistake = recorder.Mistake
 
 // Binding and submitting.
@@ -49,6 +50,11 @@ pub fn color(name: Str) -> ColorHole { ColorHole { name } }
 
 // A hole for a text. The block keeps room for max_bytes of UTF-8, and refuses a longer one.
 pub fn text(name: Str, max_bytes: Size) -> TextHole { TextHole { name, max_bytes } }
+
+// A condition that holds while a flag is true.
+pub fn flag(name: Str) -> Condition {
+  Condition { name, kind: :flag, test: formula.Test { range: Range { low: 1, high: 1 } } }
+}
 
 // Returns an opaque color from 0xRRGGBB.
 pub fn rgb(bits: u32) -> Color {

@@ -2,7 +2,8 @@
 
 import ./formula { Range, accepted_range, any_i32, any_int }
 import ./holes { Hole, Kind, Mention, Patch, write_text }
-import ./operands { ColorOperand, Field, NumberOperand, TextOperand }
+import ./operands { ColorOperand, Condition, Field, NumberOperand, TextOperand }
+import ./sections { top_level }
 import ./wire { Align, Opcode, alignment, header_size, word_size }
 
 // Sizes and offsets are 32 bits wide.
@@ -30,7 +31,11 @@ Mistake is Shown {
 //
 // A number can be an Int or a Formula, a color can be a Color or a ColorHole, and a text can be a
 // Str, a Text or a TextHole.
-pub type Recorder { internal bytes: List<u8> = [], internal mentions: List<Mention> = [] }
+pub type Recorder {
+  internal bytes: List<u8> = [],
+  internal mentions: List<Mention> = [],
+  internal section_parents: List<u32> = [],  // These are for sections 1, 2, 3 and so on.
+}
 
 pub fn Recorder.rect(
   edit self,
@@ -121,6 +126,23 @@ pub fn Recorder.clip<E>(
   @enclose(:push_clip, [x.field(), y.field(), width.field(), height.field()], recorded(draw))
 }
 
+// Puts all that draw records in a section, which is skipped unless the condition holds.
+pub fn Recorder.section<E>(edit self, condition: Condition, draw: fn(edit Recorder) fails E)
+    fails Mistake | E {
+  inner = recorded(draw)
+  size = header_size + inner.bytes.size
+  @check_room(size)
+  accepts =
+    accepted_range(condition.test.steps, any_int) else fail Mistake.overflowing(condition.name)
+
+  @section_parents.push(top_level)
+  section = u32(@section_parents.size)
+  marker = Patch.marker(section, Frozen.of(condition.test))
+  @mention(condition.name, condition.kind, accepts, u32(@bytes.size), marker)
+  @add_header(:skip, size)
+  @append(inner, section)
+}
+
 // Each closure gets a recorder of its own, so one that fails can't leave a push without its pop.
 internal fn recorded<E>(draw: fn(edit Recorder) fails E) -> Recorder fails E {
   var recorder = Recorder {}
@@ -131,16 +153,31 @@ internal fn recorded<E>(draw: fn(edit Recorder) fails E) -> Recorder fails E {
 fn Recorder.enclose(edit self, push: Opcode, fields: [Field], take inner: Recorder) {
   @check_room(record_size(fields.size * word_size) + inner.bytes.size + header_size)
   @add(push, fields)
-  @append(inner)
+  @append(inner, top_level)
   @add(:pop, [])
 }
 
-// Adds another recording to the end of this one, and relocates its holes.
-fn Recorder.append(edit self, take inner: Recorder) {
+// Adds another recording to the end of this one, inside a section, and relocates its holes.
+fn Recorder.append(edit self, take inner: Recorder, outer_section: u32) {
   start = u32(@bytes.size)
-  for edit mention in inner.mentions { mention.hole.at += start }
+  section_count = u32(@section_parents.size)
+  for edit mention in inner.mentions {
+    edit hole = mention.hole
+    hole.at += start
+    hole.section = renumbered(hole.section, outer_section, section_count)
+    if edit hole.patch is :marker(section, _) { section += section_count }
+  }
+
+  for parent in inner.section_parents {
+    @section_parents.push(renumbered(parent, outer_section, section_count))
+  }
+
   @bytes.extend(inner.bytes)
   @mentions.append(take inner.mentions)
+}
+
+fn renumbered(section: u32, outer_section: u32, sections_before: u32) -> u32 {
+  if section == top_level { outer_section } else { sections_before + section }
 }
 
 // Adds a record. After its fields comes a tail of zeros, whose offset is returned.
@@ -182,7 +219,7 @@ inline fn Recorder.set_field(edit self, at: u32, field: Field) {
 }
 
 fn Recorder.mention(edit self, name: Str, kind: Kind, accepts: Range, at: u32, take patch: Patch) {
-  @mentions.push(Mention { name, kind, accepts, hole: Hole { at, patch } })
+  @mentions.push(Mention { name, kind, accepts, hole: Hole { at, section: top_level, patch } })
 }
 
 fn record_size(content_size: Int) -> Int { (header_size + content_size).round_up(alignment) }

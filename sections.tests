@@ -1,0 +1,67 @@
+import ./patchblock { Block, Condition, Unfilled, decode, flag, number, record }
+
+// Each image's id says where it was recorded.
+fn card() -> Block {
+  record((edit r) => {
+    r.image(0, 0, 0, 0, 1)
+    r.section(flag("outer"), (edit outer) => {
+      outer.image(0, 0, 0, 0, 2)
+      outer.section(flag("inner"), (edit inner) => inner.image(0, 0, 0, 0, number("id")))
+    })
+
+    r.image(0, 0, 0, 0, 4)
+  })
+}
+
+fn drawn(block: Block) -> List<Int> {
+  decode(block.submit())
+    .filter_map(command => if command is :image(_, id) { Int(id) } else { none })
+}
+
+test "a section is drawn only if it and the one around it are on" {
+  var block = card()
+  block.bind("id", :number(3))
+  block.bind("inner", :flag(true))
+  block.bind("outer", :flag(false))
+  expect drawn(block) == [1, 4]
+  expect block.bind("outer", :flag(true)) == 1
+  expect drawn(block) == [1, 2, 3, 4]
+  block.bind("inner", :flag(false))
+  expect drawn(block) == [1, 2, 4]
+}
+
+test "an unfilled hole only matters while it would be drawn" {
+  var block = card()
+  expect block.submit() fails Unfilled { names: ["outer"] }
+  block.bind("outer", :flag(false))
+  expect drawn(block) == [1, 4]
+  block.bind("outer", :flag(true))
+  expect block.submit() fails Unfilled { names: ["inner"] }
+  block.bind("inner", :flag(true))
+  expect block.submit() fails Unfilled { names: ["id"] }
+  block.bind("outer", :flag(false))
+  expect drawn(block) == [1, 4]
+
+  // A hole that's filled while it's hidden is ready when it's shown.
+  block.bind("id", :number(3))
+  block.bind("outer", :flag(true))
+  expect drawn(block) == [1, 2, 3, 4]
+}
+
+fn shown_for(condition: Condition) -> List<Int> {
+  var block = record((edit r) => r.section(condition, (edit s) => s.image(0, 0, 0, 0, number("n"))))
+  var shown = List<Int>()
+  for n in -1..4 {
+    block.bind("n", :number(n))
+    shown.append(drawn(block))
+  }
+
+  shown
+}
+
+test "a number can switch a section" {
+  expect shown_for(number("n").is_at_least(2)) == [2, 3]
+  expect shown_for(number("n").is_at_most(0)) == [-1, 0]
+  expect shown_for(number("n").modulo(2).is_exactly(1)) == [-1, 1, 3]
+  expect shown_for(number("n").is_exactly(1).negated()) == [-1, 0, 2, 3]
+}
