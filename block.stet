@@ -1,7 +1,7 @@
 // A finished recording, whose holes are patched in place.
 
 import ./formula { Range, evaluate }
-import ./holes { Hole, Kind, Mention, text_at, write_text }
+import ./holes { Hole, Kind, Mention, Preset, text_at, write_text }
 import ./recorder { Mistake, Recorder }
 import ./sections { Sections }
 import ./wire { Color, Opcode }
@@ -51,6 +51,7 @@ type Parameter {
 internal fn Block.new(take recording: Recorder) -> Block fails Mistake {
   var block = Block { bytes: take recording.bytes, sections: Sections(recording.section_parents) }
   for mention in take recording.mentions { block.add_hole(mention) }
+  for preset in recording.presets { block.carry_over(preset) }
   block
 }
 
@@ -65,6 +66,39 @@ fn Block.add_hole(edit self, take mention: Mention) fails Mistake {
   @sections.add_hole(hole.section)
   parameter.holes.push(hole)
 }
+
+fn Block.carry_over(edit self, preset: Preset) fails Mistake {
+  index = @index_by_name.get(preset.name) else panic("a preset comes with its parameter's holes")
+  parameter = @parameters[index]
+  is_free = parameter.number is none or parameter.holds(preset.number, preset.text, @bytes)
+  if not (is_free and parameter.accepts.has(preset.number)) { fail :clashing_value(preset.name) }
+  _ = @patch(index, preset.number, preset.text)
+}
+
+// Turns a copy of the block back into a recording, with new names for its parameters.
+internal fn Block.recording(self, rename: fn(Str) -> Text) -> Recorder {
+  var recording = Recorder { bytes: @bytes, section_parents: @sections.parents() }
+  for parameter in @parameters {
+    name = rename(parameter.name)
+    for hole in parameter.holes {
+      recording.mentions.push(Mention {
+        name,
+        kind: parameter.kind,
+        accepts: parameter.accepts,
+        hole,
+      })
+    }
+
+    if parameter.number is some(number) {
+      recording.presets.push(Preset { name, number, text: parameter.text_in(@bytes) })
+    }
+  }
+
+  recording
+}
+
+// Says whether the block has a parameter of this name.
+pub fn Block.has(self, name: Str) -> Bool { @index_by_name.has(name) }
 
 // Gives a parameter a value, and returns how many holes were rewritten. That's none of them if it
 // had that value already. A value that's refused changes nothing.
@@ -102,9 +136,13 @@ fn Parameter.text_in(self, bytes: [u8]) -> [u8] {
   if @kind is :text { text_at(bytes, @holes[0].at) } else { [] }
 }
 
+inline fn Parameter.holds(self, number: Int, text: [u8], bytes: [u8]) -> Bool {
+  @number == number and (@kind is not :text or @text_in(bytes) == text)
+}
+
 fn Block.patch(edit self, index: Size, number: Int, text: [u8]) -> Size {
   edit parameter = @parameters[index]
-  if parameter.number == number and parameter.text_in(@bytes) == text { return 0 }
+  if parameter.holds(number, text, @bytes) { return 0 }
 
   for hole in parameter.holes {
     match hole.patch {

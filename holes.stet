@@ -26,6 +26,9 @@ internal fn Patch.of(steps: [Step]) -> Patch {
 // a text, those are lengths.
 internal data Mention { name: Text, kind: Kind, accepts: Range, hole: Hole }
 
+// A value that a nested block already had.
+internal data Preset { name: Text, number: Int, text: List<u8> }
+
 // Returns the text whose length is stored at this offset.
 internal fn text_at(bytes: [u8], at: u32) -> [u8] {
   bytes[Int(at) + word_size..][..bytes.load_le32(at)]

@@ -1,7 +1,8 @@
 // Writes commands as records, and remembers where their holes are.
 
+import ./block { Block }
 import ./formula { Range, accepted_range, any_i32, any_int }
-import ./holes { Hole, Kind, Mention, Patch, write_text }
+import ./holes { Hole, Kind, Mention, Patch, Preset, write_text }
 import ./operands { ColorOperand, Condition, Field, NumberOperand, TextOperand }
 import ./sections { top_level }
 import ./wire { Align, Opcode, alignment, header_size, word_size }
@@ -13,8 +14,10 @@ const max_block_size = 0xffff_ffff
 pub type Mistake =
   | out_of_range(Int)  // A fixed number doesn't fit in an i32.
   | too_large
-  | overflowing(Text)  // This parameter's formulas don't fit their holes, whatever its value.
-  | mixed_kinds(Text)  // This name is used for two kinds of parameter.
+  | overflowing(Text)     // This parameter's formulas don't fit their holes, whatever its value.
+  | mixed_kinds(Text)     // This name is used for two kinds of parameter.
+  | bad_rename(Text)      // The nested block has no such parameter, or it's renamed twice.
+  | clashing_value(Text)  // A nested block's value differs from another's, or doesn't fit a hole.
 
 Mistake is Shown {
   fn text(self) -> Text {
@@ -23,6 +26,8 @@ Mistake is Shown {
       :too_large => "a block must be smaller than 4 GiB"
       :overflowing(name) => "the formulas that use {name} would overflow"
       :mixed_kinds(name) => "{name} is used for two kinds of value"
+      :bad_rename(name) => "{name} isn't in the nested block, or is renamed twice"
+      :clashing_value(name) => "a nested block's value for {name} doesn't suit its other holes"
     }
   }
 }
@@ -35,6 +40,7 @@ pub type Recorder {
   internal bytes: List<u8> = [],
   internal mentions: List<Mention> = [],
   internal section_parents: List<u32> = [],  // These are for sections 1, 2, 3 and so on.
+  internal presets: List<Preset> = [],
 }
 
 pub fn Recorder.rect(
@@ -143,6 +149,22 @@ pub fn Recorder.section<E>(edit self, condition: Condition, draw: fn(edit Record
   @append(inner, section)
 }
 
+// Adds a copy of a block, with any values that it has. Its parameters get the prefix, apart from
+// those in renames, which pairs a name in the block with the whole name that it's to have here.
+// Parameters that end up with the same name become one.
+pub fn Recorder.nest(edit self, block: Block, prefix: Str = "", renames: [(Str, Str)] = [])
+    fails Mistake {
+  var new_names = Map<Text, Text>()
+  for (name, new_name) in renames {
+    if new_names.has(name) or not block.has(name) { fail :bad_rename(name) }
+    new_names[name] = new_name
+  }
+
+  inner = block.recording(name => new_names.get(name) else "{prefix}{name}")
+  @check_room(inner.bytes.size)
+  @append(inner, top_level)
+}
+
 // Each closure gets a recorder of its own, so one that fails can't leave a push without its pop.
 internal fn recorded<E>(draw: fn(edit Recorder) fails E) -> Recorder fails E {
   var recorder = Recorder {}
@@ -174,6 +196,7 @@ fn Recorder.append(edit self, take inner: Recorder, outer_section: u32) {
 
   @bytes.extend(inner.bytes)
   @mentions.append(take inner.mentions)
+  @presets.append(take inner.presets)
 }
 
 fn renumbered(section: u32, outer_section: u32, sections_before: u32) -> u32 {

@@ -49,3 +49,6 @@ internal fn Sections.active(self) -> List<Bool> {
   for section in @tree[1..] { active.push(section.is_on and active[section.parent]) }
   active
 }
+
+// Returns what `new` was given.
+internal fn Sections.parents(self) -> List<u32> { @tree[1..].map(section => section.parent) }
