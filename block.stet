@@ -1,5 +1,6 @@
 // A finished recording, whose holes are patched in place.
 
+import fnv
 import ./formula { Range, evaluate }
 import ./holes { Hole, Kind, Mention, Preset, text_at, write_text }
 import ./recorder { Mistake, Recorder }
@@ -8,12 +9,13 @@ import ./wire { Color, Opcode }
 
 pub type Value = number(Int) | color(Color) | text(Str) | flag(Bool)
 
-// Why a value wasn't bound. Each case starts with the parameter's name.
+// Why a value wasn't bound. A case that has a text starts with the parameter's name.
 pub type Refusal =
   | unknown(Text)
   | wrong_kind(Text, Kind)     // This has the kind that's needed.
   | out_of_range(Text, Range)  // This has the numbers that would fit.
   | too_long(Text, Int)        // This has the most bytes that would fit.
+  | foreign_slot
 
 Refusal is Shown {
   fn text(self) -> Text {
@@ -22,6 +24,7 @@ Refusal is Shown {
       :wrong_kind(name, kind) => "{name} needs a {kind.name}"
       :out_of_range(name, range) => "{name} must be from {range.low} to {range.high}"
       :too_long(name, max_bytes) => "{name} can have at most {max_bytes} bytes"
+      :foreign_slot => "the slot came from a different block"
     }
   }
 }
@@ -40,8 +43,12 @@ pub type Block {
   index_by_name: Map<Text, Size> = Map(),
 }
 
+// A parameter that has been looked up. It works on the block that it came from, and on copies.
+pub type Slot { index: Size, name_hash: u64 }
+
 type Parameter {
   name: Text,
+  name_hash: u64,  // This tells a slot from another block, without the cost of comparing names.
   kind: Kind,
   accepts: Range,  // The values that fit all of its holes.
   holes: List<Hole> = [],
@@ -58,7 +65,9 @@ internal fn Block.new(take recording: Recorder) -> Block fails Mistake {
 fn Block.add_hole(edit self, take mention: Mention) fails Mistake {
   Mention { name, kind, accepts, hole } = take mention
   index = @index_by_name.get_or_insert(name, @parameters.size)
-  if index == @parameters.size { @parameters.push(Parameter { name, kind, accepts }) }
+  if index == @parameters.size {
+    @parameters.push(Parameter { name, name_hash: fnv.hash_64(name), kind, accepts })
+  }
 
   edit parameter = @parameters[index]
   if parameter.kind != kind { fail :mixed_kinds(parameter.name) }
@@ -103,7 +112,35 @@ pub fn Block.has(self, name: Str) -> Bool { @index_by_name.has(name) }
 // Gives a parameter a value, and returns how many holes were rewritten. That's none of them if it
 // had that value already. A value that's refused changes nothing.
 pub fn Block.bind(edit self, name: Str, value: Value) -> ignorable Size fails Refusal {
-  index = @index_by_name.get(name) else fail :unknown(name)
+  @bind_at(@index_of(name), value)
+}
+
+// Binds several values in order, or if one of them is refused, none.
+pub fn Block.bind_all(edit self, values: [(Str, Value)]) -> ignorable Size fails Refusal {
+  for (name, value) in values { _ = @parameters[@index_of(name)].checked_number(value) }
+
+  var rewritten = 0
+  for (name, value) in values { rewritten += @bind(name, value) }
+  rewritten
+}
+
+// Looks a name up once, for a parameter that's bound in every frame.
+pub fn Block.slot(self, name: Str) -> Slot fails Refusal {
+  index = @index_of(name)
+  Slot { index, name_hash: @parameters[index].name_hash }
+}
+
+// Does what `bind` does, without looking up a name.
+pub inline fn Block.bind_slot(edit self, slot: Slot, value: Value) -> ignorable Size fails Refusal {
+  if @parameters.get(slot.index)?.name_hash != slot.name_hash { fail :foreign_slot }
+  @bind_at(slot.index, value)
+}
+
+fn Block.index_of(self, name: Str) -> Size fails Refusal {
+  @index_by_name.get(name) else fail :unknown(name)
+}
+
+inline fn Block.bind_at(edit self, index: Size, value: Value) -> Size fails Refusal {
   @patch(index, @parameters[index].checked_number(value), value.text_bytes())
 }
 

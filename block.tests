@@ -135,3 +135,27 @@ test "a block whose offsets wouldn't fit in 32 bits is refused" {
   ) fails Mistake.too_large
   expect record((edit r) => r.text(0, 0, 9, red, text("name", 1 << 56))) fails Mistake.too_large
 }
+
+test "several values are bound together, or not at all" {
+  var block = bound_meter()
+  expect block.bind_all([("x", :number(9)), ("team", :number(1))]) fails :wrong_kind("team", _)
+  expect block.bind_all([("x", :number(9)), ("y", :number(1))]) fails :unknown("y")
+  expect block == bound_meter()
+
+  expect block.bind_all([("x", :number(9)), ("share", :number(60)), ("team", :color(blue))]) == 4
+  expect block.submit() == fixed_meter(9, 60, blue).submit()
+}
+
+test "a slot works on its block and on copies, but not on another" {
+  original = bound_meter()
+  x = original.slot("x")
+  var block = copy original
+  expect block.bind_slot(x, :number(9)) == 2
+  expect block.submit() == fixed_meter(9, 60, red).submit()
+  expect original == bound_meter()
+
+  var other = record((edit r) => r.image(0, 0, 0, 0, number("id")))
+  expect other.bind_slot(x, :number(9)) fails :foreign_slot
+  expect other.bind_slot(original.slot("team"), :color(red)) fails :foreign_slot
+  expect other.slot("x") fails :unknown("x")
+}

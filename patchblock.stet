@@ -23,6 +23,7 @@ pub type Mistake = recorder.Mistake
 // Binding and submitting.
 pub type Block = block.Block
 pub type Value = block.Value
+pub type Slot = block.Slot
 pub type Kind = holes.Kind
 pub type Range = formula.Range
 pub type Refusal = block.Refusal
