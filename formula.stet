@@ -14,6 +14,10 @@ internal const any_i32 = Range { low: -0x8000_0000, high: 0x7fff_ffff }
 pub fn Range.has(self, number: Int) -> Bool { @low <= number <= @high }
 
 internal fn Range.overlap(self, other: Range) -> Range? {
+  claim every n: Int {
+    (result is some(both) and both.covers(n)) == (@covers(n) and other.covers(n))
+  }
+
   ints_between(max(@low, other.low), min(@high, other.high))
 }
 
@@ -21,8 +25,15 @@ internal type Step = plus(Int) | times(Int) | over(Positive) | modulo(Positive) 
 
 // Works out a formula, for a value that's in its accepted range.
 internal fn evaluate(steps: [Step], value: Int) -> Int {
+  claim result == exact(steps, value)
+
   var number = value
-  for step in steps { number = step.apply(number) }
+  for at, step in steps {
+    invariant exact(steps[at..], number) == exact(steps, value)
+
+    number = step.apply(number)
+  }
+
   number
 }
 
@@ -39,12 +50,31 @@ inline fn Step.apply(self, number: Int) -> Int {
 // Returns the values for which no step overflows and the answer is in the target. It returns none
 // if there aren't any, or if only some of a `modulo` step's remainders would do.
 internal fn accepted_range(steps: [Step], target: Range) -> Range? {
+  claim if result is some(accepted) {
+    every n: Int { accepted.covers(n) == fits(steps, n, target) }
+  }
+
   var range = target
-  for step in reverse steps { range = try step.inputs_for(range) }
+  for at, step in reverse steps {
+    invariant every n: Int { range.covers(n) == fits(steps[at..], n, target) }
+
+    range = try step.inputs_for(range)
+  }
+
   range
 }
 
 fn Step.inputs_for(self, target: Range) -> Range? {
+  claim never panics
+  claim every n: Int {
+    if any_int.covers(n) {
+      match result {
+        some(inputs) => inputs.covers(n) == target.covers(@exact(n))
+        none => self is :modulo(_) or not target.covers(@exact(n))
+      }
+    }
+  }
+
   low = i128(target.low)
   high = i128(target.high)
   match self {
@@ -103,4 +133,28 @@ internal data Test { steps: List<Step> = [], range: Range, is_negated: Bool = fa
 
 internal fn Test.passes(self, value: Int) -> Bool {
   @range.has(evaluate(@steps, value)) != @is_negated
+}
+
+// The claims above are written in terms of these definitions, whose arithmetic has no limits.
+
+internal spec fn Range.covers(self, number: Int) -> Bool { @low <= number <= @high }
+
+spec fn Step.exact(self, number: Int) -> Int {
+  match self {
+    :plus(amount) => number + amount
+    :times(factor) => number * factor
+    :over(divisor) => number.floor_div(divisor)
+    :modulo(divisor) => number.floor_mod(divisor)
+    :clamp(range) => max(range.low, min(number, range.high))
+  }
+}
+
+spec fn exact(steps: [Step], value: Int) -> Int {
+  if steps.size == 0 { value } else { exact(steps[1..], steps[0].exact(value)) }
+}
+
+// Whether each step is given an Int, and the last one's answer is in the target.
+spec fn fits(steps: [Step], value: Int, target: Range) -> Bool {
+  if steps.size == 0 { return target.covers(value) }
+  any_int.covers(value) and fits(steps[1..], steps[0].exact(value), target)
 }

@@ -69,6 +69,8 @@ internal fn Reader.new(bytes: [u8]) -> Reader { Reader { bytes } }
 pub Reader is Iterator {
   inline fn next(edit self) -> Command? fails Damaged {
     claim never allocates
+    claim terminates
+    claim if succeeds and result is not none { @at > old @at }
 
     while @at < @bytes.size {
       decreases @bytes.size - @at
