@@ -5,7 +5,7 @@ import ./formula { Range, evaluate }
 import ./holes { Hole, Kind, Mention, Preset, text_at, write_text }
 import ./recorder { Mistake, Recorder }
 import ./sections { Sections }
-import ./wire { Color, Opcode }
+import ./wire { Color, Opcode, word_size }
 
 pub type Value = number(Int) | color(Color) | text(Str) | flag(Bool)
 
@@ -112,6 +112,16 @@ pub fn Block.has(self, name: Str) -> Bool { @index_by_name.has(name) }
 // Gives a parameter a value, and returns how many holes were rewritten. That's none of them if it
 // had that value already. A value that's refused changes nothing.
 pub fn Block.bind(edit self, name: Str, value: Value) -> ignorable Size fails Refusal {
+  claim if fails { identical(self, old self) }
+  claim if succeeds {
+    (old @index_by_name).get(name) is some(index) and only_patched(old self, self, index)
+  }
+
+  // Binding the number that a parameter already has is free.
+  claim if (old @index_by_name).get(name) is some(index) and value is :number(number) and succeeds {
+    if (old @parameters)[index].number == number { result == 0 and identical(self, old self) }
+  }
+
   @bind_at(@index_of(name), value)
 }
 
@@ -132,6 +142,8 @@ pub fn Block.slot(self, name: Str) -> Slot fails Refusal {
 
 // Does what `bind` does, without looking up a name.
 pub inline fn Block.bind_slot(edit self, slot: Slot, value: Value) -> ignorable Size fails Refusal {
+  claim if fails { identical(self, old self) } else { only_patched(old self, self, slot.index) }
+
   if @parameters.get(slot.index)?.name_hash != slot.name_hash { fail :foreign_slot }
   @bind_at(slot.index, value)
 }
@@ -178,20 +190,17 @@ inline fn Parameter.holds(self, number: Int, text: [u8], bytes: [u8]) -> Bool {
 }
 
 fn Block.patch(edit self, index: Size, number: Int, text: [u8]) -> Size {
+  claim never allocates
+  claim only_patched(old self, self, index)
+  claim @parameters[index].number == number
+
   edit parameter = @parameters[index]
   if parameter.holds(number, text, @bytes) { return 0 }
 
-  for hole in parameter.holes {
-    match hole.patch {
-      :linear(linear) => @bytes.store_le32(hole.at, linear.word_for(number))
-      :computed(steps) => @bytes.store_le32(hole.at, u32.wrap(evaluate(steps, number)))
-      :text => write_text(edit @bytes, hole.at, text)
-      :marker(section, test) => {
-        is_on = test.passes(number)
-        @bytes.store_le32(hole.at, if is_on { Opcode.enter.code() } else { Opcode.skip.code() })
-        @sections.switch(section, is_on)
-      }
-    }
+  if parameter.kind is :text {
+    for hole in parameter.holes { write_text(edit @bytes, hole.at, text) }
+  } else {
+    write_words(edit @bytes, edit @sections, parameter.holes, number)
   }
 
   if parameter.number is none {
@@ -200,6 +209,27 @@ fn Block.patch(edit self, index: Size, number: Int, text: [u8]) -> Size {
 
   parameter.number = number
   parameter.holes.size
+}
+
+fn write_words(edit bytes: [u8], edit sections: Sections, holes: [Hole], number: Int) {
+  claim same_outside(old bytes, bytes, holes)
+
+  for hole in holes {
+    invariant same_outside(old bytes, bytes, holes)
+
+    word = match hole.patch {
+      :linear(linear) => linear.word_for(number)
+      :computed(steps) => u32.wrap(evaluate(steps, number))
+      :marker(section, test) => {
+        is_on = test.passes(number)
+        sections.switch(section, is_on)
+        if is_on { Opcode.enter.code() } else { Opcode.skip.code() }
+      }
+      :text => panic("only a text parameter has text holes")
+    }
+
+    bytes.store_le32(hole.at, word)
+  }
 }
 
 // Returns the bytes for a renderer, without copying them. There's no other way to get at them.
@@ -219,4 +249,25 @@ pub fn Block.unfilled(self) -> List<Text> {
   }
 
   names
+}
+
+// The claims above are written in terms of these definitions.
+
+// Whether the block kept its size and its other parameters, and, unless this parameter is a text,
+// every byte outside its holes.
+spec fn only_patched(before: Block, after: Block, index: Int) -> Bool {
+  0 <= index < before.parameters.size
+    and after.parameters.size == before.parameters.size
+    and after.bytes.size == before.bytes.size
+    and (every other, parameter in before.parameters {
+      other == index or identical(after.parameters[other], parameter)
+    })
+    and (before.parameters[index].kind is :text
+      or same_outside(before.bytes, after.bytes, before.parameters[index].holes))
+}
+
+spec fn same_outside(before: [u8], after: [u8], holes: [Hole]) -> Bool {
+  after.size == before.size and every at, byte in before {
+    after[at] == byte or any hole in holes { hole.at <= at < hole.at + word_size }
+  }
 }

@@ -14,7 +14,7 @@ const max_block_size = 0xffff_ffff
 pub type Mistake =
   | out_of_range(Int)  // A fixed number doesn't fit in an i32.
   | too_large
-  | overflowing(Text)     // This parameter's formulas don't fit their holes, whatever its value.
+  | overflowing(Text)     // No range of values keeps this parameter's formulas from overflowing.
   | mixed_kinds(Text)     // This name is used for two kinds of parameter.
   | bad_rename(Text)      // The nested block has no such parameter, or it's renamed twice.
   | clashing_value(Text)  // A nested block's value differs from another's, or doesn't fit a hole.
