@@ -159,3 +159,20 @@ test "a slot works on its block and on copies, but not on another" {
   expect other.bind_slot(original.slot("team"), :color(red)) fails :foreign_slot
   expect other.slot("x") fails :unknown("x")
 }
+
+test "a refusal says what would have been accepted" {
+  var block = caption(), messages = List<Text>()
+  for (name, value) in [
+    ("nmae", Value.flag(true)),
+    ("name", :flag(true)),
+    ("name", :text("0123456789")),
+  ] {
+    block.bind(name, value) catch refusal { messages.push("{refusal}") }
+  }
+
+  expect messages == [
+    "the block has no parameter named nmae",
+    "name needs a text",
+    "name can have at most 9 bytes",
+  ]
+}

@@ -1,4 +1,4 @@
-import ./patchblock { Block, Condition, Unfilled, decode, flag, number, record }
+import ./patchblock { Block, Condition, Mistake, Unfilled, decode, flag, number, record }
 
 // Each image's id says where it was recorded.
 fn card() -> Block {
@@ -64,4 +64,12 @@ test "a number can switch a section" {
   expect shown_for(number("n").is_at_most(0)) == [-1, 0]
   expect shown_for(number("n").modulo(2).is_exactly(1)) == [-1, 1, 3]
   expect shown_for(number("n").is_exactly(1).negated()) == [-1, 0, 2, 3]
+}
+
+test "a condition can't overflow either" {
+  var block = record((edit r) => r.section(number("n").plus(1).is_at_least(0), (edit _) => {}))
+  expect block.bind("n", :number(Int.max_value())) fails :out_of_range("n", _)
+
+  hopeless = number("n").clamp(2, 3).times(Int.max_value()).is_at_least(0)
+  expect record((edit r) => r.section(hopeless, (edit _) => {})) fails Mistake.overflowing("n")
 }
