@@ -70,3 +70,6 @@ pub fn replay(bytes: [u8]) -> Reader { Reader(bytes) }
 
 // Returns all the commands of a submitted block, or fails if any of them is damaged.
 pub fn decode(bytes: [u8]) -> List<Command> fails Damaged { replay(bytes).list() }
+
+// Returns the text that a `digits` command stands for.
+pub fn spell_digits(value: i32, min_digits: u8) -> Text { wire.spell_digits(value, min_digits) }

@@ -48,6 +48,33 @@ pub type Command =
   | push_clip(Area)
   | pop
 
+Command is Shown {
+  fn text(self) -> Text {
+    match self {
+      :rect(area, color) => "rect {describe_area(area)} {describe_color(color)}"
+      :image(area, id) => "image {describe_area(area)} {id}"
+      :text(pen, words) => "text {describe_pen(pen)} {words}"
+      :digits(pen, value, min_digits) =>
+        "digits {describe_pen(pen)} {spell_digits(value, min_digits)}"
+      :push_offset(x, y) => "push_offset {x},{y}"
+      :push_clip(area) => "push_clip {describe_area(area)}"
+      :pop => "pop"
+    }
+  }
+}
+
+// A minus sign doesn't count as a digit, though `zero_pad` counts it toward the width.
+internal fn spell_digits(value: i32, min_digits: u8) -> Text {
+  Int(value).zero_pad(Int(min_digits) + Int(value < 0))
+}
+
+fn describe_area(area: Area) -> Text { "{area.x},{area.y} {area.width}x{area.height}" }
+fn describe_color(color: Color) -> Text { "#{Int(color.rgba).hex(8)}" }
+
+fn describe_pen(pen: Pen) -> Text {
+  "{pen.x},{pen.y} {pen.size}px {describe_color(pen.color)} {pen.align.name}"
+}
+
 // Each case has the offset at which the problem was found.
 pub type Damaged = truncated(Size) | bad_record(Size) | unbalanced(Size)
 

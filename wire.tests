@@ -41,6 +41,20 @@ test "every kind of record is read, and a skipped section isn't" {
   expect decode([]).is_empty()
 }
 
+test "commands can be printed" {
+  bytes = bytes_of(sample.flatten())
+  expect decode(bytes).map(command => "{command}") == [
+    "push_offset -1,2",
+    "push_clip 1,2 3x4",
+    "rect 1,2 3x4 #ff0000ff",
+    "image 1,2 3x4 77",
+    "text 5,6 7px #00000008 right hi",
+    "digits 5,6 7px #00000008 right -042",
+    "pop",
+    "pop",
+  ]
+}
+
 test "the sample is refused wherever it's cut short" {
   bytes = bytes_of(sample.flatten())
   for size in 1..bytes.size {

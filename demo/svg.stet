@@ -13,7 +13,8 @@ pub fn draw(bytes: [u8]) -> Html {
       :rect(area, color) => layer.push(rectangle(area, css(color)))
       :image(area, _) => layer.push(rectangle(area, "gray"))  // The demo has no pictures.
       :text(pen, words) => layer.push(line(pen, words))
-      :digits(pen, value, min_digits) => layer.push(line(pen, Int(value).zero_pad(min_digits)))
+      :digits(pen, value, min_digits) =>
+        layer.push(line(pen, patchblock.spell_digits(value, min_digits)))
       :push_offset(x, y) => below.push((:offset(x, y), layer.take()))
       :push_clip(area) => below.push((:clip(area), layer.take()))
       :pop => {
