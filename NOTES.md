@@ -12,3 +12,17 @@
 4. A value that doesn't fit is refused and changes nothing. A name is never cut short, and a number never wraps around.
 5. A nested block draws what it would by itself, and two copies of it share only the parameters that I gave the same name.
 6. Damaged bytes never crash the reader.
+
+## Other rules
+- A formula's steps apply left to right in 64 bits. `over` rounds down, and `modulo` is never negative.
+- A value has to fit every hole of its parameter, including those in sections that are switched off.
+- A recording is refused if no value could fit a parameter's holes, or if some remainder of a `modulo` would overflow.
+- A section's condition is a hole in the section around it, so it has no default. Until it's bound, the holes inside it aren't reported as unfilled.
+- A parameter can't be unbound. To start again, keep a copy of the block from before it was bound.
+- A name has one kind of value. Names are compared byte for byte, and a prefix brings no separator of its own.
+- A rename is refused if the nested block lacks that name, or if the name is renamed twice.
+- A nested block's value fills the other holes of that name too. The recording is refused if it doesn't fit them, or if another nested block brings a different one.
+- If `bind_all` names a parameter twice, the last value wins.
+- When a text gets shorter, the rest of the old one is erased from the block.
+- A slot is refused by another block, unless that has the same name in the same position.
+- A negative width, height or size is passed to the renderer as it is.
