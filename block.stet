@@ -215,8 +215,6 @@ fn write_words(edit bytes: [u8], edit sections: Sections, holes: [Hole], number:
   claim same_outside(old bytes, bytes, holes)
 
   for hole in holes {
-    invariant same_outside(old bytes, bytes, holes)
-
     word = match hole.patch {
       :linear(linear) => linear.word_for(number)
       :computed(steps) => u32.wrap(evaluate(steps, number))

@@ -56,6 +56,7 @@ internal fn accepted_range(steps: [Step], target: Range) -> Range? {
 
   var range = target
   for at, step in reverse steps {
+    // Working back from the target, the range is what the remaining steps accept.
     invariant every n: Int { range.covers(n) == fits(steps[at..], n, target) }
 
     range = try step.inputs_for(range)
