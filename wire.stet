@@ -18,6 +18,8 @@
 
 must not panic
 
+import hint
+
 internal const alignment = 8
 internal const header_size = 8
 internal const word_size = 4
@@ -93,61 +95,144 @@ pub type Reader { bytes: [u8], at: Size = 0, depth: Size = 0 } where depth <= at
 
 internal fn Reader.new(bytes: [u8]) -> Reader { Reader { bytes } }
 
+// A record whose size is fixed is recognized by its whole header, in one comparison.
+const rect_header = header_of(:rect, 32)
+const image_header = header_of(:image, 32)
+const digits_header = header_of(:digits, 40)
+const offset_header = header_of(:push_offset, 16)
+const clip_header = header_of(:push_clip, 24)
+const pop_header = header_of(:pop, 8)
+
+fn header_of(opcode: Opcode, size: u32) -> u64 { (u64(size) << 32) | opcode.code() }
+
+// A text's bytes start this far into its record.
+const text_start = 32
+
 pub Reader is Iterator {
+  // Each command has a `return` of its own, so that the compiler can jump from there to the
+  // caller's `match` arm without building a Command. The commonest records are tested first, which
+  // is faster than a `match`. Anything wrong leaves the loop, and `damage_at` then works out what
+  // it was.
   inline fn next(edit self) -> Command? fails Damaged {
     claim never allocates
     claim terminates
-    claim if succeeds and result is not none { @at > old @at }
+    tested claim if succeeds and result is not none { @at > old @at }
 
-    while @at < @bytes.size {
-      decreases @bytes.size - @at
+    bytes = @bytes
+    while @at <= bytes.size - header_size {
+      decreases bytes.size - @at
 
-      record = record_at(@bytes, @at)
-      opcode = Opcode.all.get(Int(record.load_le32(0)) - 1) else fail :bad_record(@at)
-      match opcode {
-        :enter => @at += header_size
-        :skip => @at += record.size
-        else => {
-          command = read_command(opcode, record[header_size..]) else fail :bad_record(@at)
-          if opcode is :push_offset | :push_clip { @depth += 1 }
-          if opcode is :pop { @depth = Size.of(@depth - 1) else fail :unbalanced(@at) }
-          @at += record.size
-          return command
-        }
+      at = @at
+      header = bytes.load_le64(at)
+      opcode = u32.wrap(header)
+      if opcode == Opcode.text.code() {
+        size = size_at(bytes, at, text_start) else break
+        fields = bytes[at + header_size..at + text_start]
+        length = Int(word(fields, 5))
+        if text_start + length > size { break }
+        text = read_text(bytes, at + text_start, length) else break
+        pen = read_pen(fields) else break
+        @at += size
+        return :text(pen, text)
+      } else if header == offset_header {
+        fields = fields_at(bytes, at, 16) else break
+        @at += 16
+        @depth += 1
+        return :push_offset(signed_word(fields, 0), signed_word(fields, 1))
+      } else if header == pop_header {
+        if @depth == 0 { break }
+        @depth -= 1
+        @at += 8
+        return :pop
+      } else if header == rect_header {
+        fields = fields_at(bytes, at, 32) else break
+        @at += 32
+        return :rect(read_area(fields), Color { rgba: word(fields, 4) })
+      } else if header == digits_header {
+        fields = fields_at(bytes, at, 40) else break
+        pen = read_pen(fields) else break
+        min_digits = u8.of(word(fields, 6)) else break
+        @at += 40
+        return :digits(pen, signed_word(fields, 5), min_digits)
+      } else if opcode == Opcode.skip.code() {
+        @at += size_at(bytes, at, header_size) else break
+      } else if opcode == Opcode.enter.code() {
+        if size_at(bytes, at, header_size) is none { break }
+        @at += header_size
+      } else if header == image_header {
+        fields = fields_at(bytes, at, 32) else break
+        @at += 32
+        return :image(read_area(fields), signed_word(fields, 4))
+      } else if header == clip_header {
+        fields = fields_at(bytes, at, 24) else break
+        @at += 24
+        @depth += 1
+        return :push_clip(read_area(fields))
+      } else {
+        break
       }
     }
 
-    if @depth > 0 { fail :unbalanced(@at) }
+    if @at < bytes.size or @depth > 0 { fail damage_at(bytes, @at) }
     none
   }
 }
 
-inline fn record_at(bytes: [u8], at: Size) -> [u8] fails Damaged {
-  claim if succeeds { header_size <= result.size <= bytes.size - at }
-
-  size = Int(bytes.le32(at + word_size) else fail :truncated(at))
-  if size < header_size or size % alignment != 0 { fail :bad_record(at) }
-  bytes.slice(at, at + size) else fail :truncated(at)
+// Says why the reader couldn't go on from this offset.
+fn damage_at(bytes: [u8], at: Size) -> Damaged {
+  if at == bytes.size { return :unbalanced(at) }
+  size = Int(bytes.le32(at + word_size) else return :truncated(at))
+  if size < header_size or size % alignment != 0 { return :bad_record(at) }
+  if at + size > bytes.size { return :truncated(at) }
+  if bytes.le64(at) == pop_header { :unbalanced(at) } else { :bad_record(at) }
 }
 
-inline fn read_command(opcode: Opcode, fields: [u8]) -> Command? {
-  match opcode {
-    :rect if fields.size == 24 => :rect(read_area(fields), Color { rgba: word(fields, 4) })
-    :image if fields.size == 24 => :image(read_area(fields), signed_word(fields, 4))
-    :text if fields.size >= 24 => {
-      text = try fields.slice(24, 24 + Int(word(fields, 5)))
-      :text(try read_pen(fields), try text.utf8())
+// Returns the size of a record that can have any, if it's a possible one.
+inline fn size_at(bytes: [u8], at: Size, least: Size) -> Size? {
+  require at + header_size <= bytes.size
+
+  size = Int(bytes.load_le32(at + word_size))
+  if size % alignment != 0 or size < least or at + size > bytes.size { return none }
+  size
+}
+
+inline fn fields_at(bytes: [u8], at: Size, size: Size) -> [u8]? {
+  bytes.slice(at + header_size, at + size)
+}
+
+// A short text is checked together with the bytes after it, since a fixed number of bytes takes no
+// loop. Those are nearly always zeros or the next header, and so are ASCII too.
+inline fn read_text(bytes: [u8], at: Size, length: Size) -> Str? {
+  require text_start <= at, at + length <= bytes.size
+
+  if at + 32 <= bytes.size {
+    window = if length <= 16 {
+      bytes[at..at + 16].ascii()
+    } else if length <= 32 {
+      bytes[at..at + 32].ascii()
+    } else {
+      none
     }
-    :digits if fields.size == 32 => {
-      :digits(try read_pen(fields), signed_word(fields, 5), try u8.of(word(fields, 6)))
-    }
-    :push_offset if fields.size == 8 => {
-      :push_offset(signed_word(fields, 0), signed_word(fields, 1))
-    }
-    :push_clip if fields.size == 16 => :push_clip(read_area(fields))
-    :pop if fields.is_empty() => :pop
-    else => none
+
+    if window is some(ascii) { return ascii[..length].as_str() }
   }
+
+  hint.cold_path()
+  read_any_text(bytes, at, length)
+}
+
+fn read_any_text(bytes: [u8], at: Size, length: Size) -> Str? {
+  require text_start <= at, at + length <= bytes.size
+
+  hint.no_inline()
+
+  // `utf8` checks 35 bytes as one vector, and fewer by a slower loop. The three before the text are
+  // the top of its length, which are zeros.
+  if length <= 32 and at + 32 <= bytes.size and bytes[at - 3..at + 32].utf8() is some(window) {
+    return window.slice(3, 3 + length)
+  }
+
+  bytes[at..at + length].utf8()
 }
 
 inline fn read_area(fields: [u8]) -> Area {
