@@ -1,7 +1,7 @@
 // A finished recording, whose holes are patched in place.
 
 import fnv
-import ./formula { Range, evaluate }
+import ./formula { Range }
 import ./holes { Hole, Kind, Mention, Preset, text_at, write_text }
 import ./recorder { Mistake, Recorder }
 import ./sections { Sections }
@@ -217,7 +217,7 @@ fn write_words(edit bytes: [u8], edit sections: Sections, holes: [Hole], number:
   for hole in holes {
     word = match hole.patch {
       :linear(linear) => linear.word_for(number)
-      :computed(steps) => u32.wrap(evaluate(steps, number))
+      :computed(computation) => computation.word_for(number)
       :marker(section, test) => {
         is_on = test.passes(number)
         sections.switch(section, is_on)

@@ -37,7 +37,7 @@ internal fn evaluate(steps: [Step], value: Int) -> Int {
   number
 }
 
-inline fn Step.apply(self, number: Int) -> Int {
+internal inline fn Step.apply(self, number: Int) -> Int {
   match self {
     :plus(amount) => number + amount
     :times(factor) => number * factor

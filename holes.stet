@@ -1,6 +1,7 @@
 // The places in a block that parameters fill, and how each is written.
 
-import ./formula { Linear, Range, Step, Test }
+import ./formula { Linear, Range, Step, Test, evaluate }
+import ./shortcut { Shortcut }
 import ./wire { word_size }
 
 pub type Kind = number | color | text | flag
@@ -10,7 +11,7 @@ internal data Hole { at: u32, section: u32, patch: Patch }
 
 internal type Patch =
   | linear(Linear)  // Most holes are this kind, which takes one multiplication to fill.
-  | computed(Frozen<List<Step>>)
+  | computed(Frozen<Computation>)
   | text                       // The hole starts at the length, which the text follows.
   | marker(u32, Frozen<Test>)  // The hole is the opcode that enters or skips this section.
 
@@ -18,8 +19,14 @@ internal fn Patch.of(steps: [Step]) -> Patch {
   if Linear.of(steps) is some(linear) {
     :linear(linear)
   } else {
-    :computed(Frozen.of(steps.list()))
+    :computed(Frozen.of(Computation { steps, shortcut: Shortcut.of(steps) }))
   }
+}
+
+internal data Computation { steps: List<Step>, shortcut: Shortcut }
+
+internal inline fn Computation.word_for(self, value: Int) -> u32 {
+  if @shortcut.has(value) { @shortcut.word_for(value) } else { u32.wrap(evaluate(@steps, value)) }
 }
 
 // A hole as it's recorded, with the parameter that it needs and the values that would fit it. For
