@@ -4,7 +4,7 @@ import fnv
 import ./formula { Range }
 import ./holes { Hole, Kind, Mention, Preset, text_at, write_text }
 import ./recorder { Mistake, Recorder }
-import ./sections { Sections }
+import ./sections { Edge, Sections }
 import ./wire { Color, Opcode, word_size }
 
 pub type Value = number(Int) | color(Color) | text(Str) | flag(Bool)
@@ -38,6 +38,7 @@ Unfilled is Shown {
 
 pub type Block {
   bytes: List<u8>,
+  edges: List<Edge>,
   sections: Sections,
   parameters: List<Parameter> = [],
   index_by_name: Map<Text, Size> = Map(),
@@ -56,7 +57,8 @@ type Parameter {
 }
 
 internal fn Block.new(take recording: Recorder) -> Block fails Mistake {
-  var block = Block { bytes: take recording.bytes, sections: Sections(recording.section_parents) }
+  sections = Sections(recording.edges)
+  var block = Block { bytes: take recording.bytes, edges: take recording.edges, sections }
   for mention in take recording.mentions { block.add_hole(mention) }
   for preset in recording.presets { block.carry_over(preset) }
   block
@@ -72,7 +74,7 @@ fn Block.add_hole(edit self, take mention: Mention) fails Mistake {
   edit parameter = @parameters[index]
   if parameter.kind != kind { fail :mixed_kinds(parameter.name) }
   parameter.accepts = parameter.accepts.overlap(accepts) else fail :overflowing(parameter.name)
-  @sections.add_hole(hole.section)
+  @sections.add_hole(hole.region)
   parameter.holes.push(hole)
 }
 
@@ -86,7 +88,7 @@ fn Block.carry_over(edit self, preset: Preset) fails Mistake {
 
 // Turns a copy of the block back into a recording, with new names for its parameters.
 internal fn Block.recording(self, rename: fn(Str) -> Text) -> Recorder {
-  var recording = Recorder { bytes: @bytes, section_parents: @sections.parents() }
+  var recording = Recorder { bytes: @bytes, edges: @edges }
   for parameter in @parameters {
     name = rename(parameter.name)
     for hole in parameter.holes {
@@ -204,7 +206,7 @@ fn Block.patch(edit self, index: Size, number: Int, text: [u8]) -> Size {
   }
 
   if parameter.number is none {
-    for hole in parameter.holes { @sections.fill_hole(hole.section) }
+    for hole in parameter.holes { @sections.fill_hole(hole.region) }
   }
 
   parameter.number = number
@@ -218,9 +220,9 @@ fn write_words(edit bytes: [u8], edit sections: Sections, holes: [Hole], number:
     word = match hole.patch {
       :linear(linear) => linear.word_for(number)
       :computed(computation) => computation.word_for(number)
-      :marker(section, test) => {
+      :marker(test) => {
         is_on = test.passes(number)
-        sections.switch(section, is_on)
+        sections.switch(hole.region, is_on)
         if is_on { Opcode.enter.code() } else { Opcode.skip.code() }
       }
       :text => panic("only a text parameter has text holes")
@@ -238,10 +240,10 @@ pub fn Block.submit(self) -> [u8] fails Unfilled {
 
 // Returns the names of the parameters that keep the block from being submitted.
 pub fn Block.unfilled(self) -> List<Text> {
-  active = @sections.active()
+  active = @sections.active_regions()
   var names = List<Text>()
   for parameter in @parameters {
-    if parameter.number is none and parameter.holes.any(hole => active[hole.section]) {
+    if parameter.number is none and parameter.holes.any(hole => active[hole.region]) {
       names.push(parameter.name)
     }
   }

@@ -6,14 +6,14 @@ import ./wire { word_size }
 
 pub type Kind = number | color | text | flag
 
-// A hole is at an offset in the block, and belongs to the innermost section around it.
-internal data Hole { at: u32, section: u32, patch: Patch }
+// A hole is at an offset in the block, and in one of the regions that sections.stet describes.
+internal data Hole { at: u32, region: u32, patch: Patch }
 
 internal type Patch =
   | linear(Linear)  // Most holes are this kind, which takes one multiplication to fill.
   | computed(Frozen<Computation>)
-  | text                       // The hole starts at the length, which the text follows.
-  | marker(u32, Frozen<Test>)  // The hole is the opcode that enters or skips this section.
+  | text                  // The hole starts at the length, which the text follows.
+  | marker(Frozen<Test>)  // The hole is the opcode that enters or skips a section.
 
 internal fn Patch.of(steps: [Step]) -> Patch {
   if Linear.of(steps) is some(linear) {

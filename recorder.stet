@@ -4,7 +4,7 @@ import ./block { Block }
 import ./formula { Range, accepted_range, any_i32, any_int }
 import ./holes { Hole, Kind, Mention, Patch, Preset, write_text }
 import ./operands { ColorOperand, Condition, Field, NumberOperand, TextOperand }
-import ./sections { top_level }
+import ./sections { Edge }
 import ./wire { Align, Opcode, alignment, header_size, word_size }
 
 // Sizes and offsets are 32 bits wide.
@@ -39,7 +39,7 @@ Mistake is Shown {
 pub type Recorder {
   internal bytes: List<u8> = [],
   internal mentions: List<Mention> = [],
-  internal section_parents: List<u32> = [],  // These are for sections 1, 2, 3 and so on.
+  internal edges: List<Edge> = [],
   internal presets: List<Preset> = [],
 }
 
@@ -141,12 +141,12 @@ pub fn Recorder.section<E>(edit self, condition: Condition, draw: fn(edit Record
   accepts =
     accepted_range(condition.test.steps, any_int) else fail Mistake.overflowing(condition.name)
 
-  @section_parents.push(top_level)
-  section = u32(@section_parents.size)
-  marker = Patch.marker(section, Frozen.of(condition.test))
+  marker = Patch.marker(Frozen.of(condition.test))
   @mention(condition.name, condition.kind, accepts, u32(@bytes.size), marker)
   @add_header(:skip, size)
-  @append(inner, section)
+  @edges.push(:start)
+  @append(inner)
+  @edges.push(:end)
 }
 
 // Adds a copy of a block, with any values that it has. Its parameters get the prefix, apart from
@@ -162,7 +162,7 @@ pub fn Recorder.nest(edit self, block: Block, prefix: Str = "", renames: [(Str, 
 
   inner = block.recording(name => new_names.get(name) else "{prefix}{name}")
   @check_room(inner.bytes.size)
-  @append(inner, top_level)
+  @append(inner)
 }
 
 // Each closure gets a recorder of its own, so one that fails can't leave a push without its pop.
@@ -175,32 +175,21 @@ internal fn recorded<E>(draw: fn(edit Recorder) fails E) -> Recorder fails E {
 fn Recorder.enclose(edit self, push: Opcode, fields: [Field], take inner: Recorder) {
   @check_room(record_size(fields.size * word_size) + inner.bytes.size + header_size)
   @add(push, fields)
-  @append(inner, top_level)
+  @append(inner)
   @add(:pop, [])
 }
 
-// Adds another recording to the end of this one, inside a section, and relocates its holes.
-fn Recorder.append(edit self, take inner: Recorder, outer_section: u32) {
-  start = u32(@bytes.size)
-  section_count = u32(@section_parents.size)
+// Adds another recording to the end of this one, and relocates its holes.
+fn Recorder.append(edit self, take inner: Recorder) {
   for edit mention in inner.mentions {
-    edit hole = mention.hole
-    hole.at += start
-    hole.section = renumbered(hole.section, outer_section, section_count)
-    if edit hole.patch is :marker(section, _) { section += section_count }
-  }
-
-  for parent in inner.section_parents {
-    @section_parents.push(renumbered(parent, outer_section, section_count))
+    mention.hole.at += u32(@bytes.size)
+    mention.hole.region += u32(@edges.size)
   }
 
   @bytes.extend(inner.bytes)
+  @edges.extend(inner.edges)
   @mentions.append(take inner.mentions)
   @presets.append(take inner.presets)
-}
-
-fn renumbered(section: u32, outer_section: u32, sections_before: u32) -> u32 {
-  if section == top_level { outer_section } else { sections_before + section }
 }
 
 // Adds a record. After its fields comes a tail of zeros, whose offset is returned.
@@ -242,7 +231,12 @@ inline fn Recorder.set_field(edit self, at: u32, field: Field) {
 }
 
 fn Recorder.mention(edit self, name: Str, kind: Kind, accepts: Range, at: u32, take patch: Patch) {
-  @mentions.push(Mention { name, kind, accepts, hole: Hole { at, section: top_level, patch } })
+  @mentions.push(Mention {
+    name,
+    kind,
+    accepts,
+    hole: Hole { at, region: u32(@edges.size), patch },
+  })
 }
 
 fn record_size(content_size: Int) -> Int { (header_size + content_size).round_up(alignment) }
