@@ -1,8 +1,8 @@
 // A finished recording, whose holes are patched in place.
 
-import fnv
 import ./formula { Range }
 import ./holes { Hole, Kind, Mention, Preset, text_at, write_text }
+import ./name_index { NameIndex, hash_of }
 import ./recorder { Mistake, Recorder }
 import ./sections { Edge, Sections }
 import ./wire { Color, Opcode, word_size }
@@ -41,7 +41,7 @@ pub type Block {
   edges: List<Edge>,
   sections: Sections,
   parameters: List<Parameter> = [],
-  index_by_name: Map<Text, Size> = Map(),
+  index_by_name: NameIndex,
 }
 
 // A parameter that has been looked up. It works on the block that it came from, and on copies.
@@ -58,7 +58,13 @@ type Parameter {
 
 internal fn Block.new(take recording: Recorder) -> Block fails Mistake {
   sections = Sections(recording.edges)
-  var block = Block { bytes: take recording.bytes, edges: take recording.edges, sections }
+  var block = Block {
+    bytes: take recording.bytes,
+    edges: take recording.edges,
+    sections,
+    index_by_name: NameIndex(recording.mentions.size),
+  }
+
   for mention in take recording.mentions { block.add_hole(mention) }
   for preset in recording.presets { block.carry_over(preset) }
   block
@@ -66,9 +72,10 @@ internal fn Block.new(take recording: Recorder) -> Block fails Mistake {
 
 fn Block.add_hole(edit self, take mention: Mention) fails Mistake {
   Mention { name, kind, accepts, hole } = take mention
-  index = @index_by_name.get_or_insert(name, @parameters.size)
+  index = @find(name) else @parameters.size
   if index == @parameters.size {
-    @parameters.push(Parameter { name, name_hash: fnv.hash_64(name), kind, accepts })
+    @index_by_name.add(hash_of(name), u32(index))
+    @parameters.push(Parameter { name, name_hash: hash_of(name), kind, accepts })
   }
 
   edit parameter = @parameters[index]
@@ -79,7 +86,7 @@ fn Block.add_hole(edit self, take mention: Mention) fails Mistake {
 }
 
 fn Block.carry_over(edit self, preset: Preset) fails Mistake {
-  index = @index_by_name.get(preset.name) else panic("a preset comes with its parameter's holes")
+  index = @find(preset.name) else panic("a preset comes with its parameter's holes")
   parameter = @parameters[index]
   is_free = parameter.number is none or parameter.holds(preset.number, preset.text, @bytes)
   if not (is_free and parameter.accepts.has(preset.number)) { fail :clashing_value(preset.name) }
@@ -109,18 +116,18 @@ internal fn Block.recording(self, rename: fn(Str) -> Text) -> Recorder {
 }
 
 // Says whether the block has a parameter of this name.
-pub fn Block.has(self, name: Str) -> Bool { @index_by_name.has(name) }
+pub fn Block.has(self, name: Str) -> Bool { @find(name) is not none }
 
 // Gives a parameter a value, and returns how many holes were rewritten. That's none of them if it
 // had that value already. A value that's refused changes nothing.
 pub fn Block.bind(edit self, name: Str, value: Value) -> ignorable Size fails Refusal {
-  claim if fails { identical(self, old self) }
-  claim if succeeds {
-    (old @index_by_name).get(name) is some(index) and only_patched(old self, self, index)
+  tested claim if fails { identical(self, old self) }
+  tested claim if succeeds {
+    (old self).find(name) is some(index) and only_patched(old self, self, index)
   }
 
   // Binding the number that a parameter already has is free.
-  claim if (old @index_by_name).get(name) is some(index) and value is :number(number) and succeeds {
+  tested claim if (old self).find(name) is some(index) and value is :number(number) and succeeds {
     if (old @parameters)[index].number == number { result == 0 and identical(self, old self) }
   }
 
@@ -144,15 +151,23 @@ pub fn Block.slot(self, name: Str) -> Slot fails Refusal {
 
 // Does what `bind` does, without looking up a name.
 pub inline fn Block.bind_slot(edit self, slot: Slot, value: Value) -> ignorable Size fails Refusal {
-  claim if fails { identical(self, old self) } else { only_patched(old self, self, slot.index) }
+  tested claim if fails {
+    identical(self, old self)
+  } else {
+    only_patched(old self, self, slot.index)
+  }
 
   if @parameters.get(slot.index)?.name_hash != slot.name_hash { fail :foreign_slot }
   @bind_at(slot.index, value)
 }
 
-fn Block.index_of(self, name: Str) -> Size fails Refusal {
-  @index_by_name.get(name) else fail :unknown(name)
+fn Block.find(self, name: Str) -> Size? {
+  @index_by_name
+    .find(hash_of(name), index => @parameters[index].name == name)
+    .map(index => Size(index))
 }
+
+fn Block.index_of(self, name: Str) -> Size fails Refusal { @find(name) else fail :unknown(name) }
 
 inline fn Block.bind_at(edit self, index: Size, value: Value) -> Size fails Refusal {
   @patch(index, @parameters[index].checked_number(value), value.text_bytes())
@@ -193,8 +208,8 @@ inline fn Parameter.holds(self, number: Int, text: [u8], bytes: [u8]) -> Bool {
 
 fn Block.patch(edit self, index: Size, number: Int, text: [u8]) -> Size {
   claim never allocates
-  claim only_patched(old self, self, index)
-  claim @parameters[index].number == number
+  tested claim only_patched(old self, self, index)
+  tested claim @parameters[index].number == number
 
   edit parameter = @parameters[index]
   if parameter.holds(number, text, @bytes) { return 0 }
@@ -214,7 +229,7 @@ fn Block.patch(edit self, index: Size, number: Int, text: [u8]) -> Size {
 }
 
 fn write_words(edit bytes: [u8], edit sections: Sections, holes: [Hole], number: Int) {
-  claim same_outside(old bytes, bytes, holes)
+  tested claim same_outside(old bytes, bytes, holes)
 
   for hole in holes {
     word = match hole.patch {
