@@ -1,10 +1,11 @@
 // A finished recording, whose holes are patched in place.
 
 import ./formula { Range }
-import ./holes { Hole, Kind, Mention, Preset, text_at, write_text }
-import ./name_index { NameIndex, hash_of }
+import ./holes { Hole, Kind, Place, text_at, write_text }
+import ./layout { Layout, Preset, Rule, lay_out }
+import ./name_index { hash_of }
 import ./recorder { Mistake, Recorder }
-import ./sections { Edge, Sections }
+import ./sections { Sections }
 import ./wire { Color, Opcode, word_size }
 
 pub type Value = number(Int) | color(Color) | text(Str) | flag(Bool)
@@ -37,98 +38,82 @@ Unfilled is Shown {
 }
 
 pub type Block {
-  bytes: List<u8>,
-  edges: List<Edge>,
+  internal bytes: List<u8>,
+  internal layout: Frozen<Layout>,
+  parameters: List<Parameter>,
   sections: Sections,
-  parameters: List<Parameter> = [],
-  index_by_name: NameIndex,
 }
 
 // A parameter that has been looked up. It works on the block that it came from, and on copies.
-pub type Slot { index: Size, name_hash: u64 }
+//
+// The hashes tell a slot from another block without the cost of comparing names. The first is of
+// all the block's names, and the second, which is only needed if those differ, is of the
+// parameter's.
+pub type Slot { index: Size, names_hash: u64, name_hash: u64 }
 
-type Parameter {
-  name: Text,
-  name_hash: u64,  // This tells a slot from another block, without the cost of comparing names.
-  kind: Kind,
-  accepts: Range,  // The values that fit all of its holes.
-  holes: List<Hole> = [],
-  number: Int? = none,  // Its value as a number, once it has one. For a text, it's the length.
-}
+// `number` is its value as a number, which for a text is the length. `at` is where its first hole
+// is. `rule` is an index into the layout's rules, with its bits flipped until there's a value.
+data Parameter { number: Int = 0, at: u32, rule: i32 }
+
+inline fn Parameter.is_bound(self) -> Bool { @rule >= 0 }
+inline fn Parameter.rule_index(self) -> Size { max(@rule, ~@rule) }
 
 internal fn Block.new(take recording: Recorder) -> Block fails Mistake {
-  sections = Sections(recording.edges)
-  var block = Block {
-    bytes: take recording.bytes,
-    edges: take recording.edges,
-    sections,
-    index_by_name: NameIndex(recording.mentions.size),
-  }
+  (layout, presets) = lay_out(take recording.mentions, take recording.edges)
+  var sections = Sections(layout.edges)
+  parameters = List.filled_by(layout.size(), index => {
+    (first, rule) = (layout.place_of(index), layout.rule_of(index))
+    for hole in layout.rules[rule].holes { sections.add_hole(first.region + hole.place.region) }
+    Parameter { at: first.at, rule: ~i32(rule) }
+  })
 
-  for mention in take recording.mentions { block.add_hole(mention) }
-  for preset in recording.presets { block.carry_over(preset) }
+  var block = Block { bytes: take recording.bytes, layout: Frozen.of(layout), parameters, sections }
+  for preset in presets { block.carry_over(preset) }
   block
 }
 
-fn Block.add_hole(edit self, take mention: Mention) fails Mistake {
-  Mention { name, kind, accepts, hole } = take mention
-  index = @find(name) else @parameters.size
-  if index == @parameters.size {
-    @index_by_name.add(hash_of(name), u32(index))
-    @parameters.push(Parameter { name, name_hash: hash_of(name), kind, accepts })
-  }
-
-  edit parameter = @parameters[index]
-  if parameter.kind != kind { fail :mixed_kinds(parameter.name) }
-  parameter.accepts = parameter.accepts.overlap(accepts) else fail :overflowing(parameter.name)
-  @sections.add_hole(hole.region)
-  parameter.holes.push(hole)
-}
-
 fn Block.carry_over(edit self, preset: Preset) fails Mistake {
-  index = @find(preset.name) else panic("a preset comes with its parameter's holes")
-  parameter = @parameters[index]
-  is_free = parameter.number is none or parameter.holds(preset.number, preset.text, @bytes)
-  if not (is_free and parameter.accepts.has(preset.number)) { fail :clashing_value(preset.name) }
-  _ = @patch(index, preset.number, preset.text)
-}
-
-// Turns a copy of the block back into a recording, with new names for its parameters.
-internal fn Block.recording(self, rename: fn(Str) -> Text) -> Recorder {
-  var recording = Recorder { bytes: @bytes, edges: @edges }
-  for parameter in @parameters {
-    name = rename(parameter.name)
-    for hole in parameter.holes {
-      recording.mentions.push(Mention {
-        name,
-        kind: parameter.kind,
-        accepts: parameter.accepts,
-        hole,
-      })
-    }
-
-    if parameter.number is some(number) {
-      recording.presets.push(Preset { name, number, text: parameter.text_in(@bytes) })
-    }
+  Preset { index, number, text } = preset
+  is_free = not @parameters[index].is_bound() or @holds(index, number, text)
+  if not (is_free and @rule_of(index).accepts.has(number)) {
+    fail :clashing_value(@layout.name_of(index))
   }
 
-  recording
+  _ = @patch(index, number, text)
+}
+
+// Returns the values that come along when the block is nested.
+internal fn Block.presets(self) -> List<Preset> {
+  var presets = List<Preset>()
+  for index, parameter in @parameters {
+    if not parameter.is_bound() { continue }
+    text = if @rule_of(index).kind is :text { text_at(@bytes, parameter.at) } else { [] }
+    presets.push(Preset { index: u32(index), number: parameter.number, text })
+  }
+
+  presets
+}
+
+inline fn Block.rule_of(self, index: Size) -> read Rule {
+  @layout.rules[@parameters[index].rule_index()]
 }
 
 // Says whether the block has a parameter of this name.
-pub fn Block.has(self, name: Str) -> Bool { @find(name) is not none }
+pub fn Block.has(self, name: Str) -> Bool { @layout.find(name) is not none }
 
 // Gives a parameter a value, and returns how many holes were rewritten. That's none of them if it
 // had that value already. A value that's refused changes nothing.
 pub fn Block.bind(edit self, name: Str, value: Value) -> ignorable Size fails Refusal {
   tested claim if fails { identical(self, old self) }
   tested claim if succeeds {
-    (old self).find(name) is some(index) and only_patched(old self, self, index)
+    (old @layout).find(name) is some(index) and only_patched(old self, self, index)
   }
 
   // Binding the number that a parameter already has is free.
-  tested claim if (old self).find(name) is some(index) and value is :number(number) and succeeds {
-    if (old @parameters)[index].number == number { result == 0 and identical(self, old self) }
+  tested claim if (old @layout).find(name) is some(index)
+      and value is :number(number)
+      and succeeds {
+    if (old self).holds(index, number, []) { result == 0 and identical(self, old self) }
   }
 
   @bind_at(@index_of(name), value)
@@ -136,7 +121,7 @@ pub fn Block.bind(edit self, name: Str, value: Value) -> ignorable Size fails Re
 
 // Binds several values in order, or if one of them is refused, none.
 pub fn Block.bind_all(edit self, values: [(Str, Value)]) -> ignorable Size fails Refusal {
-  for (name, value) in values { _ = @parameters[@index_of(name)].checked_number(value) }
+  for (name, value) in values { _ = @checked_number(@index_of(name), value) }
 
   var rewritten = 0
   for (name, value) in values { rewritten += @bind(name, value) }
@@ -145,8 +130,7 @@ pub fn Block.bind_all(edit self, values: [(Str, Value)]) -> ignorable Size fails
 
 // Looks a name up once, for a parameter that's bound in every frame.
 pub fn Block.slot(self, name: Str) -> Slot fails Refusal {
-  index = @index_of(name)
-  Slot { index, name_hash: @parameters[index].name_hash }
+  Slot { index: @index_of(name), names_hash: @layout.names_hash, name_hash: hash_of(name) }
 }
 
 // Does what `bind` does, without looking up a name.
@@ -157,24 +141,24 @@ pub inline fn Block.bind_slot(edit self, slot: Slot, value: Value) -> ignorable 
     only_patched(old self, self, slot.index)
   }
 
-  if @parameters.get(slot.index)?.name_hash != slot.name_hash { fail :foreign_slot }
+  if slot.names_hash != @layout.names_hash and not @has_name_of(slot) { fail :foreign_slot }
   @bind_at(slot.index, value)
 }
 
-fn Block.find(self, name: Str) -> Size? {
-  @index_by_name
-    .find(hash_of(name), index => @parameters[index].name == name)
-    .map(index => Size(index))
+fn Block.has_name_of(self, slot: Slot) -> Bool {
+  slot.index < @parameters.size and hash_of(@layout.name_of(slot.index)) == slot.name_hash
 }
 
-fn Block.index_of(self, name: Str) -> Size fails Refusal { @find(name) else fail :unknown(name) }
+fn Block.index_of(self, name: Str) -> Size fails Refusal {
+  @layout.find(name) else fail :unknown(name)
+}
 
 inline fn Block.bind_at(edit self, index: Size, value: Value) -> Size fails Refusal {
-  @patch(index, @parameters[index].checked_number(value), value.text_bytes())
+  @patch(index, @checked_number(index, value), value.text_bytes())
 }
 
 // Returns the value as a number, if it fits every hole.
-inline fn Parameter.checked_number(self, value: Value) -> Int fails Refusal {
+inline fn Block.checked_number(self, index: Size, value: Value) -> Int fails Refusal {
   (kind, number) = match value {
     :number(number) => (Kind.number, number)
     :color(color) => (Kind.color, Int(color.rgba))
@@ -182,13 +166,17 @@ inline fn Parameter.checked_number(self, value: Value) -> Int fails Refusal {
     :flag(is_set) => (Kind.flag, Int(is_set))
   }
 
-  if kind != @kind { fail :wrong_kind(@name, @kind) }
-  if not @accepts.has(number) {
-    if kind is :text { fail :too_long(@name, @accepts.high) }
-    fail :out_of_range(@name, @accepts)
-  }
-
+  rule = @rule_of(index)
+  if kind != rule.kind or not rule.accepts.has(number) { fail @refusal(index, kind) }
   number
+}
+
+// Says why a value of this kind didn't fit.
+fn Block.refusal(self, index: Size, kind: Kind) -> Refusal {
+  name = @layout.name_of(index)
+  rule = @rule_of(index)
+  if kind != rule.kind { return :wrong_kind(name, rule.kind) }
+  if kind is :text { :too_long(name, rule.accepts.high) } else { :out_of_range(name, rule.accepts) }
 }
 
 inline fn Value.text_bytes(self) -> [u8] {
@@ -196,14 +184,11 @@ inline fn Value.text_bytes(self) -> [u8] {
 }
 
 // A text is only kept in its holes, so that binding one doesn't allocate.
-fn Parameter.text_in(self, bytes: [u8]) -> [u8] {
-  from bytes
-
-  if @kind is :text { text_at(bytes, @holes[0].at) } else { [] }
-}
-
-inline fn Parameter.holds(self, number: Int, text: [u8], bytes: [u8]) -> Bool {
-  @number == number and (@kind is not :text or @text_in(bytes) == text)
+inline fn Block.holds(self, index: Size, number: Int, text: [u8]) -> Bool {
+  parameter = @parameters[index]
+  parameter.is_bound()
+    and parameter.number == number
+    and (@rule_of(index).kind is not :text or text_at(@bytes, parameter.at) == text)
 }
 
 fn Block.patch(edit self, index: Size, number: Int, text: [u8]) -> Size {
@@ -211,25 +196,33 @@ fn Block.patch(edit self, index: Size, number: Int, text: [u8]) -> Size {
   tested claim only_patched(old self, self, index)
   tested claim @parameters[index].number == number
 
+  if @holds(index, number, text) { return 0 }
   edit parameter = @parameters[index]
-  if parameter.holds(number, text, @bytes) { return 0 }
-
-  if parameter.kind is :text {
-    for hole in parameter.holes { write_text(edit @bytes, hole.at, text) }
+  rule = @layout.rules[parameter.rule_index()]
+  first = @layout.place_of(index)
+  if rule.kind is :text {
+    for hole in rule.holes { write_text(edit @bytes, first.at + hole.place.at, text) }
   } else {
-    write_words(edit @bytes, edit @sections, parameter.holes, number)
+    write_words(edit @bytes, edit @sections, first, rule.holes, number)
   }
 
-  if parameter.number is none {
-    for hole in parameter.holes { @sections.fill_hole(hole.region) }
+  if not parameter.is_bound() {
+    for hole in rule.holes { @sections.fill_hole(first.region + hole.place.region) }
+    parameter.rule = ~parameter.rule
   }
 
   parameter.number = number
-  parameter.holes.size
+  rule.holes.size
 }
 
-fn write_words(edit bytes: [u8], edit sections: Sections, holes: [Hole], number: Int) {
-  tested claim same_outside(old bytes, bytes, holes)
+fn write_words(
+  edit bytes: [u8],
+  edit sections: Sections,
+  first: Place,
+  holes: [Hole],
+  number: Int,
+) {
+  tested claim same_outside(old bytes, bytes, first.at, holes)
 
   for hole in holes {
     word = match hole.patch {
@@ -237,13 +230,13 @@ fn write_words(edit bytes: [u8], edit sections: Sections, holes: [Hole], number:
       :computed(computation) => computation.word_for(number)
       :marker(test) => {
         is_on = test.passes(number)
-        sections.switch(hole.region, is_on)
+        sections.switch(first.region + hole.place.region, is_on)
         if is_on { Opcode.enter.code() } else { Opcode.skip.code() }
       }
       :text => panic("only a text parameter has text holes")
     }
 
-    bytes.store_le32(hole.at, word)
+    bytes.store_le32(first.at + hole.place.at, word)
   }
 }
 
@@ -257,9 +250,11 @@ pub fn Block.submit(self) -> [u8] fails Unfilled {
 pub fn Block.unfilled(self) -> List<Text> {
   active = @sections.active_regions()
   var names = List<Text>()
-  for parameter in @parameters {
-    if parameter.number is none and parameter.holes.any(hole => active[hole.region]) {
-      names.push(parameter.name)
+  for index, parameter in @parameters {
+    if parameter.is_bound() { continue }
+    first = @layout.place_of(index)
+    if @rule_of(index).holes.any(hole => active[first.region + hole.place.region]) {
+      names.push(@layout.name_of(index))
     }
   }
 
@@ -277,12 +272,18 @@ spec fn only_patched(before: Block, after: Block, index: Int) -> Bool {
     and (every other, parameter in before.parameters {
       other == index or identical(after.parameters[other], parameter)
     })
-    and (before.parameters[index].kind is :text
-      or same_outside(before.bytes, after.bytes, before.parameters[index].holes))
+    and identical(after.layout, before.layout)
+    and (before.rule_of(index).kind is :text
+      or same_outside(
+        before.bytes,
+        after.bytes,
+        before.parameters[index].at,
+        before.rule_of(index).holes,
+      ))
 }
 
-spec fn same_outside(before: [u8], after: [u8], holes: [Hole]) -> Bool {
+spec fn same_outside(before: [u8], after: [u8], first: Int, holes: [Hole]) -> Bool {
   after.size == before.size and every at, byte in before {
-    after[at] == byte or any hole in holes { hole.at <= at < hole.at + word_size }
+    after[at] == byte or any hole in holes { 0 <= at - first - hole.place.at < word_size }
   }
 }

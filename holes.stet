@@ -1,13 +1,24 @@
 // The places in a block that parameters fill, and how each is written.
 
-import ./formula { Linear, Range, Step, Test, evaluate }
+import ./formula { Linear, Step, Test, evaluate }
 import ./shortcut { Shortcut }
 import ./wire { word_size }
 
 pub type Kind = number | color | text | flag
 
-// A hole is at an offset in the block, and in one of the regions that sections.stet describes.
-internal data Hole { at: u32, region: u32, patch: Patch }
+// An offset in a block's bytes, and one of the regions that sections.stet describes. It can also be
+// the distance between two places.
+internal data Place { at: u32 = 0, region: u32 = 0 }
+
+internal inline fn Place.plus(self, distance: Place) -> Place {
+  Place { at: @at + distance.at, region: @region + distance.region }
+}
+
+internal fn Place.minus(self, earlier: Place) -> Place {
+  Place { at: @at - earlier.at, region: @region - earlier.region }
+}
+
+internal data Hole { place: Place, patch: Patch }
 
 internal type Patch =
   | linear(Linear)  // Most holes are this kind, which takes one multiplication to fill.
@@ -28,13 +39,6 @@ internal data Computation { steps: List<Step>, shortcut: Shortcut }
 internal inline fn Computation.word_for(self, value: Int) -> u32 {
   if @shortcut.has(value) { @shortcut.word_for(value) } else { u32.wrap(evaluate(@steps, value)) }
 }
-
-// A hole as it's recorded, with the parameter that it needs and the values that would fit it. For
-// a text, those are lengths.
-internal data Mention { name: Text, kind: Kind, accepts: Range, hole: Hole }
-
-// A value that a nested block already had.
-internal data Preset { name: Text, number: Int, text: List<u8> }
 
 // Returns the text whose length is stored at this offset.
 internal fn text_at(bytes: [u8], at: u32) -> [u8] {

@@ -2,7 +2,8 @@
 
 import ./block { Block }
 import ./formula { Range, accepted_range, any_i32, any_int }
-import ./holes { Hole, Kind, Mention, Patch, Preset, write_text }
+import ./holes { Kind, Patch, Place, write_text }
+import ./layout { Mention, Nest }
 import ./operands { ColorOperand, Condition, Field, NumberOperand, TextOperand }
 import ./sections { Edge }
 import ./wire { Align, Opcode, alignment, header_size, word_size }
@@ -40,7 +41,6 @@ pub type Recorder {
   internal bytes: List<u8> = [],
   internal mentions: List<Mention> = [],
   internal edges: List<Edge> = [],
-  internal presets: List<Preset> = [],
 }
 
 pub fn Recorder.rect(
@@ -154,16 +154,29 @@ pub fn Recorder.section<E>(edit self, condition: Condition, draw: fn(edit Record
 // Parameters that end up with the same name become one.
 pub fn Recorder.nest(edit self, block: Block, prefix: Str = "", renames: [(Str, Str)] = [])
     fails Mistake {
-  var new_names = Map<Text, Text>()
+  var new_names = Map<u32, Text>()
   for (name, new_name) in renames {
-    if new_names.has(name) or not block.has(name) { fail :bad_rename(name) }
-    new_names[name] = new_name
+    index = block.layout.find(name) else fail :bad_rename(name)
+    if new_names.put(index, new_name) is not none { fail :bad_rename(name) }
   }
 
-  inner = block.recording(name => new_names.get(name) else "{prefix}{name}")
-  @check_room(inner.bytes.size)
-  @append(inner)
+  @check_room(block.bytes.size)
+  if block.layout.size() > 0 {
+    nest = Nest {
+      layout: block.layout,
+      prefix,
+      renames: new_names.into_list().sorted_by(((index, _)) => index),
+      presets: block.presets(),
+    }
+
+    @mentions.push(Mention { place: @end(), subject: :nest(nest) })
+  }
+
+  @bytes.extend(block.bytes)
+  @edges.extend(block.layout.edges)
 }
+
+fn Recorder.end(self) -> Place { Place { at: u32(@bytes.size), region: u32(@edges.size) } }
 
 // Each closure gets a recorder of its own, so one that fails can't leave a push without its pop.
 internal fn recorded<E>(draw: fn(edit Recorder) fails E) -> Recorder fails E {
@@ -181,15 +194,11 @@ fn Recorder.enclose(edit self, push: Opcode, fields: [Field], take inner: Record
 
 // Adds another recording to the end of this one, and relocates its holes.
 fn Recorder.append(edit self, take inner: Recorder) {
-  for edit mention in inner.mentions {
-    mention.hole.at += u32(@bytes.size)
-    mention.hole.region += u32(@edges.size)
-  }
-
+  start = @end()
+  for edit mention in inner.mentions { mention.place = start.plus(mention.place) }
   @bytes.extend(inner.bytes)
   @edges.extend(inner.edges)
   @mentions.append(take inner.mentions)
-  @presets.append(take inner.presets)
 }
 
 // Adds a record. After its fields comes a tail of zeros, whose offset is returned.
@@ -232,10 +241,8 @@ inline fn Recorder.set_field(edit self, at: u32, field: Field) {
 
 fn Recorder.mention(edit self, name: Str, kind: Kind, accepts: Range, at: u32, take patch: Patch) {
   @mentions.push(Mention {
-    name,
-    kind,
-    accepts,
-    hole: Hole { at, region: u32(@edges.size), patch },
+    place: Place { ..@end(), at },
+    subject: :hole(name, kind, accepts, patch),
   })
 }
 
