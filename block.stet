@@ -1,12 +1,14 @@
 // A finished recording, whose holes are patched in place.
 
+import hint
 import ./formula { Range }
 import ./holes { Hole, Kind, Place, text_at, write_text }
 import ./layout { Layout, Preset, Rule, lay_out }
 import ./name_index { hash_of }
 import ./recorder { Mistake, Recorder }
 import ./sections { Sections }
-import ./wire { Color, Opcode, word_size }
+import ./shortcut { Shortcut }
+import ./wire { Color, Opcode, alignment, word_size }
 
 pub type Value = number(Int) | color(Color) | text(Str) | flag(Bool)
 
@@ -37,10 +39,15 @@ Unfilled is Shown {
   fn text(self) -> Text { "no value has been bound for {@names.join(", ")}" }
 }
 
+// `bind_quickly` needs one word, and this keeps the records aligned.
+const spare_size = alignment
+
 pub type Block {
-  internal bytes: List<u8>,
+  bytes: List<u8>,  // The records come after a few spare bytes.
   internal layout: Frozen<Layout>,
   parameters: List<Parameter>,
+  shortcuts: List<Shortcut>,  // There's one for each rule.
+  names_hash: u64,            // This is the layout's, kept where it's quicker to reach.
   sections: Sections,
 }
 
@@ -64,10 +71,21 @@ internal fn Block.new(take recording: Recorder) -> Block fails Mistake {
   parameters = List.filled_by(layout.size(), index => {
     (first, rule) = (layout.place_of(index), layout.rule_of(index))
     for hole in layout.rules[rule].holes { sections.add_hole(first.region + hole.place.region) }
-    Parameter { at: first.at, rule: ~i32(rule) }
+    Parameter { at: spare_size + first.at, rule: ~i32(rule) }
   })
 
-  var block = Block { bytes: take recording.bytes, layout: Frozen.of(layout), parameters, sections }
+  var bytes = take recording.bytes
+  bytes.reserve_exact(spare_size)
+  bytes.replace_range(0, 0, [0; spare_size])
+  var block = Block {
+    bytes,
+    parameters,
+    shortcuts: layout.rules.map(rule => rule.shortcut()),
+    names_hash: layout.names_hash,
+    sections,
+    layout: Frozen.of(layout),
+  }
+
   for preset in presets { block.carry_over(preset) }
   block
 }
@@ -141,8 +159,18 @@ pub inline fn Block.bind_slot(edit self, slot: Slot, value: Value) -> ignorable 
     only_patched(old self, self, slot.index)
   }
 
-  if slot.names_hash != @layout.names_hash and not @has_name_of(slot) { fail :foreign_slot }
-  @bind_at(slot.index, value)
+  if slot.names_hash == @names_hash and @bind_quickly(slot.index, value) is some(rewritten) {
+    return rewritten
+  }
+
+  hint.cold_path()
+  @bind_slot_slowly(slot, value)
+}
+
+fn Block.bind_slot_slowly(edit self, slot: Slot, value: Value) -> Size fails Refusal {
+  hint.no_inline()
+  if slot.names_hash != @names_hash and not @has_name_of(slot) { fail :foreign_slot }
+  @patch(slot.index, @checked_number(slot.index, value), value.text_bytes())
 }
 
 fn Block.has_name_of(self, slot: Slot) -> Bool {
@@ -154,6 +182,28 @@ fn Block.index_of(self, name: Str) -> Size fails Refusal {
 }
 
 inline fn Block.bind_at(edit self, index: Size, value: Value) -> Size fails Refusal {
+  @bind_quickly(index, value) else @bind_slowly(index, value)
+}
+
+// Binds a number that has one hole and a value already, if its shortcut covers the new one.
+inline fn Block.bind_quickly(edit self, index: Size, value: Value) -> Size? {
+  :number(number) = value else return none
+  edit parameter = try @parameters.get(index)
+  shortcut = try @shortcuts.get(parameter.rule)
+  if not shortcut.has(number) { return none }
+
+  // Whether a value has changed is often too hard to predict for a branch. So if it hasn't, its
+  // hole is left alone by writing a zero to the spare bytes instead, which are always zeros.
+  changes = u32(Int(number != parameter.number))
+  at = Int(parameter.at * changes)
+  if at + word_size > @bytes.size { panic("a hole is inside its block") }
+  @bytes.store_le32(at, shortcut.word_for(number) * changes)
+  parameter.number = number
+  changes
+}
+
+fn Block.bind_slowly(edit self, index: Size, value: Value) -> Size fails Refusal {
+  hint.no_inline()
   @patch(index, @checked_number(index, value), value.text_bytes())
 }
 
@@ -199,7 +249,7 @@ fn Block.patch(edit self, index: Size, number: Int, text: [u8]) -> Size {
   if @holds(index, number, text) { return 0 }
   edit parameter = @parameters[index]
   rule = @layout.rules[parameter.rule_index()]
-  first = @layout.place_of(index)
+  first = Place { at: parameter.at, region: @layout.place_of(index).region }
   if rule.kind is :text {
     for hole in rule.holes { write_text(edit @bytes, first.at + hole.place.at, text) }
   } else {
@@ -243,8 +293,10 @@ fn write_words(
 // Returns the bytes for a renderer, without copying them. There's no other way to get at them.
 pub fn Block.submit(self) -> [u8] fails Unfilled {
   if @sections.is_blocked() { fail Unfilled { names: @unfilled() } }
-  @bytes
+  @records()
 }
+
+internal fn Block.records(self) -> [u8] { @bytes[spare_size..] }
 
 // Returns the names of the parameters that keep the block from being submitted.
 pub fn Block.unfilled(self) -> List<Text> {

@@ -45,7 +45,8 @@ test "only a changed parameter's holes are written" {
   expect block.bytes.all(byte => byte == 0xee)
 
   expect block.bind("x", :number(6)) == 2
-  written = List.filled_by(block.bytes.size, at => at).filter(at => block.bytes[at] != 0xee)
+  records = block.records()
+  written = List.filled_by(records.size, at => at).filter(at => records[at] != 0xee)
   expect written == [8, 9, 10, 11, 40, 41, 42, 43]
 }
 
@@ -175,4 +176,33 @@ test "a refusal says what would have been accepted" {
     "name needs a text",
     "name can have at most 9 bytes",
   ]
+}
+
+test "a number with one hole is only written when it changes" {
+  var block = record((edit r) => r.image(0, number("y").clamp(0, 50).times(3).over(2), 0, 0, 0))
+  y = block.slot("y")
+  block.bind_slot(y, :number(1))
+  block.bytes[spare_size..].fill(0xee)
+  scribbled = copy block
+  expect block.bind_slot(y, :number(1)) == 0
+  expect block == scribbled
+
+  // The last of these is beyond the formula's shortcut.
+  for (value, word) in [(9, 13), (-9, 0), (51, 75), (1 << 40, 75)] {
+    expect block.bind_slot(y, :number(value)) == 1
+    expect block.records().load_le32(12) == u32(word)
+    expect block.records().count(byte => byte != 0xee) == 4
+  }
+}
+
+test "a slot works on another block that has its name in the same position" {
+  x = bound_meter().slot("x")
+  var other = record((edit r) => r.image(number("x").plus(1), 0, 0, 0, 0))
+  expect other.bind_slot(x, :number(1)) == 1
+  expect other.bind_slot(x, :number(2)) == 1
+  expect decode(other.submit()) is [:image(area, _)] and area.x == 3
+
+  var moved = record((edit r) => r.image(number("share"), number("x"), 0, 0, 0))
+  moved.bind_all([("share", :number(0)), ("x", :number(0))])
+  expect moved.bind_slot(x, :number(1)) fails :foreign_slot
 }

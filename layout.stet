@@ -9,6 +9,7 @@ import ./holes { Hole, Kind, Patch, Place }
 import ./name_index { NameIndex, chained, hash_of }
 import ./recorder { Mistake }
 import ./sections { Edge }
+import ./shortcut { Shortcut, no_shortcut }
 
 internal type Layout {
   internal edges: List<Edge>,
@@ -23,6 +24,16 @@ internal type Layout {
 // The values that a parameter accepts, and its holes, whose places are counted from the first one.
 // For a text, the values are lengths.
 internal data Rule { kind: Kind, accepts: Range, holes: List<Hole> }
+
+// Only a number with a single hole has one.
+internal fn Rule.shortcut(self) -> Shortcut {
+  if @kind is not :number or @holes.size > 1 { return no_shortcut }
+  match @holes[0].patch {
+    :linear(linear) => Shortcut.of_linear(linear).within(@accepts)
+    :computed(computation) => computation.shortcut.within(@accepts)
+    :text | :marker(_) => no_shortcut
+  }
+}
 
 data Scope { prefix: Text, place: Place }
 data Entry { stem: Text, place: Place, rule: u32 }

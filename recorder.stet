@@ -160,7 +160,7 @@ pub fn Recorder.nest(edit self, block: Block, prefix: Str = "", renames: [(Str, 
     if new_names.put(index, new_name) is not none { fail :bad_rename(name) }
   }
 
-  @check_room(block.bytes.size)
+  @check_room(block.records().size)
   if block.layout.size() > 0 {
     nest = Nest {
       layout: block.layout,
@@ -172,7 +172,7 @@ pub fn Recorder.nest(edit self, block: Block, prefix: Str = "", renames: [(Str, 
     @mentions.push(Mention { place: @end(), subject: :nest(nest) })
   }
 
-  @bytes.extend(block.bytes)
+  @bytes.extend(block.records())
   @edges.extend(block.layout.edges)
 }
 

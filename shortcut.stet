@@ -9,8 +9,8 @@ internal data Shortcut {
   last: Int = 0,
   factor: Int = 0,
   offset: Int = 0,
-  low: i32 = i32(any_i32.low),
-  high: i32 = i32(any_i32.high),
+  low: Int = any_i32.low,
+  high: Int = any_i32.high,
 }
 
 internal const no_shortcut = Shortcut {}
@@ -21,7 +21,7 @@ internal inline fn Shortcut.has(self, value: Int) -> Bool { @first <= value <= @
 
 // The arithmetic wraps as a Linear's does, and so keeps the 32 bits that the answer is in.
 internal inline fn Shortcut.word_for(self, value: Int) -> u32 {
-  u32.wrap(min(max(i32.wrap((value *% @factor +% @offset) >> 32), @low), @high))
+  u32.wrap(min(max((value *% @factor +% @offset) >> 32, @low), @high))
 }
 
 // Leaves out the values that aren't in a range.
@@ -53,8 +53,8 @@ internal fn Shortcut.of(steps: [Step]) -> Shortcut {
     last: reach,
     factor: (factor * one).ceil_div(divisor),
     offset: (offset * one).ceil_div(divisor) + reach,
-    low: i32(low else any_i32.low),
-    high: i32(high else any_i32.high),
+    low: low else any_i32.low,
+    high: high else any_i32.high,
   }
 }
 
