@@ -139,10 +139,44 @@ pub fn Block.bind(edit self, name: Str, value: Value) -> ignorable Size fails Re
 
 // Binds several values in order, or if one of them is refused, none.
 pub fn Block.bind_all(edit self, values: [(Str, Value)]) -> ignorable Size fails Refusal {
-  for (name, value) in values { _ = @checked_number(@index_of(name), value) }
+  if values.size > small_batch {
+    var lookups = List.filled(values.size, Lookup {})
+    return @bind_batch(values, edit lookups)
+  }
+
+  var lookups = [Lookup {}; small_batch]
+  @bind_batch(values, edit lookups[..values.size])
+}
+
+// A batch of up to this many values needs no allocation.
+const small_batch = 12
+
+data Lookup { hash: u64 = 0, index: u32 = 0 }
+
+// Each pass asks for the memory that the next will need, so that the waits for it overlap.
+fn Block.bind_batch(edit self, values: [(Str, Value)], edit lookups: [Lookup]) -> Size
+    fails Refusal {
+  require lookups.size == values.size
+
+  for at, (name, _) in values {
+    lookups[at].hash = hash_of(name)
+    @layout.prefetch(lookups[at].hash)
+  }
+
+  for at, (name, value) in values {
+    index = @layout.find_hashed(name, lookups[at].hash) else fail :unknown(name)
+    _ = @checked_number(index, value)
+    lookups[at].index = index
+    @bytes.prefetch(@parameters[index].at)
+  }
 
   var rewritten = 0
-  for (name, value) in values { rewritten += @bind(name, value) }
+  for at, (_, value) in values {
+    index = lookups[at].index
+    rewritten += @bind_quickly(index, value)
+      else @patch(index, value.as_number(), value.text_bytes())
+  }
+
   rewritten
 }
 
@@ -209,13 +243,7 @@ fn Block.bind_slowly(edit self, index: Size, value: Value) -> Size fails Refusal
 
 // Returns the value as a number, if it fits every hole.
 inline fn Block.checked_number(self, index: Size, value: Value) -> Int fails Refusal {
-  (kind, number) = match value {
-    :number(number) => (Kind.number, number)
-    :color(color) => (Kind.color, Int(color.rgba))
-    :text(text) => (Kind.text, Int(text.size))
-    :flag(is_set) => (Kind.flag, Int(is_set))
-  }
-
+  (kind, number) = (value.kind(), value.as_number())
   rule = @rule_of(index)
   if kind != rule.kind or not rule.accepts.has(number) { fail @refusal(index, kind) }
   number
@@ -227,6 +255,24 @@ fn Block.refusal(self, index: Size, kind: Kind) -> Refusal {
   rule = @rule_of(index)
   if kind != rule.kind { return :wrong_kind(name, rule.kind) }
   if kind is :text { :too_long(name, rule.accepts.high) } else { :out_of_range(name, rule.accepts) }
+}
+
+inline fn Value.kind(self) -> Kind {
+  match self {
+    :number(_) => :number
+    :color(_) => :color
+    :text(_) => :text
+    :flag(_) => :flag
+  }
+}
+
+inline fn Value.as_number(self) -> Int {
+  match self {
+    :number(number) => number
+    :color(color) => color.rgba
+    :text(text) => text.size
+    :flag(is_set) => Int(is_set)
+  }
 }
 
 inline fn Value.text_bytes(self) -> [u8] {

@@ -60,7 +60,9 @@ internal fn Layout.size(self) -> Size { @origins.size }
 
 internal inline fn Layout.find(self, name: [u8]) -> u32? { @find_hashed(name, hash_of(name)) }
 
-inline fn Layout.find_hashed(self, name: [u8], hash: u64) -> u32? {
+internal inline fn Layout.prefetch(self, hash: u64) { @index.prefetch(hash) }
+
+internal inline fn Layout.find_hashed(self, name: [u8], hash: u64) -> u32? {
   @index.find(hash, index => {
     origin = @origins[index]
     prefix = @scopes[origin.scope].prefix.bytes

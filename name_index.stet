@@ -36,6 +36,8 @@ internal inline fn NameIndex.find(self, hash: u64, is_match: fn(u32) -> Bool) ->
   }
 }
 
+internal inline fn NameIndex.prefetch(self, hash: u64) { @buckets.prefetch(@first_bucket(hash)) }
+
 internal inline fn NameIndex.add(edit self, hash: u64, position: u32) {
   var at = @first_bucket(hash)
   while not @buckets[at].has_room() { at = @next_bucket(at) }
