@@ -2,7 +2,7 @@
 
 import hint
 import ./formula { Range }
-import ./holes { Hole, Kind, Place, text_at, write_text }
+import ./holes { Hole, Kind, text_at, write_text }
 import ./layout { Layout, Preset, Rule, lay_out }
 import ./name_index { hash_of }
 import ./recorder { Mistake, Recorder }
@@ -295,45 +295,47 @@ fn Block.patch(edit self, index: Size, number: Int, text: [u8]) -> Size {
   if @holds(index, number, text) { return 0 }
   edit parameter = @parameters[index]
   rule = @layout.rules[parameter.rule_index()]
-  first = Place { at: parameter.at, region: @layout.place_of(index).region }
+  var has_marker = false
   if rule.kind is :text {
-    for hole in rule.holes { write_text(edit @bytes, first.at + hole.place.at, text) }
+    for hole in rule.holes { write_text(edit @bytes, parameter.at + hole.place.at, text) }
   } else {
-    write_words(edit @bytes, edit @sections, first, rule.holes, number)
+    has_marker = write_words(edit @bytes, parameter.at, rule.holes, number)
   }
 
-  if not parameter.is_bound() {
-    for hole in rule.holes { @sections.fill_hole(first.region + hole.place.region) }
-    parameter.rule = ~parameter.rule
+  if not @sections.is_complete() and (has_marker or not parameter.is_bound()) {
+    first_region = @layout.place_of(index).region
+    for hole in rule.holes {
+      region = first_region + hole.place.region
+      if not parameter.is_bound() { @sections.fill_hole(region) }
+      if hole.patch is :marker(test) { @sections.switch(region, test.passes(number)) }
+    }
   }
 
   parameter.number = number
+  parameter.rule = i32(parameter.rule_index())
   rule.holes.size
 }
 
-fn write_words(
-  edit bytes: [u8],
-  edit sections: Sections,
-  first: Place,
-  holes: [Hole],
-  number: Int,
-) {
-  tested claim same_outside(old bytes, bytes, first.at, holes)
+// Returns whether any of the holes was a section's marker.
+inline fn write_words(edit bytes: [u8], first: u32, holes: [Hole], number: Int) -> Bool {
+  tested claim same_outside(old bytes, bytes, first, holes)
 
+  var has_marker = false
   for hole in holes {
     word = match hole.patch {
       :linear(linear) => linear.word_for(number)
       :computed(computation) => computation.word_for(number)
       :marker(test) => {
-        is_on = test.passes(number)
-        sections.switch(first.region + hole.place.region, is_on)
-        if is_on { Opcode.enter.code() } else { Opcode.skip.code() }
+        has_marker = true
+        if test.passes(number) { Opcode.enter.code() } else { Opcode.skip.code() }
       }
       :text => panic("only a text parameter has text holes")
     }
 
-    bytes.store_le32(first.at + hole.place.at, word)
+    bytes.store_le32(Int(first) + hole.place.at, word)
   }
+
+  has_marker
 }
 
 // Returns the bytes for a renderer, without copying them. There's no other way to get at them.

@@ -46,10 +46,20 @@ internal fn text_at(bytes: [u8], at: u32) -> [u8] {
 }
 
 // Replaces that text. What's left of a longer one is erased, so that it isn't sent with the block.
-internal fn write_text(edit bytes: [u8], at: u32, text: [u8]) {
+internal inline fn write_text(edit bytes: [u8], at: u32, text: [u8]) {
   start = Int(at) + word_size
-  old_size = Int(bytes.load_le32(at))
+  touched = max(Int(bytes.load_le32(at)), text.size)
   bytes.store_le32(at, u32(text.size))
-  bytes[start..start + text.size].copy_from(text)
-  if old_size > text.size { bytes[start + text.size..start + old_size].fill(0) }
+  edit room = bytes[start..start + touched]
+  if 8 <= text.size and room.size <= 32 {
+    // Overlapping words cover any of these sizes, with no branch to mispredict.
+    for word in 1..4 { room.store_le64(min(8 * word, room.size - 8), 0) }
+    for word in 0..4 {
+      offset = min(8 * word, text.size - 8)
+      room.store_le64(offset, text.load_le64(offset))
+    }
+  } else {
+    room[..text.size].copy_from(text)
+    if room.size > text.size { room[text.size..].fill(0) }
+  }
 }

@@ -12,8 +12,7 @@ const top_level: u32 = 0
 // are switched on and have blockers of their own.
 type Section { parent: u32, is_on: Bool = false, blockers: u32 = 0 }
 
-// A section always comes after its parent. A hole can't be emptied again, so once they're all
-// filled, it no longer matters which sections are on, and that isn't kept up to date.
+// A section always comes after its parent.
 internal type Sections { tree: List<Section>, of_region: List<u32>, unfilled_holes: Size = 0 }
 
 // The sections all start switched off.
@@ -34,6 +33,9 @@ internal fn Sections.new(edges: [Edge]) -> Sections {
 
 internal fn Sections.is_blocked(self) -> Bool { @tree[top_level].blockers > 0 }
 
+// A hole can't be emptied again, so once this is true, nothing needs to call `switch`.
+internal inline fn Sections.is_complete(self) -> Bool { @unfilled_holes == 0 }
+
 // Holes are all added before any section is switched on, so there's no change to pass up.
 internal inline fn Sections.add_hole(edit self, region: u32) {
   @unfilled_holes += 1
@@ -47,7 +49,6 @@ internal inline fn Sections.fill_hole(edit self, region: u32) {
 
 // Switches the section that starts where this region ends.
 internal inline fn Sections.switch(edit self, region: u32, is_on: Bool) {
-  if @unfilled_holes == 0 { return }
   edit section = @tree[@of_region[region + 1]]
   if section.is_on == is_on { return }
   section.is_on = is_on
