@@ -167,7 +167,7 @@ fn Layout.merge(edit self, index: u32, place: Place, kind: Kind, accepts: Range,
 data Nesting {
   shared: Map<u64, Shared> = Map(),  // By the hash of the layout's names.
   new_indexes: List<u32> = [],       // Where the latest nest's parameters went.
-  name: List<u8> = [],
+  names: List<u8> = [],              // Its parameters' new names, end to end.
 }
 
 data Shared { layout: Frozen<Layout>, first_entry: u32 }
@@ -178,21 +178,26 @@ fn Layout.add_nest(edit self, nest: Nest, place: Place, edit nesting: Nesting) f
   scope = u32(@scopes.size)
   @scopes.push(Scope { prefix: nest.prefix, place })
 
-  edit name = nesting.name
-  name.clear()
-  name.extend(nest.prefix)
+  // The names are all spelled first, because hashing bytes that were only just written is slow.
+  edit names = nesting.names
+  names.clear()
+  for entry in @entries[first_entry..][..inner.size()] {
+    names.extend(nest.prefix)
+    names.extend(entry.stem)
+  }
+
   nesting.new_indexes.clear()
-  var renames = nest.renames[..]
+  var renames = nest.renames[..], start = 0
   for inner_index in 0..u32(inner.size()) {
+    entry = first_entry + inner_index
+    name = names[start..][..nest.prefix.size + @entries[entry].stem.size]
+    start += name.size
     if renames.first() is some((renamed, new_name)) and renamed == inner_index {
       nesting.new_indexes.push(@add_from(inner, inner_index, new_name, place))
       renames = renames[1..]
       continue
     }
 
-    entry = first_entry + inner_index
-    name.truncate(nest.prefix.size)
-    name.extend(@entries[entry].stem)
     hash = hash_of(name)
     nesting.new_indexes.push(
       if @find_hashed(name, hash) is some(index) {
