@@ -39,7 +39,7 @@ Unfilled is Shown {
   fn text(self) -> Text { "no value has been bound for {@names.join(", ")}" }
 }
 
-// `bind_quickly` needs one word, and this keeps the records aligned.
+// `patch_by_shortcut` needs one word, and this keeps the records aligned.
 const spare_size = alignment
 
 pub type Block {
@@ -92,12 +92,17 @@ internal fn Block.new(take recording: Recorder) -> Block fails Mistake {
 
 fn Block.carry_over(edit self, preset: Preset) fails Mistake {
   Preset { index, number, text } = preset
-  is_free = not @parameters[index].is_bound() or @holds(index, number, text)
-  if not (is_free and @rule_of(index).accepts.has(number)) {
-    fail :clashing_value(@layout.name_of(index))
+  kind = @rule_of(index).kind
+  was_bound = @parameters[index].is_bound()
+  rewritten = if kind is :text {
+    @patch_text(index, text)
+  } else {
+    @patch_words(index, kind, number)
   }
 
-  _ = @patch(index, number, text)
+  if rewritten is none or (was_bound and rewritten != 0) {
+    fail :clashing_value(@layout.name_of(index))
+  }
 }
 
 // Returns the values that come along when the block is nested.
@@ -131,7 +136,8 @@ pub fn Block.bind(edit self, name: Str, value: Value) -> ignorable Size fails Re
   tested claim if (old @layout).find(name) is some(index)
       and value is :number(number)
       and succeeds {
-    if (old self).holds(index, number, []) { result == 0 and identical(self, old self) }
+    before = (old @parameters)[index]
+    if before.is_bound() and before.number == number { result == 0 and identical(self, old self) }
   }
 
   @bind_at(@index_of(name), value)
@@ -165,18 +171,16 @@ fn Block.bind_batch(edit self, values: [(Str, Value)], edit lookups: [Lookup]) -
 
   for at, (name, value) in values {
     index = @layout.find_hashed(name, lookups[at].hash) else fail :unknown(name)
-    _ = @checked_number(index, value)
+    if not @rule_of(index).allows(value.kind(), value.as_number()) {
+      fail @refusal(index, value.kind())
+    }
+
     lookups[at].index = index
     @bytes.prefetch(@parameters[index].at)
   }
 
   var rewritten = 0
-  for at, (_, value) in values {
-    index = lookups[at].index
-    rewritten += @bind_quickly(index, value)
-      else @patch(index, value.as_number(), value.text_bytes())
-  }
-
+  for at, (_, value) in values { rewritten += @bind_at(lookups[at].index, value) }
   rewritten
 }
 
@@ -193,21 +197,16 @@ pub inline fn Block.bind_slot(edit self, slot: Slot, value: Value) -> ignorable 
     only_patched(old self, self, slot.index)
   }
 
-  if slot.names_hash == @names_hash and @bind_quickly(slot.index, value) is some(rewritten) {
-    return rewritten
+  if slot.names_hash != @names_hash {
+    hint.cold_path()
+    if not @has_name_of(slot) { fail :foreign_slot }
   }
 
-  hint.cold_path()
-  @bind_slot_slowly(slot, value)
-}
-
-fn Block.bind_slot_slowly(edit self, slot: Slot, value: Value) -> Size fails Refusal {
-  hint.no_inline()
-  if slot.names_hash != @names_hash and not @has_name_of(slot) { fail :foreign_slot }
-  @patch(slot.index, @checked_number(slot.index, value), value.text_bytes())
+  @bind_at(slot.index, value)
 }
 
 fn Block.has_name_of(self, slot: Slot) -> Bool {
+  hint.no_inline()
   slot.index < @parameters.size and hash_of(@layout.name_of(slot.index)) == slot.name_hash
 }
 
@@ -216,37 +215,13 @@ fn Block.index_of(self, name: Str) -> Size fails Refusal {
 }
 
 inline fn Block.bind_at(edit self, index: Size, value: Value) -> Size fails Refusal {
-  @bind_quickly(index, value) else @bind_slowly(index, value)
-}
+  rewritten = match value {
+    :number(number) => @patch_by_shortcut(index, number) else @patch_words(index, :number, number)
+    :color(_) | :flag(_) => @patch_words(index, value.kind(), value.as_number())
+    :text(text) => @patch_text(index, text)
+  }
 
-// Binds a number that has one hole and a value already, if its shortcut covers the new one.
-inline fn Block.bind_quickly(edit self, index: Size, value: Value) -> Size? {
-  :number(number) = value else return none
-  edit parameter = try @parameters.get(index)
-  shortcut = try @shortcuts.get(parameter.rule)
-  if not shortcut.has(number) { return none }
-
-  // Whether a value has changed is often too hard to predict for a branch. So if it hasn't, its
-  // hole is left alone by writing a zero to the spare bytes instead, which are always zeros.
-  changes = u32(Int(number != parameter.number))
-  at = Int(parameter.at * changes)
-  if at + word_size > @bytes.size { panic("a hole is inside its block") }
-  @bytes.store_le32(at, shortcut.word_for(number) * changes)
-  parameter.number = number
-  changes
-}
-
-fn Block.bind_slowly(edit self, index: Size, value: Value) -> Size fails Refusal {
-  hint.no_inline()
-  @patch(index, @checked_number(index, value), value.text_bytes())
-}
-
-// Returns the value as a number, if it fits every hole.
-inline fn Block.checked_number(self, index: Size, value: Value) -> Int fails Refusal {
-  (kind, number) = (value.kind(), value.as_number())
-  rule = @rule_of(index)
-  if kind != rule.kind or not rule.accepts.has(number) { fail @refusal(index, kind) }
-  number
+  rewritten else fail @refusal(index, value.kind())
 }
 
 // Says why a value of this kind didn't fit.
@@ -275,45 +250,87 @@ inline fn Value.as_number(self) -> Int {
   }
 }
 
-inline fn Value.text_bytes(self) -> [u8] {
-  if self is :text(text) { text } else { [] }
+// The three ways to patch each return how many holes they rewrote, or none if they can't take the
+// value, and then they change nothing.
+
+// This one is for a number that has one hole and a value already.
+inline fn Block.patch_by_shortcut(edit self, index: Size, number: Int) -> Size? {
+  edit parameter = @parameters[index]
+  shortcut = try @shortcuts.get(parameter.rule)
+  if not shortcut.has(number) { return none }
+
+  // Whether a value has changed is often too hard to predict for a branch. So if it hasn't, its
+  // hole is left alone by writing a zero to the spare bytes instead, which are always zeros.
+  changes = u32(Int(number != parameter.number))
+  at = Int(parameter.at * changes)
+  if at + word_size > @bytes.size { panic("a hole is inside its block") }
+  @bytes.store_le32(at, shortcut.word_for(number) * changes)
+  parameter.number = number
+  changes
+}
+
+fn Block.patch_words(edit self, index: Size, kind: Kind, number: Int) -> Size? {
+  claim never allocates
+  tested claim only_patched(old self, self, index)
+  tested claim if result is none {
+    identical(self, old self)
+  } else {
+    @parameters[index].number == number
+  }
+
+  edit parameter = @parameters[index]
+  rule = @layout.rules[parameter.rule_index()]
+  if not rule.allows(kind, number) { return none }
+  if parameter.is_bound() and parameter.number == number { return 0 }
+
+  parameter.number = number
+  has_marker = write_words(edit @bytes, parameter.at, rule.holes, number)
+  count = rule.holes.size
+  if not parameter.is_bound() or (has_marker and not @sections.is_complete()) {
+    @update_sections(index)
+  }
+
+  count
 }
 
 // A text is only kept in its holes, so that binding one doesn't allocate.
-inline fn Block.holds(self, index: Size, number: Int, text: [u8]) -> Bool {
-  parameter = @parameters[index]
-  parameter.is_bound()
-    and parameter.number == number
-    and (@rule_of(index).kind is not :text or text_at(@bytes, parameter.at) == text)
-}
-
-fn Block.patch(edit self, index: Size, number: Int, text: [u8]) -> Size {
+fn Block.patch_text(edit self, index: Size, text: [u8]) -> Size? {
   claim never allocates
   tested claim only_patched(old self, self, index)
-  tested claim @parameters[index].number == number
+  tested claim if result is none {
+    identical(self, old self)
+  } else {
+    @parameters[index].number == text.size
+  }
 
-  if @holds(index, number, text) { return 0 }
   edit parameter = @parameters[index]
   rule = @layout.rules[parameter.rule_index()]
-  var has_marker = false
-  if rule.kind is :text {
-    for hole in rule.holes { write_text(edit @bytes, parameter.at + hole.place.at, text) }
-  } else {
-    has_marker = write_words(edit @bytes, parameter.at, rule.holes, number)
+  if not rule.allows(:text, text.size) { return none }
+  if parameter.is_bound()
+      and parameter.number == text.size
+      and text_at(@bytes, parameter.at) == text {
+    return 0
   }
 
-  if not @sections.is_complete() and (has_marker or not parameter.is_bound()) {
-    first_region = @layout.place_of(index).region
-    for hole in rule.holes {
-      region = first_region + hole.place.region
-      if not parameter.is_bound() { @sections.fill_hole(region) }
-      if hole.patch is :marker(test) { @sections.switch(region, test.passes(number)) }
-    }
+  parameter.number = text.size
+  for hole in rule.holes { write_text(edit @bytes, parameter.at + hole.place.at, text) }
+  count = rule.holes.size
+  if not parameter.is_bound() { @update_sections(index) }
+  count
+}
+
+// Tells the sections about a parameter's new value, and marks it as bound.
+fn Block.update_sections(edit self, index: Size) {
+  hint.no_inline()
+  edit parameter = @parameters[index]
+  first_region = @layout.place_of(index).region
+  for hole in @layout.rules[parameter.rule_index()].holes {
+    region = first_region + hole.place.region
+    if not parameter.is_bound() { @sections.fill_hole(region) }
+    if hole.patch is :marker(test) { @sections.switch(region, test.passes(parameter.number)) }
   }
 
-  parameter.number = number
   parameter.rule = i32(parameter.rule_index())
-  rule.holes.size
 }
 
 // Returns whether any of the holes was a section's marker.

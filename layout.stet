@@ -25,6 +25,10 @@ internal type Layout {
 // For a text, the values are lengths.
 internal data Rule { kind: Kind, accepts: Range, holes: List<Hole> }
 
+internal inline fn Rule.allows(self, kind: Kind, number: Int) -> Bool {
+  kind == @kind and @accepts.has(number)
+}
+
 // Only a number with a single hole has one.
 internal fn Rule.shortcut(self) -> Shortcut {
   if @kind is not :number or @holes.size > 1 { return no_shortcut }
