@@ -227,8 +227,8 @@ fn read_any_text(bytes: [u8], at: Size, length: Size) -> Str? {
   hint.no_inline()
 
   // `utf8` checks 35 bytes as one vector, and fewer by a slower loop. The three before the text are
-  // the top of its length, which are zeros.
-  if length <= 32 and at + 32 <= bytes.size and bytes[at - 3..at + 32].utf8() is some(window) {
+  // the top of its length, which are zeros. For a character or two, the loop is quicker.
+  if 4 < length <= 32 and at + 32 <= bytes.size and bytes[at - 3..at + 32].utf8() is some(window) {
     return window.slice(3, 3 + length)
   }
 
