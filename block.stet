@@ -1,6 +1,5 @@
 // A finished recording, whose holes are patched in place.
 
-import hint
 import ./formula { Range }
 import ./holes { Hole, Kind, text_at, write_text }
 import ./layout { Layout, Preset, Rule, lay_out }
@@ -44,7 +43,7 @@ const spare_size = alignment
 
 pub type Block {
   bytes: List<u8>,  // The records come after a few spare bytes.
-  internal layout: Frozen<Layout>,
+  internal readonly layout: Frozen<Layout>,
   parameters: List<Parameter>,
   shortcuts: List<Shortcut>,  // There's one for each rule.
   names_hash: u64,            // This is the layout's, kept where it's quicker to reach.
@@ -127,17 +126,19 @@ pub fn Block.has(self, name: Str) -> Bool { @layout.find(name) is not none }
 // Gives a parameter a value, and returns how many holes were rewritten. That's none of them if it
 // had that value already. A value that's refused changes nothing.
 pub fn Block.bind(edit self, name: Str, value: Value) -> ignorable Size fails Refusal {
-  tested claim if fails { identical(self, old self) }
-  tested claim if succeeds {
-    (old @layout).find(name) is some(index) and only_patched(old self, self, index)
+  claim if fails { identical(self, old self) }
+  claim if succeeds {
+    (old @layout).find(name) is some(index) and kept_others(old self, self, index)
+  }
+
+  claim if (old self).is_sound() and (old @layout).find(name) is some(index) {
+    wrote_only_holes(old self, self, index)
   }
 
   // Binding the number that a parameter already has is free.
-  tested claim if (old @layout).find(name) is some(index)
-      and value is :number(number)
-      and succeeds {
-    before = (old @parameters)[index]
-    if before.is_bound() and before.number == number { result == 0 and identical(self, old self) }
+  claim if succeeds and (old self).has_number(name, value) { result == 0 }
+  claim if (old self).is_sound() and (old self).has_number(name, value) {
+    identical(self, old self)
   }
 
   @bind_at(@index_of(name), value)
@@ -191,26 +192,20 @@ pub fn Block.slot(self, name: Str) -> Slot fails Refusal {
 
 // Does what `bind` does, without looking up a name.
 pub inline fn Block.bind_slot(edit self, slot: Slot, value: Value) -> ignorable Size fails Refusal {
-  tested claim if fails {
-    identical(self, old self)
-  } else {
-    only_patched(old self, self, slot.index)
-  }
+  claim if fails { identical(self, old self) } else { kept_others(old self, self, slot.index) }
+  claim if (old self).is_sound() and succeeds { wrote_only_holes(old self, self, slot.index) }
 
-  if slot.names_hash != @names_hash {
-    hint.cold_path()
-    if not @has_name_of(slot) { fail :foreign_slot }
-  }
-
+  if slot.names_hash != @names_hash and not @has_name_of(slot) { fail :foreign_slot }
   @bind_at(slot.index, value)
 }
 
 fn Block.has_name_of(self, slot: Slot) -> Bool {
-  hint.no_inline()
   slot.index < @parameters.size and hash_of(@layout.name_of(slot.index)) == slot.name_hash
 }
 
 fn Block.index_of(self, name: Str) -> Size fails Refusal {
+  claim if succeeds { @layout.find(name) is some(index) and index == result }
+
   @layout.find(name) else fail :unknown(name)
 }
 
@@ -255,6 +250,8 @@ inline fn Value.as_number(self) -> Int {
 
 // This one is for a number that has one hole and a value already.
 inline fn Block.patch_by_shortcut(edit self, index: Size, number: Int) -> Size? {
+  claim if (old self).is_sound() { wrote_only_holes(old self, self, index) }
+
   edit parameter = @parameters[index]
   shortcut = try @shortcuts.get(parameter.rule)
   if not shortcut.has(number) { return none }
@@ -271,12 +268,8 @@ inline fn Block.patch_by_shortcut(edit self, index: Size, number: Int) -> Size? 
 
 fn Block.patch_words(edit self, index: Size, kind: Kind, number: Int) -> Size? {
   claim never allocates
-  tested claim only_patched(old self, self, index)
-  tested claim if result is none {
-    identical(self, old self)
-  } else {
-    @parameters[index].number == number
-  }
+  claim kept_others(old self, self, index) and wrote_only_holes(old self, self, index)
+  claim if result is none { identical(self, old self) } else { @parameters[index].number == number }
 
   edit parameter = @parameters[index]
   rule = @layout.rules[parameter.rule_index()]
@@ -296,8 +289,8 @@ fn Block.patch_words(edit self, index: Size, kind: Kind, number: Int) -> Size? {
 // A text is only kept in its holes, so that binding one doesn't allocate.
 fn Block.patch_text(edit self, index: Size, text: [u8]) -> Size? {
   claim never allocates
-  tested claim only_patched(old self, self, index)
-  tested claim if result is none {
+  claim kept_others(old self, self, index)
+  claim if result is none {
     identical(self, old self)
   } else {
     @parameters[index].number == text.size
@@ -321,7 +314,6 @@ fn Block.patch_text(edit self, index: Size, text: [u8]) -> Size? {
 
 // Tells the sections about a parameter's new value, and marks it as bound.
 fn Block.update_sections(edit self, index: Size) {
-  hint.no_inline()
   edit parameter = @parameters[index]
   first_region = @layout.place_of(index).region
   for hole in @layout.rules[parameter.rule_index()].holes {
@@ -335,7 +327,7 @@ fn Block.update_sections(edit self, index: Size) {
 
 // Returns whether any of the holes was a section's marker.
 inline fn write_words(edit bytes: [u8], first: u32, holes: [Hole], number: Int) -> Bool {
-  tested claim same_outside(old bytes, bytes, first, holes)
+  claim same_outside(old bytes, bytes, first, holes)
 
   var has_marker = false
   for hole in holes {
@@ -380,23 +372,41 @@ pub fn Block.unfilled(self) -> List<Text> {
 
 // The claims above are written in terms of these definitions.
 
-// Whether the block kept its size and its other parameters, and, unless this parameter is a text,
-// every byte outside its holes.
-spec fn only_patched(before: Block, after: Block, index: Int) -> Bool {
+// Whether the spare word is zero, and only a rule with a single hole has a shortcut that covers
+// any values. Every block is sound, but that's only tested.
+internal fn Block.is_sound(self) -> Bool {
+  @bytes.le32(0) == 0
+    and @shortcuts.size == @layout.rules.size
+    and every index in 0..@shortcuts.size {
+      @shortcuts[index].first > @shortcuts[index].last
+        or (@layout.rules[index].holes is [hole] and hole.place.at == 0)
+    }
+}
+
+spec fn Block.has_number(self, name: Str, value: Value) -> Bool {
+  @layout.find(name) is some(index)
+    and index < @parameters.size
+    and value is :number(number)
+    and @parameters[index].is_bound()
+    and @parameters[index].number == number
+}
+
+// Whether the block kept its size, its layout and its other parameters.
+spec fn kept_others(before: Block, after: Block, index: Int) -> Bool {
   0 <= index < before.parameters.size
     and after.parameters.size == before.parameters.size
     and after.bytes.size == before.bytes.size
+    and identical(after.layout, before.layout)
     and (every other, parameter in before.parameters {
       other == index or identical(after.parameters[other], parameter)
     })
-    and identical(after.layout, before.layout)
-    and (before.rule_of(index).kind is :text
-      or same_outside(
-        before.bytes,
-        after.bytes,
-        before.parameters[index].at,
-        before.rule_of(index).holes,
-      ))
+}
+
+// Whether the block kept every byte outside this parameter's holes, unless that's a text.
+spec fn wrote_only_holes(before: Block, after: Block, index: Int) -> Bool {
+  rule = before.rule_of(index)
+  rule.kind is :text
+    or same_outside(before.bytes, after.bytes, before.parameters[index].at, rule.holes)
 }
 
 spec fn same_outside(before: [u8], after: [u8], first: Int, holes: [Hole]) -> Bool {

@@ -18,8 +18,6 @@
 
 must not panic
 
-import hint
-
 internal const alignment = 8
 internal const header_size = 8
 internal const word_size = 4
@@ -116,7 +114,7 @@ pub Reader is Iterator {
   inline fn next(edit self) -> Command? fails Damaged {
     claim never allocates
     claim terminates
-    tested claim if succeeds and result is not none { @at > old @at }
+    claim if succeeds and result is not none { @at > old @at }
 
     bytes = @bytes
     while @at <= bytes.size - header_size {
@@ -217,14 +215,11 @@ inline fn read_text(bytes: [u8], at: Size, length: Size) -> Str? {
     if window is some(ascii) { return ascii[..length].as_str() }
   }
 
-  hint.cold_path()
   read_any_text(bytes, at, length)
 }
 
 fn read_any_text(bytes: [u8], at: Size, length: Size) -> Str? {
   require text_start <= at, at + length <= bytes.size
-
-  hint.no_inline()
 
   // `utf8` checks 35 bytes as one vector, and fewer by a slower loop. The three before the text are
   // the top of its length, which are zeros. For a character or two, the loop is quicker.
