@@ -90,3 +90,32 @@ test "a rename that's misspelled, repeated or of the wrong kind is refused" {
   ])) fails Mistake.bad_rename("name")
   expect record((edit r) => r.nest(row(), "", [("name", "size")])) fails Mistake.mixed_kinds("size")
 }
+
+test "blocks with the same names keep their own formulas" {
+  var board = record((edit r) => {
+    for factor in [1, 2, 1] {
+      r.nest(record((edit s) => s.image(0, 0, 0, 0, number("id").times(factor))), "{factor}.")
+    }
+  })
+
+  board.bind_all([("1.id", :number(5)), ("2.id", :number(5))])
+  expect decode(board.submit()) is [:image(_, 5), :image(_, 10), :image(_, 5)]
+}
+
+// With this many, some have the same tag in the same bucket of the index.
+test "names that differ only in their prefix, or only after it, are told apart" {
+  var board = record((edit r) => {
+    for n in 1000..2000 {
+      r.nest(record((edit s) => s.image(0, 0, 0, 0, number("id"))), "{n}.")
+      r.image(0, 0, 0, 0, number("id.{n}"))
+    }
+  })
+
+  for n in 1000..2000 {
+    expect board.bind_all([("{n}.id", :number(n)), ("id.{n}", :number(n))]) == 2
+    expect not board.has("{n + 1000}.id") and not board.has("id.{n + 1000}")
+  }
+
+  ids = decode(board.submit()).map(command => if command is :image(_, id) { Int(id) } else { 0 })
+  expect ids == List.filled_by(2000, at => 1000 + at / 2)
+}
