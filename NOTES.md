@@ -24,5 +24,5 @@
 - A nested block's value fills the other holes of that name too. The recording is refused if it doesn't fit them, or if another nested block brings a different one.
 - If `bind_all` names a parameter twice, the last value wins.
 - When a text gets shorter, the rest of the old one is erased from the block.
-- A slot is refused by another block, unless that has the same name in the same position.
+- A slot is refused by another block, unless that has the same name in the same position. That's judged by 64-bit hashes of the names.
 - A negative width, height or size is passed to the renderer as it is.

@@ -61,24 +61,36 @@ A `Recorder` has the commands `rect`, `image`, `text` and `digits`. `offset`, `c
 The bytes are records aligned to 8, described at the top of wire.stet. A block must be smaller than 4 GiB. There's no checksum, so damage that leaves valid records isn't noticed.
 
 ## Speed
-bench/main.stet times a leaderboard with four records in each row. These are from one core of a shared x86-64 machine.
+These are from one core of a shared x86-64 machine.
+
+bench/election.stet is the load that the package is tuned for: a block of 396 KB and 9,754 parameters, with 26 pages of 25 rows. Recording it and filling it by name takes 0.55 ms. A frame takes 1.3 µs, to bind 101 numbers by slot and a batch of seven values by name, and to replay 480 commands, which is most of that time. The whole program needs 2 MB.
+
+Three things make a block cheaper:
+- A number with just one hole binds fastest, in about 3 ns by slot. So place a row with one `offset`, and not by giving each command the same `y`.
+- A formula without `modulo`, and without `times` after `over`, usually takes one multiplication.
+- Copies of a nested block share their names and holes, and need about 32 bytes for each parameter.
+
+bench/main.stet times a leaderboard with four records in each row, whose position has four holes.
 
 | | 20 rows (3 KB) | 100,000 rows (16 MB) |
 |-|-:|-:|
-| Record and nest it, once | 30 µs | 0.5 s |
-| Bind one row's position, by slot | 13 ns | 13 ns |
-| The same, by name | 27 ns | 27 ns |
-| Switch a section and submit | 15 ns | 15 ns |
-| Bind one width that every row shares | 35 ns | 0.6 ms |
-| Bind every row's position | 0.3 µs | 8 ms |
-| Record it afresh with fixed values, to compare | 1.5 µs | 10 ms |
-| Replay it | 0.4 µs | 2.5 ms |
+| Record and nest it, once | 10 µs | 0.1 s |
+| Bind one row's position, by slot | 9 ns | 9 ns |
+| The same, by name | 20 ns | 20 ns |
+| Switch a section and submit | 7 ns | 7 ns |
+| Bind one width that every row shares | 22 ns | 0.13 ms |
+| Bind every row's position | 0.2 µs | 1 ms |
+| Record it afresh with fixed values, to compare | 1.1 µs | 4 ms |
+| Replay it | 0.1 µs | 0.5 ms |
+
+Names are looked up by a hash with fixed keys, so someone who can choose a block's parameter names can make it slow.
 
 ## What's proved
 - No bytes can make the reader panic or loop forever, and `replay` doesn't allocate.
 - A value that `bind` or `bind_slot` refuses changes nothing.
-- Those two leave the block's size, and what it has noted about other parameters, as they were. For a number, a color or a flag, they change no byte outside the holes listed for that parameter. Listing the right holes, and keeping a text inside its own, are only tested.
-- Calling `bind` with the number that a parameter already has changes nothing.
+- Those two leave the block's size, its names and holes, and its other parameters' numbers and lengths as they were.
+- Calling `bind` with the number that a parameter already has reports no holes rewritten.
+- In a sound block, that call changes nothing at all, and binding a number, a color or a flag changes no byte outside the holes listed for that parameter. A block is sound if its spare word is zero, and only parameters with a single hole have shortcuts (`is_sound` in block.stet). That every block is sound is only tested, and so are listing the right holes and keeping a text inside its own.
 - The range worked out for a formula has exactly the values for which no step overflows and the answer fits. That every usable formula gets a range, and that a block enforces them all, is only tested.
 
 ## What's only tested
@@ -87,4 +99,6 @@ tests/model.tests builds random scenes with nested blocks and sections, and comp
 - submitting fails exactly when a hole that would be drawn is unfilled;
 - a value is refused exactly when it doesn't fit, and a binding reports rewriting just its parameter's holes, or none if the value is the same.
 
-The format, `bind_all`, slots and clashes between nested blocks are tested on examples. Inside the recorder and the patcher, indexes and sums are checked at run time. So are a divisor, which must be positive, the order of `clamp`'s limits and `rgb`'s range, where a mistake is a panic.
+patchblock.tests does the same with a second plain version, and compares every byte, every refusal, and which mistake a recording fails with. It covers `bind_all`, slots, long names, large numbers and clashes between nested blocks. wire.tests compares the reader with a plain one on damaged bytes, and shortcut.tests compares the one-multiplication formulas with their steps.
+
+The format, and slots that are used on another block, are tested on examples. Inside the recorder and the patcher, indexes and sums are checked at run time. So are a divisor, which must be positive, the order of `clamp`'s limits and `rgb`'s range, where a mistake is a panic.

@@ -1,8 +1,9 @@
 // What binding never changes about a block: its parameters' names, and where their holes are.
 //
 // A parameter is an entry in a scope. Each nested copy of a block gets a scope, which is a prefix
-// and a place, and all the copies share one set of entries and rules. The parameters that can't
-// share, because they weren't nested, were renamed or have holes in several places, are in scope 0.
+// and a place, and all the copies share one set of entries and rules. A parameter that can't share,
+// because it wasn't nested, was renamed or was mentioned again, is in scope 0, where each has an
+// entry and a rule of its own.
 
 import ./formula { Range }
 import ./holes { Hole, Kind, Patch, Place }
