@@ -4,12 +4,14 @@
 
 import random { Rng }
 import ./formula { Step, accepted_range, any_i32, any_int, evaluate }
+import ./operands { ColorOperand, Field, NumberOperand }
 
 type Setting = number(Int) | color(u32) | text(Text) | flag(Bool)
-type Shape = image(List<Step>) | rect | label(Size) | flagged(Bool) | ranged(List<Step>, Int) | end
+type Check = is_set | at_least(Int) | at_most(Int) | exactly(Int)
+type Shape = word(List<Step>) | label(Size) | marker(List<Step>, Check, Bool)
 
-// Each item but an `end` has one hole. The last three shapes start and end sections.
-data Item { name: Text, shape: Shape }
+// A marker starts a section, which lasts until its `end`. Its Bool is false if it's negated.
+type Item = words(List<Int>) | hole(Text, Shape) | end
 data Parameter { kind: Kind, accepts: Range, value: Setting? = none }
 data Plain { items: List<Item> = [], parameters: Map<Text, Parameter> = Map() }
 data Draft { items: List<Item> = [], mentions: List<(Text, Parameter)> = [] }
@@ -65,42 +67,51 @@ fn Plain.bind_all(edit self, settings: [(Text, Setting)]) -> Int fails Refusal {
   for (name, setting) in settings {
     if @parameters[name].value == setting { continue }
     @parameters[name].value = setting
-    rewritten += @items.count(item => item.name == name and item.shape is not :end)
+    rewritten += @items.count(item => item is :hole(used, _) and used == name)
   }
 
   rewritten
+}
+
+fn Check.passes(self, number: Int) -> Bool {
+  match self {
+    :is_set => number == 1
+    :at_least(low) => number >= low
+    :at_most(high) => number <= high
+    :exactly(wanted) => number == wanted
+  }
 }
 
 // Returns the bytes, and the names that are missing from what would be drawn.
 fn Plain.write(self) -> (List<u8>, List<Text>) {
   var bytes = List<u8>(), missing = Set<Text>(), open = List<(Int, Bool)>()
   for item in @items {
-    if item.shape is :end {
-      (start, _) = open.pop() else panic("sections are balanced")
-      bytes.store_le32(start + 4, u32(bytes.size - start))
-      continue
-    }
-
-    value = @parameters[item.name].value
-    if value is none and open.all(((_, is_on)) => is_on) { missing.add(item.name) }
-    number = value.map(setting => setting.measure().1)
-    words: List<Int> = match item.shape {
-      :image(steps) => [2, 32, 1, 2, 3, 4, number.map(n => evaluate(steps, n)) else 0, 0]
-      :rect => [1, 32, 1, 2, 3, 4, number else 0, 0]
-      :label(room) => [3, 32 + room.round_up(8), 1, 2, 3, 4, 0, number else 0]
-      :flagged(wanted) => [if number == Int(wanted) { 8 } else { 9 }, 0]
-      :ranged(steps, low) => [
-        if number is some(n) and evaluate(steps, n) >= low { 8 } else { 9 },
-        0,
-      ]
-      :end => panic("this was handled")
-    }
-
     start = bytes.size
-    if words[0] >= 8 { open.push((start, words[0] == 8)) }
-    bytes.put_le32s(words, word => u32.wrap(word))
-    if value is some(:text(text)) { bytes.extend(text) }
-    bytes.grow_to(start + words[1], 0)
+    match item {
+      :words(words) => bytes.put_le32s(words, word => u32.wrap(word))
+      :end => {
+        (marker, _) = open.pop() else panic("sections are balanced")
+        bytes.store_le32(marker + 4, u32(start - marker))
+      }
+      :hole(name, shape) => {
+        value = @parameters[name].value
+        if value is none and open.all(((_, is_on)) => is_on) { missing.add(name) }
+        number = value.map(setting => setting.measure().1)
+        match shape {
+          :word(steps) => bytes.put_le32(u32.wrap(number.map(n => evaluate(steps, n)) else 0))
+          :label(room) => {
+            bytes.put_le32(u32(number else 0))
+            if value is some(:text(text)) { bytes.extend(text) }
+            bytes.grow_to(start + 4 + room.round_up(8), 0)
+          }
+          :marker(steps, check, wanted) => {
+            is_on = number is some(n) and check.passes(evaluate(steps, n)) == wanted
+            open.push((start, is_on))
+            bytes.put_le64(if is_on { 8 } else { 9 })
+          }
+        }
+      }
+    }
   }
 
   (bytes, @parameters.keys().filter(name => missing.has(name)))
@@ -158,44 +169,134 @@ fn formula_of(name: Str, steps: [Step]) -> Formula {
 }
 
 fn Draft.add(edit self, name: Str, shape: Shape, kind: Kind, accepts: Range) {
-  @items.push(Item { name, shape })
+  @items.push(:hole(name, shape))
   @mentions.push((name, Parameter { kind, accepts }))
+}
+
+fn Draft.add_words(edit self, words: [Int]) { @items.push(:words(words)) }
+
+// This lets one call give any of a command's fields a hole.
+type Operand = fixed(Int) | formula(Formula) | color(ColorHole)
+
+fn Operand.as_field(self) -> Field {
+  match self {
+    :fixed(number) => :fixed(number)
+    :formula(formula) => :number(formula.name, formula.steps)
+    :color(hole) => :color(hole.name)
+  }
+}
+
+Operand is NumberOperand {
+  fn field(self) -> Field { @as_field() }
+}
+
+Operand is ColorOperand {
+  fn field(self) -> Field { @as_field() }
+}
+
+// Adds a field for each letter: n for a number, or c for a color.
+fn Draft.add_fields(edit self, edit rng: Rng, kinds: Str) -> List<Operand> {
+  kinds.bytes.map(letter => {
+    kind: Kind = if letter == 'c' { :color } else { :number }
+    name = random_name(edit rng, kind)
+    steps = random_steps(edit rng)
+    is_hole = rng.below(3) == 0
+    if is_hole and kind is :color {
+      @add(name, :word([]), kind, any_int)
+      Operand.color(color(name))
+    } else if is_hole and accepted_range(steps, any_i32) is some(accepts) {
+      @add(name, :word(steps), kind, accepts)
+      :formula(formula_of(name, steps))
+    } else {
+      fixed = rng.below(2000) - 1000
+      @add_words([fixed])
+      :fixed(fixed)
+    }
+  })
+}
+
+fn draw_command(edit rng: Rng, edit r: Recorder, edit draft: Draft) fails Mistake {
+  align = rng.below(3)
+  match rng.below(5) {
+    0 => {
+      draft.add_words([1, 32])
+      f = draft.add_fields(edit rng, "nnnnc")
+      draft.add_words([0])
+      r.rect(f[0], f[1], f[2], f[3], f[4])
+    }
+    1 => {
+      draft.add_words([2, 32])
+      f = draft.add_fields(edit rng, "nnnnn")
+      draft.add_words([0])
+      r.image(f[0], f[1], f[2], f[3], f[4])
+    }
+    2 => {
+      draft.add_words([4, 40])
+      f = draft.add_fields(edit rng, "nnnc")
+      draft.add_words([align])
+      value = draft.add_fields(edit rng, "n")
+      draft.add_words([3, 0])
+      r.digits(f[0], f[1], f[2], f[3], value[0], Align.all[align], 3)
+    }
+    else => {
+      name = random_name(edit rng, :text)
+      room = [0, 5, 8, 20, 32, 32, 70][rng.below(7)]
+      draft.add_words([3, 32 + room.round_up(8)])
+      f = draft.add_fields(edit rng, "nnnc")
+      draft.add_words([align])
+      draft.add(name, :label(room), :text, Range { low: 0, high: room })
+      r.text(f[0], f[1], f[2], f[3], text(name, room), Align.all[align])
+    }
+  }
+}
+
+// Starts a section, unless its formula could never be worked out.
+fn Draft.add_marker(edit self, edit rng: Rng) -> Condition? {
+  limit = rng.below(3)
+  check = [Check.at_least(limit), :at_most(limit), :exactly(limit)].get(rng.below(6)) else :is_set
+  kind: Kind = if check is :is_set { :flag } else { :number }
+  name = random_name(edit rng, kind)
+  steps = if kind is :flag { [] } else { random_steps(edit rng) }
+  wanted = rng.below(3) > 0
+  @add(name, :marker(steps, check, wanted), kind, try accepted_range(steps, any_int))
+  condition = match check {
+    :is_set => flag(name)
+    :at_least(low) => formula_of(name, steps).is_at_least(low)
+    :at_most(high) => formula_of(name, steps).is_at_most(high)
+    :exactly(number) => formula_of(name, steps).is_exactly(number)
+  }
+
+  if wanted { condition } else { condition.negated() }
 }
 
 fn draw(edit rng: Rng, edit r: Recorder, edit draft: Draft, earlier: [Twins], depth: Int)
     fails Mistake {
-  ink = Color { rgba: 4 }
+  below = depth - 1
   for _ in 0..1 + rng.below(3) {
-    choice = rng.below(if depth > 0 { 8 } else { 3 })
-    kind = [Kind.number, :color, :text, :flag, :number].get(choice) else :number
-    name = random_name(edit rng, kind)
-    steps = random_steps(edit rng)
-    match choice {
-      0 => {
-        draft.add(name, :image(steps), kind, accepted_range(steps, any_i32) else continue)
-        r.image(1, 2, 3, 4, formula_of(name, steps))
+    match rng.below(if depth > 0 { 12 } else { 1 }) {
+      0..=2 => draw_command(edit rng, edit r, edit draft)
+      3..=5 => {
+        condition = draft.add_marker(edit rng) else continue
+        r.section(condition, (edit s) => draw(edit rng, edit s, edit draft, earlier, below))
+        draft.items.push(:end)
       }
-      1 => {
-        draft.add(name, :rect, kind, any_int)
-        r.rect(1, 2, 3, 4, color(name))
+      6 => {
+        draft.add_words([5, 16])
+        f = draft.add_fields(edit rng, "nn")
+        r.offset(f[0], f[1], (edit s) => draw(edit rng, edit s, edit draft, earlier, below))
+        draft.add_words([7, 8])
       }
-      2 => {
-        room = [0, 5, 8, 20, 32, 32, 70][rng.below(7)]
-        draft.add(name, :label(room), kind, Range { low: 0, high: room })
-        r.text(1, 2, 3, ink, text(name, room))
-      }
-      3 | 4 => {
-        condition = if kind is :number {
-          draft.add(name, :ranged(steps, 1), kind, accepted_range(steps, any_int) else continue)
-          formula_of(name, steps).is_at_least(1)
-        } else {
-          wanted = rng.below(3) > 0
-          draft.add(name, :flagged(wanted), kind, any_int)
-          if wanted { flag(name) } else { flag(name).negated() }
-        }
-
-        r.section(condition, (edit s) => draw(edit rng, edit s, edit draft, earlier, depth - 1))
-        draft.items.push(Item { name: "", shape: :end })
+      7 => {
+        draft.add_words([6, 24])
+        f = draft.add_fields(edit rng, "nnnn")
+        r.clip(
+          f[0],
+          f[1],
+          f[2],
+          f[3],
+          (edit s) => draw(edit rng, edit s, edit draft, earlier, below),
+        )
+        draft.add_words([7, 8])
       }
       else => if rng.choice(earlier) is some(inner) { nest(edit rng, edit r, edit draft, inner) }
     }
@@ -211,7 +312,13 @@ fn nest(edit rng: Rng, edit r: Recorder, edit draft: Draft, inner: Twins) fails 
   }
 
   for item in inner.plain.items {
-    draft.items.push(Item { ..item, name: renames.get(item.name) else prefix + item.name })
+    draft.items.push(
+      if item is :hole(name, shape) {
+        :hole(renames.get(name) else prefix + name, shape)
+      } else {
+        item
+      }
+    )
   }
 
   pairs = renames.entry_list()
@@ -268,6 +375,7 @@ fn Twins.bind_some(edit self, edit rng: Rng) {
 fn Twins.expect_agreement(self) {
   (bytes, names) = @plain.write()
   expect @block.is_sound()
+  expect @block.records() == bytes
   expect @block.unfilled() == names
   if names.is_empty() {
     expect @block.submit() == bytes
@@ -298,6 +406,17 @@ test "a block has a plain one's bytes, mistakes and refusals" (seed: u64) {
       if step == 3 or step == 20 { earlier.push(twins) }
     }
 
-    earlier.retain(kept => kept.plain.items.size < 40)
+    earlier.retain(kept => kept.plain.items.count(item => item is not :words(_)) < 40)
   }
+}
+
+// The comparison would say little if most recordings were refused.
+test "most random recordings are good ones" {
+  good = List.filled_by(200, seed => {
+    var rng = random.new(u64(seed)), draft = Draft {}
+    _ = random_block(edit rng, edit draft, []) catch _ { return false }
+    true
+  })
+
+  expect good.count(is_good => is_good) > 150
 }

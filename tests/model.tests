@@ -6,25 +6,45 @@ import patchblock { Area, Block, Color, Condition, Formula, Pen, Recorder, Unfil
 import random { Rng }
 
 type Operation = plus(Int) | times(Int) | over(Int) | modulo(Int) | clamp(Int, Int)
-data Sum { name: Text, operations: List<Operation> }
-type Switch = flag(Text, Bool) | at_least(Sum, Int)
+type Check = is_set | at_least(Int) | at_most(Int) | exactly(Int)
+
+// A hole has a formula's operations, or a text's room, if it needs them.
+data Hole { name: Text, operations: List<Operation> = [], room: Size = 0 }
+
+// The first three have one or two holes, so that some parameters have no others. In the rest, every
+// field is a hole, apart from a caption's text. `kinds` has a letter for each hole.
+table Shape | kinds: Str {
+  bar       | "nc"
+  label     | "t"
+  drop      | "n"
+  rect      | "nnnnc"
+  image     | "nnnnn"
+  text      | "nnnct"
+  caption   | "nnnc"
+  digits    | "nnncn"
+  offset    | "nn"
+  clip      | "nnnn"
+}
+
+fn Shape.encloses(self) -> Bool { self is :drop | :offset | :clip }
 
 type Node =
-  | rect(Sum, Text)  // The text names a color.
-  | label(Text, Size)
-  | offset(Sum, List<Node>)
-  | section(Switch, List<Node>)
-  | nested(Text, Text, List<Node>)  // This has a prefix, and one name that doesn't get it.
+  | command(Shape, List<Hole>, List<Node>)
+  | section(Hole, Check, Bool, List<Node>)  // The Bool is false if the condition is negated.
+  | nested(Text, Text, List<Node>)          // This has a prefix, and one name that doesn't get it.
 
 type Setting = number(Int) | color(Color) | text(Text) | flag(Bool)
 
 // The last letter of a name says what kind it is.
-const names: List<Text> = ["an", "bn", "ac", "at", "bt", "af", "bf"]
+const names: List<Text> = ["an", "bn", "cn", "ac", "bc", "at", "bt", "af", "bf"]
 const white = Color { rgba: 0xffff_ffff }
 
 fn pick(edit rng: Rng, choices: [Str]) -> Text { choices[rng.below(choices.size)] }
 
-fn random_sum(edit rng: Rng) -> Sum {
+fn random_hole(edit rng: Rng, kind: u8) -> Hole {
+  choices = names.filter(name => name[1] == kind)
+  name = choices[rng.below(choices.size)]
+  if kind != 'n' { return Hole { name, room: 3 + rng.below(10) } }
   operations = List.filled_by(rng.below(4), _ => match rng.below(5) {
     0 => Operation.plus(rng.below(41) - 20)
     1 => :times(rng.below(9) - 4)
@@ -33,28 +53,33 @@ fn random_sum(edit rng: Rng) -> Sum {
     else => :clamp(-rng.below(9), rng.below(9))
   })
 
-  Sum { name: pick(edit rng, ["an", "bn"]), operations }
+  Hole { name, operations }
+}
+
+fn random_node(edit rng: Rng, depth: Int) -> Node {
+  match rng.below(if depth > 0 { 8 } else { 1 }) {
+    0..=2 => {
+      shape = Shape.all[rng.below(if rng.below(2) == 0 { 3 } else { Shape.all.size })]
+      holes = shape.kinds.bytes.map(kind => random_hole(edit rng, kind))
+      inner = if shape.encloses() and depth > 0 { random_scene(edit rng, depth - 1) } else { [] }
+      :command(shape, holes, inner)
+    }
+    3..=5 => {
+      limit = rng.below(5) - 2
+      check = [Check.at_least(limit), :at_most(limit), :exactly(limit)].get(rng.below(6))
+      hole = random_hole(edit rng, if check is none { 'f' } else { 'n' })
+      :section(hole, check else :is_set, rng.below(2) == 0, random_scene(edit rng, depth - 1))
+    }
+    else => :nested(
+      pick(edit rng, ["", "p.", "q."]),
+      names[rng.below(names.size)],
+      random_scene(edit rng, depth - 1),
+    )
+  }
 }
 
 fn random_scene(edit rng: Rng, depth: Int) -> List<Node> {
-  List.filled_by(
-    rng.below(3) + Int(depth > 2),
-    _ => match rng.below(if depth > 0 { 8 } else { 2 }) {
-      0 => Node.rect(random_sum(edit rng), "ac")
-      1 => :label(pick(edit rng, ["at", "bt"]), 3 + rng.below(10))
-      2 => :offset(random_sum(edit rng), random_scene(edit rng, depth - 1))
-      3 => :section(:at_least(random_sum(edit rng), 0), random_scene(edit rng, depth - 1))
-      4 | 5 => {
-        switch = Switch.flag(pick(edit rng, ["af", "bf"]), rng.below(2) == 0)
-        :section(switch, random_scene(edit rng, depth - 1))
-      }
-      else => :nested(
-        pick(edit rng, ["", "p.", "q."]),
-        names[rng.below(names.size)],
-        random_scene(edit rng, depth - 1),
-      )
-    },
-  )
+  List.filled_by(rng.below(3) + Int(depth > 2), _ => random_node(edit rng, depth))
 }
 
 // Some of these are too large for their holes.
@@ -72,14 +97,11 @@ fn random_setting(edit rng: Rng, name: Str) -> Setting {
 // Writes out each nested scene, with its final names.
 fn flattened(scene: [Node], rename: Map<Text, Text>) -> List<Node> {
   scene.flat_map(node => match node {
-    :rect(sum, color) => [Node.rect(renamed(sum, rename), new_name(color, rename))]
-    :label(name, room) => [Node.label(new_name(name, rename), room)]
-    :offset(sum, inner) => [Node.offset(renamed(sum, rename), flattened(inner, rename))]
-    :section(:flag(name, wanted), inner) => [
-      Node.section(:flag(new_name(name, rename), wanted), flattened(inner, rename)),
+    :command(shape, holes, inner) => [
+      Node.command(shape, holes.map(hole => renamed(hole, rename)), flattened(inner, rename)),
     ]
-    :section(:at_least(sum, low), inner) => [
-      Node.section(:at_least(renamed(sum, rename), low), flattened(inner, rename)),
+    :section(hole, check, wanted, inner) => [
+      Node.section(renamed(hole, rename), check, wanted, flattened(inner, rename)),
     ]
     :nested(prefix, kept, inner) => {
       flat = flattened(inner, Map())
@@ -92,26 +114,22 @@ fn flattened(scene: [Node], rename: Map<Text, Text>) -> List<Node> {
   })
 }
 
-fn new_name(name: Str, rename: Map<Text, Text>) -> Text { rename.get(name) else name }
-
-fn renamed(sum: Sum, rename: Map<Text, Text>) -> Sum {
-  Sum { ..sum, name: new_name(sum.name, rename) }
+fn renamed(hole: Hole, rename: Map<Text, Text>) -> Hole {
+  Hole { ..hole, name: rename.get(hole.name) else hole.name }
 }
 
 // Lists the parameter of each hole in a flat scene.
 fn uses(scene: [Node]) -> List<Text> {
   scene.flat_map(node => match node {
-    :rect(sum, color) => [copy sum.name, copy color].list()
-    :label(name, _) => [copy name]
-    :offset(sum, inner) | :section(:at_least(sum, _), inner) => [copy sum.name] + uses(inner)
-    :section(:flag(name, _), inner) => [copy name] + uses(inner)
+    :command(_, holes, inner) => holes.map(hole => hole.name) + uses(inner)
+    :section(hole, _, _, inner) => [copy hole.name] + uses(inner)
     :nested(_, _, _) => panic("the scene is flat")
   })
 }
 
-fn answer(sum: Sum, value: Int) -> Int {
+fn answer(hole: Hole, value: Int) -> Int {
   var n = value
-  for operation in sum.operations {
+  for operation in hole.operations {
     n = match operation {
       :plus(k) => n + k
       :times(k) => n * k
@@ -127,45 +145,50 @@ fn answer(sum: Sum, value: Int) -> Int {
 // Whether a value fits all of its holes, including those that are hidden.
 fn fits(scene: [Node], name: Str, setting: Setting) -> Bool {
   scene.all(node => match node {
-    :rect(sum, _) => sum_fits(sum, name, setting)
-    :label(used, room) => not (used == name and setting is :text(words) and words.size > room)
-    :offset(sum, inner) => sum_fits(sum, name, setting) and fits(inner, name, setting)
-    :section(_, inner) | :nested(_, _, inner) => fits(inner, name, setting)
+    :command(_, holes, inner) => holes.all(hole => hole.name != name or hole_fits(hole, setting))
+      and fits(inner, name, setting)
+    :section(_, _, _, inner) | :nested(_, _, inner) => fits(inner, name, setting)
   })
 }
 
-fn sum_fits(sum: Sum, name: Str, setting: Setting) -> Bool {
-  not (sum.name == name and setting is :number(n) and i32.of(answer(sum, n)) is none)
+fn hole_fits(hole: Hole, setting: Setting) -> Bool {
+  match setting {
+    :number(n) => i32.of(answer(hole, n)) is not none
+    :text(words) => words.size <= hole.room
+    :color(_) | :flag(_) => true
+  }
+}
+
+fn passes(check: Check, filling: Setting) -> Bool {
+  match (check, filling) {
+    (:at_least(low), :number(n)) => n >= low
+    (:at_most(high), :number(n)) => n <= high
+    (:exactly(wanted), :number(n)) => n == wanted
+    else => filling == :flag(true)
+  }
 }
 
 // Draws a flat scene with fixed values. If it meets a name that has no value, it notes that.
 type Painter { settings: Map<Text, Setting>, missing: Set<Text> = Set(), drawn: List<Drawn> = [] }
-type Drawn = rect(Int, Color) | label(Text) | push(Int) | pop
+type Drawn = command(Shape, List<Setting>) | pop
 
-fn Painter.setting(edit self, name: Str) -> Setting? {
-  if not @settings.has(name) { @missing.add(name) }
-  @settings.get(name)
-}
-
-fn Painter.number(edit self, sum: Sum) -> Int? {
-  if @setting(sum.name) is some(:number(n)) { answer(sum, n) } else { none }
+fn Painter.fill(edit self, hole: Hole) -> Setting? {
+  if not @settings.has(hole.name) { @missing.add(hole.name) }
+  setting = try @settings.get(hole.name)
+  if setting is :number(n) { :number(answer(hole, n)) } else { setting }
 }
 
 fn Painter.paint(edit self, scene: [Node]) {
   for node in scene {
     match node {
-      :rect(sum, name) => if (@number(sum), @setting(name)) is (some(x), some(:color(color))) {
-        @drawn.push(:rect(x, color))
-      }
-      :label(name, _) => if @setting(name) is some(:text(words)) { @drawn.push(:label(words)) }
-      :offset(sum, inner) => {
-        if @number(sum) is some(y) { @drawn.push(:push(y)) }
+      :command(shape, holes, inner) => {
+        fillings = holes.filter_map(hole => @fill(hole))
+        @drawn.push(:command(shape, fillings))
         @paint(inner)
-        @drawn.push(:pop)
+        if shape.encloses() { @drawn.push(:pop) }
       }
-      :section(:flag(name, wanted), inner) => if @setting(name) == :flag(wanted) { @paint(inner) }
-      :section(:at_least(sum, low), inner) => if @number(sum) is some(n) and n >= low {
-        @paint(inner)
+      :section(hole, check, wanted, inner) => {
+        if @fill(hole) is some(filling) and passes(check, filling) == wanted { @paint(inner) }
       }
       :nested(_, _, _) => panic("the scene is flat")
     }
@@ -174,9 +197,9 @@ fn Painter.paint(edit self, scene: [Node]) {
 
 // The same scenes, through the package.
 
-fn formula(sum: Sum) -> Formula {
-  var built = patchblock.number(sum.name)
-  for operation in sum.operations {
+fn formula(hole: Hole) -> Formula {
+  var built = patchblock.number(hole.name)
+  for operation in hole.operations {
     built = match operation {
       :plus(k) => built.plus(k)
       :times(k) => built.times(k)
@@ -189,22 +212,42 @@ fn formula(sum: Sum) -> Formula {
   built
 }
 
-fn condition(switch: Switch) -> Condition {
-  match switch {
-    :flag(name, true) => patchblock.flag(name)
-    :flag(name, false) => patchblock.flag(name).negated()
-    :at_least(sum, low) => formula(sum).is_at_least(low)
+fn condition(hole: Hole, check: Check, wanted: Bool) -> Condition {
+  plain = match check {
+    :is_set => patchblock.flag(hole.name)
+    :at_least(low) => formula(hole).is_at_least(low)
+    :at_most(high) => formula(hole).is_at_most(high)
+    :exactly(number) => formula(hole).is_exactly(number)
+  }
+
+  if wanted { plain } else { plain.negated() }
+}
+
+fn record_command(edit r: Recorder, shape: Shape, holes: [Hole], inner: [Node])
+    fails patchblock.Mistake {
+  n = holes.map(formula)
+  c = holes.map(hole => patchblock.color(hole.name))
+  t = holes.map(hole => patchblock.text(hole.name, hole.room))
+  match shape {
+    :bar => r.rect(n[0], 1, 2, 3, c[1])
+    :label => r.text(1, 2, 3, white, t[0])
+    :drop => r.offset(1, n[0], (edit s) => record_with_holes(edit s, inner))
+    :rect => r.rect(n[0], n[1], n[2], n[3], c[4])
+    :image => r.image(n[0], n[1], n[2], n[3], n[4])
+    :text => r.text(n[0], n[1], n[2], c[3], t[4], :center)
+    :caption => r.text(n[0], n[1], n[2], c[3], "Full time")
+    :digits => r.digits(n[0], n[1], n[2], c[3], n[4], :right, 2)
+    :offset => r.offset(n[0], n[1], (edit s) => record_with_holes(edit s, inner))
+    :clip => r.clip(n[0], n[1], n[2], n[3], (edit s) => record_with_holes(edit s, inner))
   }
 }
 
 fn record_with_holes(edit r: Recorder, scene: [Node]) fails patchblock.Mistake {
   for node in scene {
     match node {
-      :rect(sum, name) => r.rect(formula(sum), 1, 2, 3, patchblock.color(name))
-      :label(name, room) => r.text(1, 2, 3, white, patchblock.text(name, room))
-      :offset(sum, inner) => r.offset(1, formula(sum), (edit s) => record_with_holes(edit s, inner))
-      :section(switch, inner) =>
-        r.section(condition(switch), (edit s) => record_with_holes(edit s, inner))
+      :command(shape, holes, inner) => record_command(edit r, shape, holes, inner)
+      :section(hole, check, wanted, inner) =>
+        r.section(condition(hole, check, wanted), (edit s) => record_with_holes(edit s, inner))
       :nested(prefix, kept, inner) => {
         block = patchblock.record((edit s) => record_with_holes(edit s, inner))
         if block.has(kept) { r.nest(block, prefix, [(kept, kept)]) } else { r.nest(block, prefix) }
@@ -216,11 +259,21 @@ fn record_with_holes(edit r: Recorder, scene: [Node]) fails patchblock.Mistake {
 fn record_afresh(edit r: Recorder, drawn: [Drawn], edit at: Int) fails patchblock.Mistake {
   while drawn.get(at) is some(item) {
     at += 1
-    match item {
-      :rect(x, color) => r.rect(x, 1, 2, 3, color)
-      :label(words) => r.text(1, 2, 3, white, words)
-      :push(y) => r.offset(1, y, (edit s) => record_afresh(edit s, drawn, edit at))
-      :pop => return
+    :command(shape, fillings) = item else return
+    n = fillings.filter_map(filling => if filling is :number(number) { number } else { none })
+    c = fillings.filter_map(filling => if filling is :color(color) { color } else { none })
+    t = fillings.filter_map(filling => if filling is :text(words) { copy words } else { none })
+    match shape {
+      :bar => r.rect(n[0], 1, 2, 3, c[0])
+      :label => r.text(1, 2, 3, white, t[0])
+      :drop => r.offset(1, n[0], (edit s) => record_afresh(edit s, drawn, edit at))
+      :rect => r.rect(n[0], n[1], n[2], n[3], c[0])
+      :image => r.image(n[0], n[1], n[2], n[3], n[4])
+      :text => r.text(n[0], n[1], n[2], c[0], t[0], :center)
+      :caption => r.text(n[0], n[1], n[2], c[0], "Full time")
+      :digits => r.digits(n[0], n[1], n[2], c[0], n[3], :right, 2)
+      :offset => r.offset(n[0], n[1], (edit s) => record_afresh(edit s, drawn, edit at))
+      :clip => r.clip(n[0], n[1], n[2], n[3], (edit s) => record_afresh(edit s, drawn, edit at))
     }
   }
 }
