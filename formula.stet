@@ -113,19 +113,47 @@ fn ints_between(low: i128, high: i128) -> Range? {
 internal data Linear { factor: u32, offset: u32 }
 
 internal fn Linear.of(steps: [Step]) -> Linear? {
+  claim if result is some(linear) {
+    every n: Int { linear.word_for(n) == low_word(exact(steps, n)) }
+  }
+
   var factor = u32(1), offset = u32(0)
-  for step in steps {
+  spec var whole_factor = 1
+  spec var whole_offset = 0
+  for at, step in steps {
+    invariant factor == low_word(whole_factor) and offset == low_word(whole_offset)
+    invariant every n: Int {
+      exact(steps[at..], n * whole_factor + whole_offset) == exact(steps, n)
+    }
+
     match step {
-      :plus(amount) => offset = offset +% u32.wrap(amount)
-      :times(by) => (factor, offset) = (factor *% u32.wrap(by), offset *% u32.wrap(by))
+      :plus(amount) => {
+        offset = offset +% u32.wrap(amount)
+        spec whole_offset += amount
+      }
+      :times(by) => {
+        (factor, offset) = (factor *% u32.wrap(by), offset *% u32.wrap(by))
+        proof low_word_of_product(whole_factor, by)
+        proof low_word_of_product(whole_offset, by)
+        spec whole_factor *= by
+        spec whole_offset *= by
+      }
       else => return none
     }
+  }
+
+  prove every n: Int {
+    u32.wrap(n) *% factor +% offset == low_word(n * whole_factor + whole_offset)
+  } by {
+    low_word_of_product(n, whole_factor)
   }
 
   Linear { factor, offset }
 }
 
 internal inline fn Linear.word_for(self, value: Int) -> u32 {
+  claim result == low_word(value * @factor + @offset) by { low_word_of_product(value, @factor) }
+
   u32.wrap(value) *% @factor +% @offset
 }
 
@@ -133,6 +161,8 @@ internal inline fn Linear.word_for(self, value: Int) -> u32 {
 internal data Test { steps: List<Step> = [], range: Range, is_negated: Bool = false }
 
 internal fn Test.passes(self, value: Int) -> Bool {
+  claim result == @holds_for(value)
+
   @range.has(evaluate(@steps, value)) != @is_negated
 }
 
@@ -140,7 +170,7 @@ internal fn Test.passes(self, value: Int) -> Bool {
 
 internal spec fn Range.covers(self, number: Int) -> Bool { @low <= number <= @high }
 
-spec fn Step.exact(self, number: Int) -> Int {
+internal spec fn Step.exact(self, number: Int) -> Int {
   match self {
     :plus(amount) => number + amount
     :times(factor) => number * factor
@@ -150,12 +180,23 @@ spec fn Step.exact(self, number: Int) -> Int {
   }
 }
 
-spec fn exact(steps: [Step], value: Int) -> Int {
+internal spec fn exact(steps: [Step], value: Int) -> Int {
   if steps.size == 0 { value } else { exact(steps[1..], steps[0].exact(value)) }
 }
 
+internal spec fn Test.holds_for(self, value: Int) -> Bool {
+  @range.covers(exact(@steps, value)) != @is_negated
+}
+
 // Whether each step is given an Int, and the last one's answer is in the target.
-spec fn fits(steps: [Step], value: Int, target: Range) -> Bool {
+internal spec fn fits(steps: [Step], value: Int, target: Range) -> Bool {
   if steps.size == 0 { return target.covers(value) }
   any_int.covers(value) and fits(steps[1..], steps[0].exact(value), target)
+}
+
+// How a number is stored in a command. For one that fits in an i32, that's its two's complement.
+internal spec fn low_word(number: Int) -> Int { number.floor_mod(1 << 32) }
+
+internal proof fn low_word_of_product(a: Int, b: Int) {
+  claim low_word(low_word(a) * low_word(b)) == low_word(a * b)
 }

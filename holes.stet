@@ -1,8 +1,8 @@
 // The places in a block that parameters fill, and how each is written.
 
-import ./formula { Linear, Step, Test, evaluate }
+import ./formula { Linear, Step, Test, evaluate, exact, low_word }
 import ./shortcut { Shortcut }
-import ./wire { word_size }
+import ./wire { Opcode, word_size }
 
 pub type Kind = number | color | text | flag
 
@@ -27,6 +27,8 @@ internal type Patch =
   | marker(Frozen<Test>)  // The hole is the opcode that enters or skips a section.
 
 internal fn Patch.of(steps: [Step]) -> Patch {
+  claim result.follows(steps)
+
   if Linear.of(steps) is some(linear) {
     :linear(linear)
   } else {
@@ -34,9 +36,14 @@ internal fn Patch.of(steps: [Step]) -> Patch {
   }
 }
 
-internal data Computation { steps: List<Step>, shortcut: Shortcut }
+internal type Computation { steps: List<Step>, internal readonly shortcut: Shortcut }
+  claim every n: Int {
+    if @shortcut.has(n) { @shortcut.word_for(n) == low_word(exact(@steps, n)) }
+  }
 
 internal inline fn Computation.word_for(self, value: Int) -> u32 {
+  claim result == low_word(exact(@steps, value))
+
   if @shortcut.has(value) { @shortcut.word_for(value) } else { u32.wrap(evaluate(@steps, value)) }
 }
 
@@ -62,4 +69,21 @@ internal inline fn write_text(edit bytes: [u8], at: u32, text: [u8]) {
     room[..text.size].copy_from(text)
     if room.size > text.size { room[text.size..].fill(0) }
   }
+}
+
+// The claims are written in terms of these definitions.
+
+// The word that a hole starts with, for a parameter that has this number. A text's is its length.
+internal spec fn Patch.word(self, number: Int) -> Int {
+  match self {
+    :linear(linear) => low_word(number * linear.factor + linear.offset)
+    :computed(computation) => low_word(exact(computation.steps, number))
+    :text => number
+    :marker(test) => if test.holds_for(number) { Opcode.enter.code() } else { Opcode.skip.code() }
+  }
+}
+
+// Whether this is a number's hole, whose word is always the answer of these steps.
+internal spec fn Patch.follows(self, steps: [Step]) -> Bool {
+  self is :linear(_) | :computed(_) and every n: Int { @word(n) == low_word(exact(steps, n)) }
 }

@@ -1,6 +1,8 @@
 // Works out most formulas with one multiplication, for the values that they're usually given.
 
-import ./formula { Linear, Range, Step, any_i32 }
+part proofs/shortcut
+
+import ./formula { Linear, Range, Step, any_i32, any_int, exact, low_word }
 
 // For a value from first to last, a formula's answer is `value * factor + offset`, in fixed point
 // with 32 bits after the point, and then clamped. Other values have to take the formula's steps.
@@ -31,6 +33,8 @@ internal fn Shortcut.within(self, range: Range) -> Shortcut {
 
 // Like the Linear, this is only right for values that its formula accepts.
 internal fn Shortcut.of_linear(linear: Linear) -> Shortcut {
+  claim every n: Int { result.word_for(n) == linear.word_for(n) }
+
   Shortcut {
     first: Int.min_value(),
     last: Int.max_value(),
@@ -40,6 +44,10 @@ internal fn Shortcut.of_linear(linear: Linear) -> Shortcut {
 }
 
 internal fn Shortcut.of(steps: [Step]) -> Shortcut {
+  claim every n: Int {
+    if result.has(n) { result.word_for(n) == low_word(exact(steps, n)) }
+  }
+
   Fraction { factor, offset, divisor, low, high } = Fraction.of(steps) else return no_shortcut
 
   // Rounding the factor up adds an error of less than `value`, and the offset gets `reach` more to
@@ -48,7 +56,7 @@ internal fn Shortcut.of(steps: [Step]) -> Shortcut {
   exact_reach = one / divisor / 2 - 1
   fitting_reach = (any_i32.high * divisor - offset.abs()) / max(factor.abs(), 1)
   reach = min(exact_reach, fitting_reach)
-  Shortcut {
+  shortcut = Shortcut {
     first: -reach,
     last: reach,
     factor: (factor * one).ceil_div(divisor),
@@ -56,6 +64,23 @@ internal fn Shortcut.of(steps: [Step]) -> Shortcut {
     low: low else any_i32.low,
     high: high else any_i32.high,
   }
+
+  prove every n in -reach..=reach {
+    (n * shortcut.factor + shortcut.offset) >> 32 == (n * factor + offset).floor_div(divisor)
+      and any_i32.covers((n * factor + offset).floor_div(divisor))
+  } by {
+    fixed_point_is_exact(factor, offset, divisor, reach, n)
+    quotient_fits(factor, offset, divisor, reach, n)
+  }
+
+  prove every n in -reach..=reach {
+    shortcut.word_for(n)
+      == low_word(max(shortcut.low, min((n * factor + offset).floor_div(divisor), shortcut.high)))
+  } by {
+    nothing_wraps(shortcut, n, (n * factor + offset).floor_div(divisor))
+  }
+
+  shortcut
 }
 
 // A formula with larger numbers than these has no shortcut.
@@ -69,15 +94,28 @@ data Fraction {
   divisor: Small = 1,
   low: Small? = none,
   high: Small? = none,
-} where divisor > 0
+} where divisor > 0, (low is none) == (high is none), (low else 0) <= (high else 0)
 
 fn Fraction.of(steps: [Step]) -> Fraction? {
+  claim if result is some(folded) {
+    every n: Int { folded.answer(n) == exact(steps, n) }
+  }
+
   var fraction = Fraction {}
-  for step in steps { fraction = try fraction.then(step) }
+  for at, step in steps {
+    invariant every n: Int { exact(steps[at..], fraction.answer(n)) == exact(steps, n) }
+
+    fraction = try fraction.then(step)
+  }
+
   fraction
 }
 
 fn Fraction.then(self, step: Step) -> Fraction? {
+  claim if result is some(next) {
+    every n: Int { next.answer(n) == step.exact(@answer(n)) }
+  }
+
   var (factor, offset, divisor) = (Int(@factor), Int(@offset), Int(@divisor))
   match step {
     :plus(amount) => offset += (try Small.of(amount)) * divisor
@@ -99,7 +137,22 @@ fn Fraction.then(self, step: Step) -> Fraction? {
     divisor: try Small.of(divisor),
   }
 
+  prove every n: Int { next.quotient(n) == step.exact(@quotient(n)) } by {
+    if step is :over(by) { quotient_of_quotient(n * @factor + @offset, @divisor, by) }
+    if step is :plus(amount) { quotient_of_sum(n * @factor + @offset, @divisor, amount) }
+  }
+
   if @low is some(low) and @high is some(high) {
+    prove every n: Int {
+      step.exact(clamped(@quotient(n), low, high)) == clamped(
+        step.exact(@quotient(n)),
+        min(step.exact(low), step.exact(high)),
+        max(step.exact(low), step.exact(high)),
+      )
+    } by {
+      clamp_moves_last(step, @quotient(n), low, high)
+    }
+
     (a, b) = (try Small.of(step.apply(low)), try Small.of(step.apply(high)))
     (next.low, next.high) = (min(a, b), max(a, b))
   }
