@@ -49,6 +49,14 @@ pub type Block {
   names_hash: u64,            // This is the layout's, kept where it's quicker to reach.
   sections: Sections,
 }
+  // The spare word is zero, and no parameter's holes are near it.
+  claim @bytes.size >= spare_size and @bytes.load_le32(0) == 0
+  claim every parameter in @parameters {
+    parameter.at >= spare_size and parameter.rule_index() < @layout.rules.size
+  }
+
+  claim @shortcuts.size == @layout.rules.size
+  claim every index, rule in @layout.rules { rule.is_served_by(@shortcuts[index]) }
 
 // A parameter that has been looked up. It works on the block that it came from, and on copies.
 //
@@ -131,15 +139,13 @@ pub fn Block.bind(edit self, name: Str, value: Value) -> ignorable Size fails Re
     (old @layout).find(name) is some(index) and kept_others(old self, self, index)
   }
 
-  claim if (old self).is_sound() and (old @layout).find(name) is some(index) {
+  claim if succeeds and (old @layout).find(name) is some(index) {
     wrote_only_holes(old self, self, index)
   }
 
   // Binding the number that a parameter already has is free.
   claim if succeeds and (old self).has_number(name, value) { result == 0 }
-  claim if (old self).is_sound() and (old self).has_number(name, value) {
-    identical(self, old self)
-  }
+  claim if (old self).has_number(name, value) { identical(self, old self) }
 
   @bind_at(@index_of(name), value)
 }
@@ -193,7 +199,7 @@ pub fn Block.slot(self, name: Str) -> Slot fails Refusal {
 // Does what `bind` does, without looking up a name.
 pub inline fn Block.bind_slot(edit self, slot: Slot, value: Value) -> ignorable Size fails Refusal {
   claim if fails { identical(self, old self) } else { kept_others(old self, self, slot.index) }
-  claim if (old self).is_sound() and succeeds { wrote_only_holes(old self, self, slot.index) }
+  claim if succeeds { wrote_only_holes(old self, self, slot.index) }
 
   if slot.names_hash != @names_hash and not @has_name_of(slot) { fail :foreign_slot }
   @bind_at(slot.index, value)
@@ -250,7 +256,9 @@ inline fn Value.as_number(self) -> Int {
 
 // This one is for a number that has one hole and a value already.
 inline fn Block.patch_by_shortcut(edit self, index: Size, number: Int) -> Size? {
-  claim if (old self).is_sound() { wrote_only_holes(old self, self, index) }
+  claim never allocates
+  claim kept_others(old self, self, index) and wrote_only_holes(old self, self, index)
+  claim if result is none { identical(self, old self) } else { @parameters[index].number == number }
 
   edit parameter = @parameters[index]
   shortcut = try @shortcuts.get(parameter.rule)
@@ -371,17 +379,6 @@ pub fn Block.unfilled(self) -> List<Text> {
 }
 
 // The claims above are written in terms of these definitions.
-
-// Whether the spare word is zero, and only a rule with a single hole has a shortcut that covers
-// any values. Every block is sound, but that's only tested.
-internal fn Block.is_sound(self) -> Bool {
-  @bytes.le32(0) == 0
-    and @shortcuts.size == @layout.rules.size
-    and every index in 0..@shortcuts.size {
-      @shortcuts[index].first > @shortcuts[index].last
-        or (@layout.rules[index].holes is [hole] and hole.place.at == 0)
-    }
-}
 
 spec fn Block.has_number(self, name: Str, value: Value) -> Bool {
   @layout.find(name) is some(index)

@@ -24,7 +24,14 @@ internal type Layout {
 
 // The values that a parameter accepts, and its holes, whose places are counted from the first one.
 // For a text, the values are lengths.
-internal data Rule { kind: Kind, accepts: Range, holes: List<Hole> }
+internal type Rule {
+  internal readonly kind: Kind,
+  internal readonly accepts: Range,
+  internal readonly holes: List<Hole>,
+}
+  claim starts_at_zero(@holes)
+
+spec fn starts_at_zero(holes: [Hole]) -> Bool { holes.size > 0 and holes[0].place == Place {} }
 
 internal inline fn Rule.allows(self, kind: Kind, number: Int) -> Bool {
   kind == @kind and @accepts.has(number)
@@ -32,11 +39,25 @@ internal inline fn Rule.allows(self, kind: Kind, number: Int) -> Bool {
 
 // Only a number with a single hole has one.
 internal fn Rule.shortcut(self) -> Shortcut {
+  claim @is_served_by(result)
+
   if @kind is not :number or @holes.size > 1 { return no_shortcut }
   match @holes[0].patch {
     :linear(linear) => Shortcut.of_linear(linear).within(@accepts)
     :computed(computation) => computation.shortcut.within(@accepts)
     :text | :marker(_) => no_shortcut
+  }
+}
+
+// Whether the shortcut only has values that this rule allows, and gives the word of its one hole.
+internal spec fn Rule.is_served_by(self, shortcut: Shortcut) -> Bool {
+  every n: Int {
+    if shortcut.has(n) {
+      @allows(:number, n)
+        and @holes is [hole]
+        and hole.patch is :linear(_) | :computed(_)
+        and shortcut.word_for(n) == hole.patch.word(n)
+    }
   }
 }
 
@@ -128,6 +149,8 @@ fn Layout.add(
   accepts: Range,
   holes: [Hole],
 ) -> u32 fails Mistake {
+  proved require starts_at_zero(holes)
+
   hash = hash_of(name)
   if @find_hashed(name, hash) is some(index) {
     @merge(index, place, kind, accepts, holes)

@@ -374,7 +374,6 @@ fn Twins.bind_some(edit self, edit rng: Rng) {
 
 fn Twins.expect_agreement(self) {
   (bytes, names) = @plain.write()
-  expect @block.is_sound()
   expect @block.records() == bytes
   expect @block.unfilled() == names
   if names.is_empty() {
