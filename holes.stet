@@ -54,16 +54,37 @@ internal fn text_at(bytes: [u8], at: u32) -> [u8] {
 
 // Replaces that text. What's left of a longer one is erased, so that it isn't sent with the block.
 internal inline fn write_text(edit bytes: [u8], at: u32, text: [u8]) {
+  spec end = at + word_size + max(Int((old bytes).load_le32(at)), text.size)
+
+  claim same_outside(old bytes, bytes, at, end) and end <= bytes.size
+  claim bytes.load_le32(at) == text.size and bytes[at + word_size..][..text.size] == text
+  claim every offset in at + word_size + text.size..end { bytes[offset] == 0 }
+
   start = Int(at) + word_size
   touched = max(Int(bytes.load_le32(at)), text.size)
   bytes.store_le32(at, u32(text.size))
-  edit room = bytes[start..start + touched]
+  overwrite(edit bytes[start..start + touched], text)
+}
+
+inline fn overwrite(edit room: [u8], text: [u8]) {
+  proved require text.size <= room.size
+  claim room[..text.size] == text
+  claim every offset in text.size..room.size { room[offset] == 0 }
+
   if 8 <= text.size and room.size <= 32 {
     // Overlapping words cover any of these sizes, with no branch to mispredict.
-    for word in 1..4 { room.store_le64(min(8 * word, room.size - 8), 0) }
+    for word in 1..4 {
+      invariant every offset in 8..min(8 * word, room.size) { room[offset] == 0 }
+
+      room.store_le64(min(8 * word, room.size - 8), 0)
+    }
+
     for word in 0..4 {
-      offset = min(8 * word, text.size - 8)
-      room.store_le64(offset, text.load_le64(offset))
+      invariant every offset in 0..min(8 * word, text.size) { room[offset] == text[offset] }
+      invariant every offset in text.size..room.size { room[offset] == 0 }
+
+      start = min(8 * word, text.size - 8)
+      room.store_le64(start, text.load_le64(start))
     }
   } else {
     room[..text.size].copy_from(text)
@@ -86,4 +107,8 @@ internal spec fn Patch.word(self, number: Int) -> Int {
 // Whether this is a number's hole, whose word is always the answer of these steps.
 internal spec fn Patch.follows(self, steps: [Step]) -> Bool {
   self is :linear(_) | :computed(_) and every n: Int { @word(n) == low_word(exact(steps, n)) }
+}
+
+internal spec fn same_outside(before: [u8], after: [u8], start: Int, end: Int) -> Bool {
+  after.size == before.size and every at, byte in before { after[at] == byte or start <= at < end }
 }
