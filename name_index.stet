@@ -1,6 +1,8 @@
 // Finds a parameter's position from its name. Unlike a Map, this doesn't hold the names, which lets
 // the copies of a nested block share theirs.
 
+part proofs/name_index
+
 // A bucket has eight lanes, which fill from the lowest. A lane's byte of `tags` is 0 while it's
 // empty, and then has its top bit set, and seven bits of the name's hash.
 data Bucket { tags: u64 = 0, positions: [u32; 8] = [0; 8] }
@@ -10,6 +12,7 @@ const top_bits: u64 = 0x8080_8080_8080_8080
 
 // A name that finds its bucket full goes in the next that has room.
 internal type NameIndex { buckets: List<Bucket> }
+  claim every bucket in @buckets { are_tags(bucket.tags) }
 
 // It never grows. With five names to a bucket, few are full, and some never can be.
 internal fn NameIndex.new(max_names: Size) -> NameIndex {
@@ -18,14 +21,52 @@ internal fn NameIndex.new(max_names: Size) -> NameIndex {
 
 // Returns the position that was added with this hash and passes the test.
 internal inline fn NameIndex.find(self, hash: u64, is_match: fn(u32) -> Bool) -> u32? {
+  claim if result is some(position) { is_match(position) }
+  claim if result is none {
+    every position: u32 {
+      if @holds(hash, position) { not is_match(position) }
+    }
+  }
+
   var at = @first_bucket(hash)
   loop {
+    invariant every passed in 0..@buckets.size {
+      if is_on_the_way(@first_bucket(hash), passed, at) {
+        every lane in 0..8 {
+          if has_tag(@buckets[passed].tags, lane, hash) {
+            not is_match(@buckets[passed].positions[lane])
+          }
+        }
+      }
+    }
+
     bucket = @buckets[at]
 
     // This sets the top bit of each lane that has the tag, and now and then of another full lane.
     differences = bucket.tags ^ (tag_of(hash) * low_bits)
     var lanes = (differences -% low_bits) & ~differences & top_bits
+    prove every lane in 0..8 {
+      if has_tag(bucket.tags, lane, hash) { is_marked(lanes, lane) }
+    } by {
+      tag_is_marked(bucket.tags, hash, lane)
+    }
+
     while lanes != 0 {
+      invariant lanes & ~top_bits == 0
+      invariant every lane in 0..8 {
+        if has_tag(bucket.tags, lane, hash) {
+          is_marked(lanes, lane) or not is_match(bucket.positions[lane])
+        }
+      }
+
+      prove every lane in 0..8 {
+        if is_marked(lanes, lane) and lane != lanes.trailing_zeros() / 8 {
+          is_marked(lanes & (lanes - 1), lane)
+        }
+      } by {
+        only_lowest_is_cleared(lanes, lane)
+      }
+
       position = bucket.positions[lanes.trailing_zeros() / 8]
       if is_match(position) { return position }
       lanes &= lanes - 1
@@ -39,11 +80,23 @@ internal inline fn NameIndex.find(self, hash: u64, is_match: fn(u32) -> Bool) ->
 internal inline fn NameIndex.prefetch(self, hash: u64) { @buckets.prefetch(@first_bucket(hash)) }
 
 internal inline fn NameIndex.add(edit self, hash: u64, position: u32) {
+  claim @holds(hash, position)
+  claim every other: u64 {
+    every found: u32 {
+      if (old self).holds(other, found) { @holds(other, found) }
+    }
+  }
+
   var at = @first_bucket(hash)
-  while not @buckets[at].has_room() { at = @next_bucket(at) }
+  while not @buckets[at].has_room() {
+    invariant @is_reached(hash, at)
+
+    at = @next_bucket(at)
+  }
 
   edit bucket = @buckets[at]
   lane = (~bucket.tags & top_bits).trailing_zeros() / 8
+  proof filling_a_lane(bucket.tags, hash)
   bucket.tags |= tag_of(hash) << (8 * lane)
   bucket.positions[lane] = position
 }
@@ -95,3 +148,13 @@ fn hash_of_long(name: [u8]) -> u64 {
 internal inline fn chained(earlier: u64, last: u64) -> u64 { earlier *% keys[3] +% last }
 
 inline fn mix(a: u64, b: u64) -> u64 { (a *% b) ^ a.mul_high(b) }
+
+// Whether this position was added with this hash, in a place that a search would get to.
+internal spec fn NameIndex.holds(self, hash: u64, position: u32) -> Bool {
+  opaque
+  any at, bucket in @buckets {
+    @is_reached(hash, at) and any lane in 0..8 {
+      has_tag(bucket.tags, lane, hash) and bucket.positions[lane] == position
+    }
+  }
+}
