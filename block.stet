@@ -2,7 +2,7 @@
 
 import ./formula { Range }
 import ./holes { Hole, Kind, text_at, write_text }
-import ./layout { Layout, Preset, Rule, lay_out }
+import ./layout { Layout, Preset, Rule }
 import ./name_index { hash_of }
 import ./recorder { Mistake, Recorder }
 import ./sections { Sections }
@@ -73,7 +73,7 @@ inline fn Parameter.is_bound(self) -> Bool { @rule >= 0 }
 inline fn Parameter.rule_index(self) -> Size { max(@rule, ~@rule) }
 
 internal fn Block.new(take recording: Recorder) -> Block fails Mistake {
-  (layout, presets) = lay_out(take recording.mentions, take recording.edges)
+  (records, layout, presets) = recording.finish()
   var sections = Sections(layout.edges)
   parameters = List.filled_by(layout.size(), index => {
     (first, rule) = (layout.place_of(index), layout.rule_of(index))
@@ -81,7 +81,7 @@ internal fn Block.new(take recording: Recorder) -> Block fails Mistake {
     Parameter { at: spare_size + first.at, rule: ~i32(rule) }
   })
 
-  var bytes = take recording.bytes
+  var bytes = records
   bytes.reserve_exact(spare_size)
   bytes.replace_range(0, 0, [0; spare_size])
   var block = Block {

@@ -5,22 +5,35 @@
 // because it wasn't nested, was renamed or was mentioned again, is in scope 0, where each has an
 // entry and a rule of its own.
 
+part proofs/layout
+
 import ./formula { Range }
 import ./holes { Hole, Kind, Patch, Place }
 import ./name_index { NameIndex, chained, hash_of }
+import ./plans {
+  Plan, gathered, gathering_more, with_plans, have_distinct_names, known_name_is_merged,
+  moving_a_merge, moving_a_plan, new_name_is_added, with_plan,
+}
 import ./recorder { Mistake }
 import ./sections { Edge }
 import ./shortcut { Shortcut, no_shortcut }
 
 internal type Layout {
-  internal edges: List<Edge>,
-  internal rules: List<Rule> = [],
+  internal readonly edges: List<Edge>,
+  internal readonly rules: List<Rule> = [],
   scopes: List<Scope>,
   entries: List<Entry> = [],
   origins: List<Origin> = [],  // There's one for each parameter, in the order of their first holes.
   index: NameIndex,
-  internal names_hash: u64 = 0,  // This covers all of the names, and their order.
+  internal readonly names_hash: u64 = 0,  // This covers all of the names, and their order.
 }
+  claim @scopes.size > 0
+    and @scopes[own_scope].prefix.is_empty()
+    and @scopes[own_scope].place == Place {}
+  claim every origin in @origins { origin.scope < @scopes.size and origin.entry < @entries.size }
+  claim every entry in @entries { entry.rule < @rules.size }
+  claim own_parameters_share_nothing(@origins, @entries)
+  claim is_indexed(@index, spellings(@scopes, @entries, @origins))
 
 // The values that a parameter accepts, and its holes, whose places are counted from the first one.
 // For a text, the values are lengths.
@@ -89,6 +102,12 @@ internal inline fn Layout.find(self, name: [u8]) -> u32? { @find_hashed(name, ha
 internal inline fn Layout.prefetch(self, hash: u64) { @index.prefetch(hash) }
 
 internal inline fn Layout.find_hashed(self, name: [u8], hash: u64) -> u32? {
+  claim if result is some(index) { index < @size() and @plans()[index].name == name }
+  claim if result is none and hash == hash_of(name) {
+    every plan in @plans() { plan.name != name }
+  }
+
+  proof names_of_plans(self)
   @index.find(hash, index => {
     origin = @origins[index]
     prefix = @scopes[origin.scope].prefix.bytes
@@ -100,6 +119,8 @@ internal inline fn Layout.find_hashed(self, name: [u8], hash: u64) -> u32? {
 }
 
 internal fn Layout.name_of(self, index: Size) -> Text {
+  claim index < @size() and result == @plans()[index].name
+
   origin = @origins[index]
   @scopes[origin.scope].prefix + @entries[origin.entry].stem
 }
@@ -115,14 +136,25 @@ internal inline fn Layout.rule_of(self, index: Size) -> u32 { @entries[@origins[
 // Also returns the nested blocks' values, by their parameters' new indexes.
 internal fn lay_out(take mentions: List<Mention>, take edges: List<Edge>) -> (Layout, List<Preset>)
     fails Mistake {
+  proved require every mention in mentions { mention.is_well_formed() }
+  claim if succeeds {
+    result.0.plans() == gathered(plans_of(mentions)) and result.0.edges == edges
+  }
+
   max_names =
     mentions.sum(mention => if mention.subject is :nest(nest) { nest.layout.size() } else { 1 })
-  var layout = Layout { edges, scopes: [], index: NameIndex(max_names) }
+  scopes: List<Scope> = [Scope { prefix: "", place: Place {} }]
+  var layout = Layout { edges, scopes, index: NameIndex(max_names) }
   layout.origins.reserve_exact(max_names)
-  layout.scopes.push(Scope { prefix: "", place: Place {} })
 
   var presets = List<Preset>(), nesting = Nesting {}
-  for mention in take mentions {
+  for done, mention in take mentions {
+    invariant layout.plans() == gathered(plans_of((old mentions)[..done]))
+      and layout.edges == old edges
+    invariant layout.has_copies(nesting.shared)
+
+    spec earlier = plans_of((old mentions)[..done])
+    prove plans_of((old mentions)[..done + 1]) == earlier + mention.plans()
     place = mention.place
     match take mention.subject {
       :hole(name, kind, accepts, patch) => {
@@ -130,6 +162,7 @@ internal fn lay_out(take mentions: List<Mention>, take edges: List<Edge>) -> (La
       }
       :nest(nest) => {
         layout.add_nest(nest, place, edit nesting)
+        proof gathering_more(earlier, nest.plans(place))
         for preset in take nest.presets {
           presets.push(Preset { ..preset, index: nesting.new_indexes[preset.index] })
         }
@@ -150,44 +183,141 @@ fn Layout.add(
   holes: [Hole],
 ) -> u32 fails Mistake {
   proved require starts_at_zero(holes)
+  claim if succeeds {
+    @plans() == with_plan(
+      (old self).plans(),
+      Plan.of(name, kind, accepts, holes, place.at, place.region),
+    ) and only_added(old self, self)
+  }
 
   hash = hash_of(name)
   if @find_hashed(name, hash) is some(index) {
+    proof names_of_plans(self)
+    proof known_name_is_merged(
+      @plans(),
+      index,
+      Plan.of(name, kind, accepts, holes, place.at, place.region),
+    )
     @merge(index, place, kind, accepts, holes)
     return index
   }
 
+  proof new_name_is_added(@plans(), Plan.of(name, kind, accepts, holes, place.at, place.region))
   @add_parameter(hash, @own_origin(name, place, Rule { kind, accepts, holes }))
 }
 
 inline fn Layout.add_parameter(edit self, hash: u64, origin: Origin) -> u32 {
+  spec plan = (old self).plan_from(origin)
+
+  proved require origin.scope < @scopes.size and origin.entry < @entries.size
+  proved require @is_shared(origin.entry)
+  proved require origin.scope != own_scope or @is_unused(origin.entry)
+  proved require every known in @plans() { known.name != plan.name }
+  proved require any name: List<u8> { name == plan.name and hash_of(name) == hash }
+  claim @plans() == (old self).plans() + [plan]
+  claim @entries == old @entries
+    and @rules == old @rules
+    and @scopes == old @scopes
+    and @edges == old @edges
+    and @origins == old @origins + [origin]
+
+  proof names_of_plans(self)
+  spec names = spellings(@scopes, @entries, @origins)
+  spec old_index = @index
   index = u32(@origins.size)
   @origins.push(origin)
   @index.add(hash, index)
+  prove spellings(@scopes, @entries, @origins) == names + [plan.name]
+  proof indexing_a_name(old_index, @index, names, plan.name, hash)
   @names_hash = chained(@names_hash, hash)
   index
 }
 
 fn Layout.own_origin(edit self, take name: Text, place: Place, take rule: Rule) -> Origin {
+  claim result.scope == own_scope
+    and result.entry == old @entries.size
+    and @entries.size == old @entries.size + 1
+  claim @is_unused(result.entry) and @is_shared(result.entry)
+  claim @plan_from(result)
+    == Plan.of(name, rule.kind, rule.accepts, rule.holes, place.at, place.region)
+  claim @plans() == (old self).plans() and @origins == old @origins and only_added(old self, self)
+
   @entries.push(Entry { stem: name, place, rule: u32(@rules.size) })
   @rules.push(rule)
+  prove spellings(@scopes, @entries, @origins) == spellings(@scopes, old @entries, @origins)
   Origin { scope: own_scope, entry: u32(@entries.size - 1) }
 }
 
 fn Layout.merge(edit self, index: u32, place: Place, kind: Kind, accepts: Range, holes: [Hole])
     fails Mistake {
-  first = @place_of(index)
-  if @origins[index].scope != own_scope {
-    @origins[index] = @own_origin(@name_of(index), first, copy @rules[@rule_of(index)])
+  spec before = (old self).plans()
+
+  proved require index < @size()
+  claim if succeeds {
+    added = Plan.of(before[index].name, kind, accepts, holes, place.at, place.region)
+    @plans() == before.with_item_at(index, before[index].merged(added))
+      and only_added(old self, self)
   }
 
+  first = @place_of(index)
+  if @origins[index].scope != own_scope { @unshare(index) }
   entry = @entries[@origins[index].entry]
-  edit rule = @rules[entry.rule]
-  if rule.kind != kind { fail :mixed_kinds(entry.stem) }
-  rule.accepts = rule.accepts.overlap(accepts) else fail :overflowing(entry.stem)
-  distance = place.minus(first)
-  for hole in holes {
-    rule.holes.push(Hole { ..hole, place: distance.plus(hole.place) })
+  spec unshared = self
+  @rules[entry.rule].merge(entry.stem, place.minus(first), kind, accepts, holes)
+  proof only_own_plan_changed(unshared, self, index)
+  proof {
+    (was, now) = (unshared.rules[entry.rule], @rules[entry.rule])
+    added =
+      Plan.of(entry.stem, kind, accepts, holes, place.at - first.at, place.region - first.region)
+    moving_a_merge(was.plan(entry.stem, 0, 0), added, first.at, first.region)
+    moving_a_plan(entry.stem, was.kind, was.accepts, was.holes, 0, 0, first.at, first.region)
+    moving_a_plan(entry.stem, now.kind, now.accepts, now.holes, 0, 0, first.at, first.region)
+    moving_a_plan(
+      entry.stem,
+      kind,
+      accepts,
+      holes,
+      place.at - first.at,
+      place.region - first.region,
+      first.at,
+      first.region,
+    )
+  }
+}
+
+// Gives a nested parameter an entry and a rule of its own.
+fn Layout.unshare(edit self, index: u32) {
+  proved require index < @size()
+  claim @plans() == (old self).plans() and only_added(old self, self)
+  claim @size() == old @size() and @origins[index].scope == own_scope
+  claim @place_of(index) == (old self).place_of(index)
+
+  origin = @own_origin(@name_of(index), @place_of(index), copy @rules[@rule_of(index)])
+  spec names = spellings(@scopes, @entries, @origins)
+  @origins[index] = origin
+  prove spellings(@scopes, @entries, @origins) == names
+}
+
+// Adds holes that start at this distance from the rule's first.
+fn Rule.merge(edit self, name: Str, distance: Place, kind: Kind, accepts: Range, holes: [Hole])
+    fails Mistake {
+  claim if succeeds {
+    @plan(name, 0, 0) == (old self).plan(name, 0, 0)
+      .merged(Plan.of(name, kind, accepts, holes, distance.at, distance.region))
+  }
+
+  if @kind != kind { fail :mixed_kinds(name) }
+  @accepts = @accepts.overlap(accepts) else fail :overflowing(name)
+  for done, hole in holes {
+    invariant @holes.size == old @holes.size + done and @holes[..old @holes.size] == old @holes
+    invariant every at in 0..done {
+      added = @holes[old @holes.size + at]
+      added.patch == holes[at].patch
+        and added.place.at == distance.at + holes[at].place.at
+        and added.place.region == distance.region + holes[at].place.region
+    }
+
+    @holes.push(Hole { ..hole, place: distance.plus(hole.place) })
   }
 }
 
@@ -201,15 +331,28 @@ data Nesting {
 data Shared { layout: Frozen<Layout>, first_entry: u32 }
 
 fn Layout.add_nest(edit self, nest: Nest, place: Place, edit nesting: Nesting) fails Mistake {
+  proved require nest.is_well_formed() and @has_copies(nesting.shared)
+  claim if succeeds {
+    @plans() == with_plans((old self).plans(), nest.plans(place))
+      and @has_copies(nesting.shared)
+      and @edges == old @edges
+  }
+
   inner = nest.layout
   first_entry = @share(inner, edit nesting.shared)
   scope = u32(@scopes.size)
+  spec unscoped = self
   @scopes.push(Scope { prefix: nest.prefix, place })
+  prove spellings(@scopes, @entries, @origins) == spellings(unscoped.scopes, @entries, @origins)
+  prove @plans() == unscoped.plans()
+  spec scoped = self
 
   // The names are all spelled first, because hashing bytes that were only just written is slow.
   edit names = nesting.names
   names.clear()
-  for entry in @entries[first_entry..][..inner.size()] {
+  for done, entry in @entries[first_entry..][..inner.size()] {
+    invariant names == prefixed_names(nest.prefix, inner.plans()[..done])
+
     names.extend(nest.prefix)
     names.extend(entry.stem)
   }
@@ -217,13 +360,43 @@ fn Layout.add_nest(edit self, nest: Nest, place: Place, edit nesting: Nesting) f
   nesting.new_indexes.clear()
   var renames = nest.renames[..], start = 0
   for inner_index in 0..u32(inner.size()) {
+    invariant @plans() == with_plans((old self).plans(), nest.plans(place)[..inner_index])
+    invariant only_added(scoped, self)
+    invariant start <= names.size
+      and names[start..] == prefixed_names(nest.prefix, inner.plans()[inner_index..])
+    invariant renames.size <= nest.renames.size
+      and renames == nest.renames[nest.renames.size - renames.size..]
+    invariant every at, rename in nest.renames {
+      (rename.0 < inner_index) == (at < nest.renames.size - renames.size)
+    }
+
     entry = first_entry + inner_index
     name = names[start..][..nest.prefix.size + @entries[entry].stem.size]
     start += name.size
+    spec plan = nest.plans(place)[inner_index]
+    prove name == nest.prefix.bytes + inner.plans()[inner_index].name
+    prove plan == Plan {
+      ..inner.plans()[inner_index].moved(place.at, place.region),
+      name: nest.new_name(inner_index),
+    }
+
+    prove with_plans((old self).plans(), nest.plans(place)[..inner_index + 1])
+      == with_plan(@plans(), plan)
     if renames.first() is some((renamed, new_name)) and renamed == inner_index {
+      prove plan.name == new_name
       nesting.new_indexes.push(@add_from(inner, inner_index, new_name, place))
       renames = renames[1..]
       continue
+    }
+
+    prove plan.name == name
+    prove @plan_from(Origin { scope, entry }) == plan by {
+      shared = @entries[entry]
+      rule = @rules[shared.rule]
+      moving_a_plan(
+        shared.stem, rule.kind, rule.accepts, rule.holes, shared.place.at, shared.place.region,
+        place.at, place.region,
+      )
     }
 
     hash = hash_of(name)
@@ -231,6 +404,7 @@ fn Layout.add_nest(edit self, nest: Nest, place: Place, edit nesting: Nesting) f
       if @find_hashed(name, hash) is some(index) {
         @add_from(inner, inner_index, @name_of(index), place)
       } else {
+        proof new_name_is_added(@plans(), plan)
         @add_parameter(hash, Origin { scope, entry })
       }
     )
@@ -240,12 +414,24 @@ fn Layout.add_nest(edit self, nest: Nest, place: Place, edit nesting: Nesting) f
 // Adds a nested parameter without sharing anything.
 fn Layout.add_from(edit self, inner: Layout, index: u32, take name: Text, place: Place) -> u32
     fails Mistake {
+  proved require index < inner.size()
+  claim if succeeds {
+    @plans() == with_plan((old self).plans(), Plan {
+      ..inner.plans()[index].moved(place.at, place.region),
+      name,
+    }) and only_added(old self, self)
+  }
+
   rule = inner.rules[inner.rule_of(index)]
   @add(name, place.plus(inner.place_of(index)), rule.kind, rule.accepts, rule.holes)
 }
 
 // Returns where the entries for another layout's parameters start, and adds them if they're new.
 fn Layout.share(edit self, inner: Frozen<Layout>, edit shared: Map<u64, Shared>) -> u32 {
+  proved require @has_copies(shared)
+  claim @has_copies(shared) and @has_copy(inner, result)
+  claim @plans() == (old self).plans() and @edges == old @edges
+
   if shared.get(inner.names_hash) is some(known) and known.layout == inner {
     return known.first_entry
   }
@@ -255,6 +441,19 @@ fn Layout.share(edit self, inner: Frozen<Layout>, edit shared: Map<u64, Shared>)
   var new_rules = List<u32?>.filled(inner.rules.size, none)
   @entries.reserve(inner.size())
   for index in 0..inner.size() {
+    invariant @entries.size == first_entry + index and @entries[..first_entry] == old @entries
+    invariant @rules.size >= old @rules.size and @rules[..old @rules.size] == old @rules
+    invariant new_rules.size == inner.rules.size and every at, known in new_rules {
+      if known is some(rule) {
+        old @rules.size <= rule < @rules.size and @rules[rule] == inner.rules[at]
+      }
+    }
+
+    invariant every at in 0..index {
+      old @rules.size <= @entries[first_entry + at].rule < @rules.size
+        and @plan_of_entry(first_entry + at) == inner.plans()[at]
+    }
+
     inner_rule = inner.rule_of(index)
     rule = new_rules[inner_rule] else {
       @rules.push(inner.rules[inner_rule])
@@ -265,6 +464,71 @@ fn Layout.share(edit self, inner: Frozen<Layout>, edit shared: Map<u64, Shared>)
     @entries.push(Entry { stem: inner.name_of(index), place: inner.place_of(index), rule })
   }
 
+  prove spellings(@scopes, @entries, @origins) == spellings(@scopes, old @entries, @origins)
   shared[inner.names_hash] = Shared { layout: inner, first_entry }
   first_entry
+}
+
+// The claims above are written in terms of these definitions.
+
+// The layout's parameters, with their whole names, and their holes' places in the whole block.
+internal spec fn Layout.plans(self) -> [Plan] { @origins.map(origin => @plan_from(origin)) }
+
+spec fn Layout.plan_from(self, origin: Origin) -> Plan {
+  require origin.scope < @scopes.size
+    and origin.entry < @entries.size
+    and @entries[origin.entry].rule < @rules.size
+
+  (scope, entry) = (@scopes[origin.scope], @entries[origin.entry])
+  @rules[entry.rule].plan(
+    scope.prefix.bytes + entry.stem.bytes,
+    scope.place.at + entry.place.at,
+    scope.place.region + entry.place.region,
+  )
+}
+
+spec fn Rule.plan(self, name: [u8], at: Int, region: Int) -> Plan {
+  Plan.of(name, @kind, @accepts, @holes, at, region)
+}
+
+// What a recording plans, before the parameters that have the same name are merged.
+internal spec fn plans_of(mentions: [Mention]) -> [Plan] {
+  mentions.flat_map(mention => mention.plans())
+}
+
+internal spec fn Mention.plans(self) -> [Plan] {
+  match @subject {
+    :hole(name, kind, accepts, patch) => [
+      Plan.of(name, kind, accepts, [Hole { place: Place {}, patch }], @place.at, @place.region),
+    ]
+    :nest(nest) => nest.plans(@place)
+  }
+}
+
+// The nested block's own plans, moved to where it's nested, and with their new names.
+internal spec fn Nest.plans(self, place: Place) -> [Plan] {
+  range_list(0, @layout.size()).map(index => Plan {
+    ..@layout.plans()[index].moved(place.at, place.region),
+    name: @new_name(index),
+  })
+}
+
+internal spec fn Nest.new_name(self, index: Int) -> [u8] {
+  require 0 <= index < @layout.size()
+
+  if @renames.first_where(rename => rename.0 == index) is some(rename) { return rename.1.bytes }
+  @prefix.bytes + @layout.plans()[index].name
+}
+
+internal spec fn Mention.is_well_formed(self) -> Bool {
+  match @subject {
+    :hole(_, _, _, _) => true
+    :nest(nest) => nest.is_well_formed()
+  }
+}
+
+spec fn Nest.is_well_formed(self) -> Bool {
+  every j in 0..@renames.size {
+    every i in 0..j { @renames[i].0 < @renames[j].0 }
+  }
 }

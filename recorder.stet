@@ -3,8 +3,9 @@
 import ./block { Block }
 import ./formula { Range, accepted_range, any_i32, any_int }
 import ./holes { Kind, Patch, Place, write_text }
-import ./layout { Mention, Nest }
+import ./layout { Layout, Mention, Nest, Preset, lay_out, plans_of }
 import ./operands { ColorOperand, Condition, Field, NumberOperand, TextOperand }
+import ./plans { gathered }
 import ./sections { Edge }
 import ./wire { Align, Opcode, alignment, header_size, word_size }
 
@@ -37,11 +38,8 @@ Mistake is Shown {
 //
 // A number can be an Int or a Formula, a color can be a Color or a ColorHole, and a text can be a
 // Str, a Text or a TextHole.
-pub type Recorder {
-  internal bytes: List<u8> = [],
-  internal mentions: List<Mention> = [],
-  internal edges: List<Edge> = [],
-}
+pub type Recorder { bytes: List<u8> = [], mentions: List<Mention> = [], edges: List<Edge> = [] }
+  claim every mention in @mentions { mention.is_well_formed() }
 
 pub fn Recorder.rect(
   edit self,
@@ -174,6 +172,14 @@ pub fn Recorder.nest(edit self, block: Block, prefix: Str = "", renames: [(Str, 
 
   @bytes.extend(block.records())
   @edges.extend(block.layout.edges)
+}
+
+// Returns the records, their layout, and the values that came along with nested blocks.
+internal fn Recorder.finish(take self) -> (List<u8>, Layout, List<Preset>) fails Mistake {
+  claim if succeeds { result.1.plans() == gathered(plans_of(@mentions)) }
+
+  (layout, presets) = lay_out(take @mentions, take @edges)
+  (take @bytes, layout, presets)
 }
 
 fn Recorder.end(self) -> Place { Place { at: u32(@bytes.size), region: u32(@edges.size) } }

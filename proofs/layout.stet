@@ -1,0 +1,127 @@
+// Why sharing entries and rules among the copies of a nested block changes none of their plans.
+
+part of layout
+
+spec fn spellings(scopes: [Scope], entries: [Entry], origins: [Origin]) -> [[u8]] {
+  origins.map(origin => if origin.scope < scopes.size and origin.entry < entries.size {
+    scopes[origin.scope].prefix.bytes + entries[origin.entry].stem.bytes
+  } else {
+    []
+  })
+}
+
+// Whether the names are all different, and the index has each one's position.
+spec fn is_indexed(index: NameIndex, names: [[u8]]) -> Bool {
+  opaque
+  names.size <= 1 << 32
+    and (every j in 0..names.size {
+      every i in 0..j { names[i] != names[j] }
+    })
+    and every at in 0..names.size {
+      every name: List<u8> {
+        if name == names[at] { index.holds(hash_of(name), u32(at)) }
+      }
+    }
+}
+
+proof fn indexing_a_name(
+  before: NameIndex,
+  after: NameIndex,
+  names: [[u8]],
+  added: [u8],
+  hash: u64,
+) {
+  require is_indexed(before, names), names.size < 1 << 32, not names.has(added)
+  require any name: List<u8> { name == added and hash_of(name) == hash }
+  require after.holds(hash, u32(names.size))
+  require every other: u64 {
+    every found: u32 {
+      if before.holds(other, found) { after.holds(other, found) }
+    }
+  }
+
+  claim is_indexed(after, names + [added])
+
+  unfold is_indexed(before, names)
+  unfold is_indexed(after, names + [added])
+}
+
+internal proof fn names_of_plans(layout: Layout) {
+  spec names = spellings(layout.scopes, layout.entries, layout.origins)
+  claim every at in 0..layout.size() { layout.plans()[at].name == names[at] }
+  claim have_distinct_names(layout.plans())
+
+  unfold is_indexed(layout.index, names)
+}
+
+spec fn own_parameters_share_nothing(origins: [Origin], entries: [Entry]) -> Bool {
+  every index, own in origins {
+    if own.scope == own_scope {
+      own.entry < entries.size
+        and (every other, origin in origins { other == index or origin.entry != own.entry })
+        and every other, entry in entries {
+          other == own.entry or entry.rule != entries[own.entry].rule
+        }
+    }
+  }
+}
+
+// Whether no parameter has this entry as its own, so that it will never change.
+spec fn Layout.is_shared(self, entry: Int) -> Bool {
+  every origin in @origins { origin.scope != own_scope or origin.entry != entry }
+}
+
+// Whether no parameter has this entry, and no other entry has its rule.
+spec fn Layout.is_unused(self, entry: Int) -> Bool {
+  0 <= entry < @entries.size
+    and (every origin in @origins { origin.entry != entry })
+    and every at, other in @entries { at == entry or other.rule != @entries[entry].rule }
+}
+
+spec fn Layout.plan_of_entry(self, at: Int) -> Plan {
+  require 0 <= at < @entries.size and @entries[at].rule < @rules.size
+
+  entry = @entries[at]
+  @rules[entry.rule].plan(entry.stem, entry.place.at, entry.place.region)
+}
+
+// Whether the edges, the scopes and the shared entries are as they were.
+spec fn only_added(before: Layout, after: Layout) -> Bool {
+  after.edges == before.edges
+    and after.scopes == before.scopes
+    and after.entries.size >= before.entries.size
+    and every at in 0..before.entries.size {
+      if before.is_shared(at) {
+        after.is_shared(at) and after.plan_of_entry(at) == before.plan_of_entry(at)
+      }
+    }
+}
+
+spec fn Layout.has_copy(self, inner: Layout, first_entry: Int) -> Bool {
+  0 <= first_entry <= @entries.size - inner.size() and every at, plan in inner.plans() {
+    @is_shared(first_entry + at) and @plan_of_entry(first_entry + at) == plan
+  }
+}
+
+spec fn Layout.has_copies(self, shared: Map<u64, Shared>) -> Bool {
+  every _, known in shared { @has_copy(known.layout, known.first_entry) }
+}
+
+spec fn prefixed_names(prefix: [u8], plans: [Plan]) -> [u8] {
+  plans.flat_map(plan => prefix + plan.name)
+}
+
+proof fn only_own_plan_changed(before: Layout, after: Layout, index: Int) {
+  require 0 <= index < before.size() and before.origins[index].scope == own_scope
+  require after.origins == before.origins,
+    after.entries == before.entries,
+    after.scopes == before.scopes,
+    after.edges == before.edges
+  require after.rules.size == before.rules.size
+  require every at, rule in before.rules {
+    at == before.entries[before.origins[index].entry].rule or after.rules[at] == rule
+  }
+
+  claim after.plans() == before.plans().with_item_at(index, after.plans()[index])
+  claim only_added(before, after)
+}
