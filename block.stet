@@ -1,9 +1,12 @@
 // A finished recording, whose holes are patched in place.
 
-import ./formula { Range }
+part proofs/block
+
+import ./formula { Range, any_int }
 import ./holes { Hole, Kind, text_at, write_text }
-import ./layout { Layout, Preset, Rule }
+import ./layout { Layout, Preset, Rule, names_of_plans, plan_of_parameter }
 import ./name_index { hash_of }
+import ./plans { Plan, Site, are_laid_out, own_holes_are_apart, patching, word_at }
 import ./recorder { Mistake, Recorder }
 import ./sections { Sections }
 import ./shortcut { Shortcut }
@@ -49,11 +52,10 @@ pub type Block {
   names_hash: u64,            // This is the layout's, kept where it's quicker to reach.
   sections: Sections,
 }
-  // The spare word is zero, and no parameter's holes are near it.
+  // The parameters are the layout's, whose holes are inside the records and don't overlap.
   claim @bytes.size >= spare_size and @bytes.load_le32(0) == 0
-  claim every parameter in @parameters {
-    parameter.at >= spare_size and parameter.rule_index() < @layout.rules.size
-  }
+  claim are_parameters_of(@layout, @parameters)
+  claim are_laid_out(@layout.plans(), @bytes[spare_size..], @layout.edges)
 
   claim @shortcuts.size == @layout.rules.size
   claim every index, rule in @layout.rules { rule.is_served_by(@shortcuts[index]) }
@@ -81,9 +83,11 @@ internal fn Block.new(take recording: Recorder) -> Block fails Mistake {
     Parameter { at: spare_size + first.at, rule: ~i32(rule) }
   })
 
+  spec recorded = records
   var bytes = records
   bytes.reserve_exact(spare_size)
   bytes.replace_range(0, 0, [0; spare_size])
+  prove bytes[spare_size..] == recorded
   var block = Block {
     bytes,
     parameters,
@@ -136,11 +140,7 @@ pub fn Block.has(self, name: Str) -> Bool { @layout.find(name) is not none }
 pub fn Block.bind(edit self, name: Str, value: Value) -> ignorable Size fails Refusal {
   claim if fails { identical(self, old self) }
   claim if succeeds {
-    (old @layout).find(name) is some(index) and kept_others(old self, self, index)
-  }
-
-  claim if succeeds and (old @layout).find(name) is some(index) {
-    wrote_only_holes(old self, self, index)
+    any index, plan in @layout.plans() { plan.name == name and kept_others(old self, self, index) }
   }
 
   // Binding the number that a parameter already has is free.
@@ -199,7 +199,6 @@ pub fn Block.slot(self, name: Str) -> Slot fails Refusal {
 // Does what `bind` does, without looking up a name.
 pub inline fn Block.bind_slot(edit self, slot: Slot, value: Value) -> ignorable Size fails Refusal {
   claim if fails { identical(self, old self) } else { kept_others(old self, self, slot.index) }
-  claim if succeeds { wrote_only_holes(old self, self, slot.index) }
 
   if slot.names_hash != @names_hash and not @has_name_of(slot) { fail :foreign_slot }
   @bind_at(slot.index, value)
@@ -257,12 +256,13 @@ inline fn Value.as_number(self) -> Int {
 // This one is for a number that has one hole and a value already.
 inline fn Block.patch_by_shortcut(edit self, index: Size, number: Int) -> Size? {
   claim never allocates
-  claim kept_others(old self, self, index) and wrote_only_holes(old self, self, index)
+  claim kept_others(old self, self, index)
   claim if result is none { identical(self, old self) } else { @parameters[index].number == number }
 
   edit parameter = @parameters[index]
   shortcut = try @shortcuts.get(parameter.rule)
   if not shortcut.has(number) { return none }
+  proof plan_with_a_shortcut(@layout, index, shortcut, number)
 
   // Whether a value has changed is often too hard to predict for a branch. So if it hasn't, its
   // hole is left alone by writing a zero to the spare bytes instead, which are always zeros.
@@ -271,12 +271,13 @@ inline fn Block.patch_by_shortcut(edit self, index: Size, number: Int) -> Size? 
   if at + word_size > @bytes.size { panic("a hole is inside its block") }
   @bytes.store_le32(at, shortcut.word_for(number) * changes)
   parameter.number = number
+  proof patching_a_block(@layout, old @bytes, @bytes, index)
   changes
 }
 
 fn Block.patch_words(edit self, index: Size, kind: Kind, number: Int) -> Size? {
   claim never allocates
-  claim kept_others(old self, self, index) and wrote_only_holes(old self, self, index)
+  claim kept_others(old self, self, index)
   claim if result is none { identical(self, old self) } else { @parameters[index].number == number }
 
   edit parameter = @parameters[index]
@@ -285,7 +286,10 @@ fn Block.patch_words(edit self, index: Size, kind: Kind, number: Int) -> Size? {
   if parameter.is_bound() and parameter.number == number { return 0 }
 
   parameter.number = number
-  has_marker = write_words(edit @bytes, parameter.at, rule.holes, number)
+  proof plan_of_parameter(@layout, index)
+  has_marker =
+    write_words(edit @bytes, parameter.at, rule.holes, number, proof_only(@layout.plans()[index]))
+  proof patching_a_block(@layout, old @bytes, @bytes, index)
   count = rule.holes.size
   if not parameter.is_bound() or (has_marker and not @sections.is_complete()) {
     @update_sections(index)
@@ -314,7 +318,10 @@ fn Block.patch_text(edit self, index: Size, text: [u8]) -> Size? {
   }
 
   parameter.number = text.size
-  for hole in rule.holes { write_text(edit @bytes, parameter.at + hole.place.at, text) }
+  proof plan_of_parameter(@layout, index)
+  proof own_holes_are_apart(@layout.plans(), index)
+  write_texts(edit @bytes, parameter.at, rule.holes, text, proof_only(@layout.plans()[index]))
+  proof patching_a_block(@layout, old @bytes, @bytes, index)
   count = rule.holes.size
   if not parameter.is_bound() { @update_sections(index) }
   count
@@ -334,11 +341,22 @@ fn Block.update_sections(edit self, index: Size) {
 }
 
 // Returns whether any of the holes was a section's marker.
-inline fn write_words(edit bytes: [u8], first: u32, holes: [Hole], number: Int) -> Bool {
-  claim same_outside(old bytes, bytes, first, holes)
+inline fn write_words(
+  edit bytes: [u8],
+  first: u32,
+  holes: [Hole],
+  number: Int,
+  plan: ProofOnly<Plan>,
+) -> Bool {
+  proved require has_holes(plan, first, holes) and bytes.size >= spare_size
+  claim wrote_only_holes(old bytes, bytes, plan)
+  claim every site in plan.sites { site.patch is not :text(_) }
 
   var has_marker = false
-  for hole in holes {
+  for done, hole in holes {
+    invariant wrote_only_holes(old bytes, bytes, plan)
+    invariant every site in plan.sites[..done] { site.patch is not :text(_) }
+
     word = match hole.patch {
       :linear(linear) => linear.word_for(number)
       :computed(computation) => computation.word_for(number)
@@ -346,13 +364,45 @@ inline fn write_words(edit bytes: [u8], first: u32, holes: [Hole], number: Int) 
         has_marker = true
         if test.passes(number) { Opcode.enter.code() } else { Opcode.skip.code() }
       }
-      :text => panic("only a text parameter has text holes")
+      :text(_) => panic("only a text parameter has text holes")
     }
 
     bytes.store_le32(Int(first) + hole.place.at, word)
   }
 
   has_marker
+}
+
+inline fn write_texts(
+  edit bytes: [u8],
+  first: u32,
+  holes: [Hole],
+  text: [u8],
+  plan: ProofOnly<Plan>,
+) {
+  proved require has_holes(plan, first, holes) and bytes.size >= spare_size
+  proved require every site in plan.sites {
+    site.patch is :text(room) and text.size <= room and site.is_in(bytes[spare_size..])
+  }
+
+  proved require every a in plan.sites {
+    every b in plan.sites { a == b or a.is_clear_of(b) }
+  }
+
+  claim wrote_only_holes(old bytes, bytes, plan)
+  claim every site in plan.sites { site.is_in(bytes[spare_size..]) }
+
+  for done, hole in holes {
+    invariant wrote_only_holes(old bytes, bytes, plan)
+    invariant every site in plan.sites { site.is_in(bytes[spare_size..]) }
+
+    spec before = bytes
+    write_text(edit bytes, first + hole.place.at, text)
+    prove before.load_le32(first + hole.place.at)
+      == word_at(before[spare_size..], plan.sites[done].at)
+    prove bytes.load_le32(first + hole.place.at)
+      == word_at(bytes[spare_size..], plan.sites[done].at)
+  }
 }
 
 // Returns the bytes for a renderer, without copying them. There's no other way to get at them.
@@ -388,26 +438,18 @@ spec fn Block.has_number(self, name: Str, value: Value) -> Bool {
     and @parameters[index].number == number
 }
 
-// Whether the block kept its size, its layout and its other parameters.
+// Whether the block kept its layout, its other parameters, and every byte outside this one's holes.
 spec fn kept_others(before: Block, after: Block, index: Int) -> Bool {
   0 <= index < before.parameters.size
-    and after.parameters.size == before.parameters.size
-    and after.bytes.size == before.bytes.size
     and identical(after.layout, before.layout)
+    and wrote_only_holes(before.bytes, after.bytes, before.layout.plans()[index])
     and (every other, parameter in before.parameters {
       other == index or identical(after.parameters[other], parameter)
     })
 }
 
-// Whether the block kept every byte outside this parameter's holes, unless that's a text.
-spec fn wrote_only_holes(before: Block, after: Block, index: Int) -> Bool {
-  rule = before.rule_of(index)
-  rule.kind is :text
-    or same_outside(before.bytes, after.bytes, before.parameters[index].at, rule.holes)
-}
-
-spec fn same_outside(before: [u8], after: [u8], first: Int, holes: [Hole]) -> Bool {
+spec fn wrote_only_holes(before: [u8], after: [u8], plan: Plan) -> Bool {
   after.size == before.size and every at, byte in before {
-    after[at] == byte or any hole in holes { 0 <= at - first - hole.place.at < word_size }
+    after[at] == byte or any site in plan.sites { site.at <= at - spare_size < site.end() }
   }
 }

@@ -1,6 +1,6 @@
 // The places in a block that parameters fill, and how each is written.
 
-import ./formula { Linear, Step, Test, evaluate, exact, low_word }
+import ./formula { Linear, Range, Step, Test, evaluate, exact, low_word }
 import ./shortcut { Shortcut }
 import ./wire { Opcode, word_size }
 
@@ -23,7 +23,7 @@ internal data Hole { place: Place, patch: Patch }
 internal type Patch =
   | linear(Linear)  // Most holes are this kind, which takes one multiplication to fill.
   | computed(Frozen<Computation>)
-  | text                  // The hole starts at the length, which the text follows.
+  | text(u32)  // The hole starts at the length, which is followed by this much room for the text.
   | marker(Frozen<Test>)  // The hole is the opcode that enters or skips a section.
 
 internal fn Patch.of(steps: [Step]) -> Patch {
@@ -99,9 +99,19 @@ internal spec fn Patch.word(self, number: Int) -> Int {
   match self {
     :linear(linear) => low_word(number * linear.factor + linear.offset)
     :computed(computation) => low_word(exact(computation.steps, number))
-    :text => number
+    :text(_) => number
     :marker(test) => if test.holds_for(number) { Opcode.enter.code() } else { Opcode.skip.code() }
   }
+}
+
+// How many bytes the hole has.
+internal spec fn Patch.size(self) -> Int {
+  if self is :text(room) { word_size + room } else { word_size }
+}
+
+// Whether a parameter of this kind, with these values, can have this hole.
+internal spec fn Patch.suits(self, kind: Kind, accepts: Range) -> Bool {
+  if self is :text(room) { kind is :text and accepts.high <= room } else { kind is not :text }
 }
 
 // Whether this is a number's hole, whose word is always the answer of these steps.
@@ -111,4 +121,8 @@ internal spec fn Patch.follows(self, steps: [Step]) -> Bool {
 
 internal spec fn same_outside(before: [u8], after: [u8], start: Int, end: Int) -> Bool {
   after.size == before.size and every at, byte in before { after[at] == byte or start <= at < end }
+}
+
+internal spec fn Place.is_sum(self, first: Place, second: Place) -> Bool {
+  @at == first.at + second.at and @region == first.region + second.region
 }

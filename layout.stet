@@ -11,8 +11,8 @@ import ./formula { Range }
 import ./holes { Hole, Kind, Patch, Place }
 import ./name_index { NameIndex, chained, hash_of }
 import ./plans {
-  Plan, gathered, gathering_more, with_plans, have_distinct_names, known_name_is_merged,
-  moving_a_merge, moving_a_plan, new_name_is_added, with_plan,
+  Plan, Site, are_moved, gathered, gathering_more, with_plans, have_distinct_names,
+  known_name_is_merged, moving_a_merge, moving_a_plan, new_name_is_added, with_plan,
 }
 import ./recorder { Mistake }
 import ./sections { Edge }
@@ -42,9 +42,13 @@ internal type Rule {
   internal readonly accepts: Range,
   internal readonly holes: List<Hole>,
 }
-  claim starts_at_zero(@holes)
+  claim is_a_rule(@kind, @accepts, @holes)
 
-spec fn starts_at_zero(holes: [Hole]) -> Bool { holes.size > 0 and holes[0].place == Place {} }
+spec fn is_a_rule(kind: Kind, accepts: Range, holes: [Hole]) -> Bool {
+  holes.size > 0
+    and holes[0].place == Place {}
+    and every hole in holes { hole.patch.suits(kind, accepts) }
+}
 
 internal inline fn Rule.allows(self, kind: Kind, number: Int) -> Bool {
   kind == @kind and @accepts.has(number)
@@ -58,19 +62,24 @@ internal fn Rule.shortcut(self) -> Shortcut {
   match @holes[0].patch {
     :linear(linear) => Shortcut.of_linear(linear).within(@accepts)
     :computed(computation) => computation.shortcut.within(@accepts)
-    :text | :marker(_) => no_shortcut
+    :text(_) | :marker(_) => no_shortcut
   }
 }
 
 // Whether the shortcut only has values that this rule allows, and gives the word of its one hole.
 internal spec fn Rule.is_served_by(self, shortcut: Shortcut) -> Bool {
-  every n: Int {
-    if shortcut.has(n) {
-      @allows(:number, n)
-        and @holes is [hole]
-        and hole.patch is :linear(_) | :computed(_)
-        and shortcut.word_for(n) == hole.patch.word(n)
-    }
+  every n: Int { @is_served_at(shortcut, n) }
+}
+
+internal spec fn Rule.is_served_at(self, shortcut: Shortcut, number: Int) -> Bool {
+  opaque
+  if shortcut.has(number) {
+    @allows(:number, number)
+      and @holes is [hole]
+      and hole.patch is :linear(_) | :computed(_)
+      and shortcut.word_for(number) == hole.patch.word(number)
+  } else {
+    true
   }
 }
 
@@ -127,6 +136,10 @@ internal fn Layout.name_of(self, index: Size) -> Text {
 
 // Returns the place of a parameter's first hole.
 internal inline fn Layout.place_of(self, index: Size) -> Place {
+  claim index < @size()
+    and result.at == @plans()[index].sites[0].at
+    and result.region == @plans()[index].sites[0].region
+
   origin = @origins[index]
   @scopes[origin.scope].place.plus(@entries[origin.entry].place)
 }
@@ -182,7 +195,7 @@ fn Layout.add(
   accepts: Range,
   holes: [Hole],
 ) -> u32 fails Mistake {
-  proved require starts_at_zero(holes)
+  proved require is_a_rule(kind, accepts, holes)
   claim if succeeds {
     @plans() == with_plan(
       (old self).plans(),
@@ -252,7 +265,7 @@ fn Layout.merge(edit self, index: u32, place: Place, kind: Kind, accepts: Range,
     fails Mistake {
   spec before = (old self).plans()
 
-  proved require index < @size()
+  proved require index < @size() and is_a_rule(kind, accepts, holes)
   claim if succeeds {
     added = Plan.of(before[index].name, kind, accepts, holes, place.at, place.region)
     @plans() == before.with_item_at(index, before[index].merged(added))
@@ -301,6 +314,7 @@ fn Layout.unshare(edit self, index: u32) {
 // Adds holes that start at this distance from the rule's first.
 fn Rule.merge(edit self, name: Str, distance: Place, kind: Kind, accepts: Range, holes: [Hole])
     fails Mistake {
+  proved require is_a_rule(kind, accepts, holes)
   claim if succeeds {
     @plan(name, 0, 0) == (old self).plan(name, 0, 0)
       .merged(Plan.of(name, kind, accepts, holes, distance.at, distance.region))
@@ -522,7 +536,7 @@ internal spec fn Nest.new_name(self, index: Int) -> [u8] {
 
 internal spec fn Mention.is_well_formed(self) -> Bool {
   match @subject {
-    :hole(_, _, _, _) => true
+    :hole(_, kind, accepts, patch) => patch.suits(kind, accepts)
     :nest(nest) => nest.is_well_formed()
   }
 }

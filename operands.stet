@@ -30,6 +30,7 @@ fn Formula.then(take self, step: Step) -> Formula {
 
 // Says when a section is switched on.
 pub type Condition { internal name: Text, internal kind: Kind, internal test: Test }
+  where kind is :number | :flag
 
 pub fn Formula.is_at_least(take self, low: Int) -> Condition {
   @is_within(Range { low, high: any_int.high })

@@ -2,8 +2,12 @@
 // only for claims: those in recorder.stet say what a recording plans, those in layout.stet that a
 // layout has the same plans, and those in block.stet that binding follows them.
 
+part proofs/plans
+
 import ./formula { Range }
-import ./holes { Hole, Kind, Patch, Place }
+import ./holes { Hole, Kind, Patch }
+import ./sections { Edge }
+import ./wire { word_size }
 
 // A hole, by its offset and its region in the whole recording.
 internal spec data Site { at: Int, region: Int, patch: Patch }
@@ -69,44 +73,68 @@ internal spec fn have_distinct_names(plans: [Plan]) -> Bool {
   }
 }
 
-internal proof fn new_name_is_added(plans: [Plan], plan: Plan) {
-  require every known in plans { known.name != plan.name }
-  claim with_plan(plans, plan) == plans + [plan]
+// Where the holes are.
 
-  unfold with_plan(plans, plan)
+internal spec fn Site.end(self) -> Int { @at + @patch.size() }
+
+// A marker is the last thing in its region.
+internal spec fn Site.last_region(self) -> Int { @region + Int(@patch is :marker(_)) }
+
+internal spec fn Site.is_before(self, at: Int, region: Int) -> Bool {
+  @end() <= at and @last_region() <= region
 }
 
-internal proof fn known_name_is_merged(plans: [Plan], index: Int, plan: Plan) {
-  require have_distinct_names(plans), 0 <= index < plans.size, plans[index].name == plan.name
-  claim with_plan(plans, plan) == plans.with_item_at(index, plans[index].merged(plan))
-
-  unfold with_plan(plans, plan)
+// Whether no two holes overlap, and no section has two markers.
+internal spec fn are_apart(plans: [Plan]) -> Bool {
+  opaque
+  every first in plans {
+    every second in plans {
+      every a in first.sites {
+        every b in second.sites {
+          a.is_before(b.at, b.region)
+            or b.is_before(a.at, a.region)
+            or (a == b and first.name == second.name)
+        }
+      }
+    }
+  }
 }
 
-internal proof fn moving_a_plan(
-  name: [u8],
-  kind: Kind,
-  accepts: Range,
-  holes: [Hole],
-  at: Int,
-  region: Int,
-  by_at: Int,
-  by_region: Int,
-) {
-  claim Plan.of(name, kind, accepts, holes, at, region).moved(by_at, by_region)
-    == Plan.of(name, kind, accepts, holes, at + by_at, region + by_region)
+internal spec fn word_at(bytes: [u8], at: Int) -> Int {
+  if at < 0 or at + word_size > bytes.size { return 0 }
+  Int(bytes[at])
+    + 0x100 * Int(bytes[at + 1])
+    + 0x1_0000 * Int(bytes[at + 2])
+    + 0x100_0000 * Int(bytes[at + 3])
 }
 
-internal spec fn with_plans(plans: [Plan], more: [Plan]) -> [Plan] {
-  last = more.last() else return plans
-  with_plan(with_plans(plans, more[..more.size - 1]), last)
+// Whether the hole is inside these bytes. If it's a text's, that has to fit its room, with only
+// zeros after it.
+internal spec fn Site.is_in(self, bytes: [u8]) -> Bool {
+  text_end = @at + word_size + word_at(bytes, @at)
+  0 <= @at
+    and @end() <= bytes.size
+    and (@patch is not :text(_)
+      or (text_end <= @end() and every at in text_end..@end() { bytes[at] == 0 }))
 }
 
-internal proof fn gathering_more(plans: [Plan], more: [Plan]) {
-  claim gathered(plans + more) == with_plans(gathered(plans), more)
+// Whether the hole's region is one of these, and if it's a marker, a section starts there.
+internal spec fn Site.is_among(self, edges: [Edge]) -> Bool {
+  0 <= @region
+    and @last_region() <= edges.size
+    and (@patch is not :marker(_) or edges[@region] is :start)
 }
 
-internal proof fn moving_a_merge(plan: Plan, other: Plan, at: Int, region: Int) {
-  claim plan.merged(other).moved(at, region)
-    == plan.moved(at, region).merged(other.moved(at, region))
+// Whether these could be the plans of a recording that has these bytes and sections.
+internal spec fn are_laid_out(plans: [Plan], bytes: [u8], edges: [Edge]) -> Bool {
+  are_apart(plans) and every plan in plans {
+    every site in plan.sites { site.is_in(bytes) and site.is_among(edges) }
+  }
+}
+
+// Whether every byte that differs is in one of this parameter's holes.
+internal spec fn Plan.covers_changes(self, before: [u8], after: [u8]) -> Bool {
+  after.size == before.size and every at, byte in before {
+    after[at] == byte or any site in @sites { site.at <= at < site.end() }
+  }
 }

@@ -2,10 +2,15 @@
 
 import ./block { Block }
 import ./formula { Range, accepted_range, any_i32, any_int }
-import ./holes { Kind, Patch, Place, write_text }
-import ./layout { Layout, Mention, Nest, Preset, lay_out, plans_of }
+import ./holes { Kind, Patch, Place, same_outside, write_text }
+import ./layout {
+  Layout, Mention, Nest, Preset, lay_out, moving_a_nest, moving_mentions, names_of_plans, plans_of,
+}
 import ./operands { ColorOperand, Condition, Field, NumberOperand, TextOperand }
-import ./plans { gathered }
+import ./plans {
+  Plan, Site, adding_a_hole, are_before, are_laid_out, gathered, gathering_keeps_the_layout,
+  joining, word_at, writing_after_the_holes,
+}
 import ./sections { Edge }
 import ./wire { Align, Opcode, alignment, header_size, word_size }
 
@@ -40,6 +45,9 @@ Mistake is Shown {
 // Str, a Text or a TextHole.
 pub type Recorder { bytes: List<u8> = [], mentions: List<Mention> = [], edges: List<Edge> = [] }
   claim every mention in @mentions { mention.is_well_formed() }
+  claim are_laid_out(plans_of(@mentions), @bytes, @edges)
+
+spec fn Recorder.plans(self) -> [Plan] { plans_of(@mentions) }
 
 pub fn Recorder.rect(
   edit self,
@@ -77,11 +85,13 @@ pub fn Recorder.text(
   match text.wording() {
     :fixed(words) => {
       at = @add(:text, fields, word_size + words.size)
+      spec blank = @bytes
       write_text(edit @bytes, at, words)
+      proof writing_after_the_holes(@plans(), blank, @bytes, @edges, [], at)
     }
     :hole(name, max_bytes) => {
       at = @add(:text, fields, word_size + max_bytes)
-      @mention(name, :text, Range { low: 0, high: max_bytes }, at, :text)
+      @mention(name, :text, Range { low: 0, high: max_bytes }, @place(at), :text(u32(max_bytes)))
     }
   }
 }
@@ -139,12 +149,12 @@ pub fn Recorder.section<E>(edit self, condition: Condition, draw: fn(edit Record
   accepts =
     accepted_range(condition.test.steps, any_int) else fail Mistake.overflowing(condition.name)
 
-  marker = Patch.marker(Frozen.of(condition.test))
-  @mention(condition.name, condition.kind, accepts, u32(@bytes.size), marker)
+  marker = @end()
   @add_header(:skip, size)
-  @edges.push(:start)
+  @add_edge(:start)
+  @mention(condition.name, condition.kind, accepts, marker, :marker(Frozen.of(condition.test)))
   @append(inner)
-  @edges.push(:end)
+  @add_edge(:end)
 }
 
 // Adds a copy of a block, with any values that it has. Its parameters get the prefix, apart from
@@ -159,6 +169,7 @@ pub fn Recorder.nest(edit self, block: Block, prefix: Str = "", renames: [(Str, 
   }
 
   @check_room(block.records().size)
+  proof names_of_plans(block.layout)
   if block.layout.size() > 0 {
     nest = Nest {
       layout: block.layout,
@@ -167,7 +178,29 @@ pub fn Recorder.nest(edit self, block: Block, prefix: Str = "", renames: [(Str, 
       presets: block.presets(),
     }
 
-    @mentions.push(Mention { place: @end(), subject: :nest(nest) })
+    place = @end()
+    spec moved = nest.plans(place)
+    proof moving_a_nest(nest, place)
+    proof joining(
+      @plans(),
+      @bytes,
+      @edges,
+      block.layout.plans(),
+      block.records(),
+      block.layout.edges,
+      moved,
+    )
+    @mentions.push(Mention { place, subject: :nest(nest) })
+    prove plans_of(@mentions) == (old self).plans() + moved
+  } else {
+    proof writing_after_the_holes(
+      @plans(),
+      @bytes,
+      @bytes + block.records(),
+      @edges,
+      block.layout.edges,
+      @bytes.size,
+    )
   }
 
   @bytes.extend(block.records())
@@ -176,13 +209,19 @@ pub fn Recorder.nest(edit self, block: Block, prefix: Str = "", renames: [(Str, 
 
 // Returns the records, their layout, and the values that came along with nested blocks.
 internal fn Recorder.finish(take self) -> (List<u8>, Layout, List<Preset>) fails Mistake {
-  claim if succeeds { result.1.plans() == gathered(plans_of(@mentions)) }
+  claim if succeeds {
+    result.0 == @bytes and result.1.edges == @edges and result.1.plans() == gathered(@plans())
+  }
 
+  claim if succeeds { are_laid_out(result.1.plans(), result.0, result.1.edges) }
+
+  proof gathering_keeps_the_layout(@plans(), @bytes, @edges)
   (layout, presets) = lay_out(take @mentions, take @edges)
   (take @bytes, layout, presets)
 }
 
-fn Recorder.end(self) -> Place { Place { at: u32(@bytes.size), region: u32(@edges.size) } }
+fn Recorder.place(self, at: u32) -> Place { Place { at, region: u32(@edges.size) } }
+fn Recorder.end(self) -> Place { @place(u32(@bytes.size)) }
 
 // Each closure gets a recorder of its own, so one that fails can't leave a push without its pop.
 internal fn recorded<E>(draw: fn(edit Recorder) fails E) -> Recorder fails E {
@@ -200,8 +239,28 @@ fn Recorder.enclose(edit self, push: Opcode, fields: [Field], take inner: Record
 
 // Adds another recording to the end of this one, and relocates its holes.
 fn Recorder.append(edit self, take inner: Recorder) {
+  spec moved = (old inner).plans().map(plan => plan.moved(old @bytes.size, old @edges.size))
+
+  claim @plans() == (old self).plans() + moved
+  claim @bytes == old @bytes + inner.bytes and @edges == old @edges + inner.edges
+
   start = @end()
-  for edit mention in inner.mentions { mention.place = start.plus(mention.place) }
+  proof joining(@plans(), @bytes, @edges, inner.plans(), inner.bytes, inner.edges, moved)
+  for done, edit mention in inner.mentions {
+    invariant inner.mentions.size == (old inner).mentions.size
+    invariant every at, was in (old inner).mentions {
+      inner.mentions[at].subject == was.subject
+        and if at < done {
+          inner.mentions[at].place.is_sum(start, was.place)
+        } else {
+          inner.mentions[at].place == was.place
+        }
+    }
+
+    mention.place = start.plus(mention.place)
+  }
+
+  proof moving_mentions((old inner).mentions, inner.mentions, start)
   @bytes.extend(inner.bytes)
   @edges.extend(inner.edges)
   @mentions.append(take inner.mentions)
@@ -209,14 +268,31 @@ fn Recorder.append(edit self, take inner: Recorder) {
 
 // Adds a record. After its fields comes a tail of zeros, whose offset is returned.
 fn Recorder.add(edit self, opcode: Opcode, fields: [Field], tail_size: Int = 0) -> ignorable u32 {
+  proved require tail_size >= 0
+  claim if fails { identical(self, old self) }
+  claim if succeeds {
+    are_before(@plans(), result, @edges.size)
+      and result + tail_size <= @bytes.size
+      and every at in result..@bytes.size { @bytes[at] == 0 }
+  }
+
   size = record_size(fields.size * word_size + tail_size)
   @check_room(size)
 
   start = @bytes.size
   mention_count = @mentions.size
   @add_header(opcode, size)
+  spec headed = @bytes
   @bytes.grow_to(start + size, 0)
+  proof writing_after_the_holes(@plans(), headed, @bytes, @edges, [], start)
   for index, field in fields {
+    spec next = start + header_size + index * word_size
+
+    invariant are_before(@plans(), next, @edges.size)
+    invariant @bytes.size == start + size and @bytes[..start] == old @bytes and @edges == old @edges
+    invariant every at in next..@bytes.size { @bytes[at] == 0 }
+    invariant (old @mentions).is_prefix_of(@mentions)
+
     @set_field(u32(start + header_size + index * word_size), field) catch mistake {
       @bytes.truncate(start)
       @mentions.truncate(mention_count)
@@ -228,28 +304,64 @@ fn Recorder.add(edit self, opcode: Opcode, fields: [Field], tail_size: Int = 0) 
 }
 
 fn Recorder.add_header(edit self, opcode: Opcode, size: Int) {
+  claim @bytes.size == old @bytes.size + header_size and (old @bytes).is_prefix_of(@bytes)
+  claim @mentions == old @mentions and @edges == old @edges
+
   @bytes.put_le32(opcode.code())
   @bytes.put_le32(u32(size))
+  proof writing_after_the_holes(
+    plans_of(@mentions),
+    old @bytes,
+    @bytes,
+    @edges,
+    [],
+    old @bytes.size,
+  )
+}
+
+fn Recorder.add_edge(edit self, edge: Edge) {
+  proof writing_after_the_holes(@plans(), @bytes, @bytes, @edges, [edge], @bytes.size)
+  @edges.push(edge)
 }
 
 inline fn Recorder.set_field(edit self, at: u32, field: Field) {
+  proved require are_before(@plans(), at, @edges.size) and at + word_size <= @bytes.size
+  claim are_before(@plans(), at + word_size, @edges.size)
+  claim same_outside(old @bytes, @bytes, at, at + word_size) and @edges == old @edges
+  claim (old @mentions).is_prefix_of(@mentions)
+
   match field {
     :fixed(number) => {
       @bytes.store_le32(at, u32.wrap(i32.of(number) else fail Mistake.out_of_range(number)))
+      proof writing_after_the_holes(plans_of(@mentions), old @bytes, @bytes, @edges, [], at)
     }
     :number(name, steps) => {
       accepts = accepted_range(steps, any_i32) else fail Mistake.overflowing(name)
-      @mention(name, :number, accepts, at, Patch.of(steps))
+      @mention(name, :number, accepts, @place(at), Patch.of(steps))
     }
-    :color(name) => @mention(name, :color, any_int, at, Patch.of([]))
+    :color(name) => @mention(name, :color, any_int, @place(at), Patch.of([]))
   }
 }
 
-fn Recorder.mention(edit self, name: Str, kind: Kind, accepts: Range, at: u32, take patch: Patch) {
-  @mentions.push(Mention {
-    place: Place { ..@end(), at },
-    subject: :hole(name, kind, accepts, patch),
-  })
+fn Recorder.mention(
+  edit self,
+  name: Str,
+  kind: Kind,
+  accepts: Range,
+  place: Place,
+  take patch: Patch,
+) {
+  spec site = Site { at: place.at, region: place.region, patch: old patch }
+  spec plan = Plan { name, kind, low: accepts.low, high: accepts.high, sites: [site] }
+
+  proved require patch.suits(kind, accepts) and site.is_in(@bytes) and site.is_among(@edges)
+  proved require are_before(@plans(), place.at, place.region)
+  claim @plans() == (old self).plans() + [plan] and (old @mentions).is_prefix_of(@mentions)
+  claim @bytes == old @bytes and @edges == old @edges
+
+  proof adding_a_hole(@plans(), plan, @bytes, @edges)
+  @mentions.push(Mention { place, subject: :hole(name, kind, accepts, patch) })
+  prove plans_of(@mentions) == (old self).plans() + [plan]
 }
 
 fn record_size(content_size: Int) -> Int { (header_size + content_size).round_up(alignment) }

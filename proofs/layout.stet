@@ -125,3 +125,57 @@ proof fn only_own_plan_changed(before: Layout, after: Layout, index: Int) {
   claim after.plans() == before.plans().with_item_at(index, after.plans()[index])
   claim only_added(before, after)
 }
+
+// Moving a mention moves all of its holes, even those of a nested block.
+internal proof fn moving_mentions(before: [Mention], after: [Mention], start: Place) {
+  require after.size == before.size
+  require every at, was in before {
+    after[at].subject == was.subject and after[at].place.is_sum(start, was.place)
+  }
+
+  claim plans_of(after) == plans_of(before).map(plan => plan.moved(start.at, start.region))
+
+  if before.size > 0 {
+    last = before.size - 1
+    moving_mentions(before[..last], after[..last], start)
+    prove after[last].plans()
+        == before[last].plans().map(plan => plan.moved(start.at, start.region)) by {
+      moving_a_mention(before[last], after[last], start)
+    }
+  }
+}
+
+proof fn moving_a_mention(before: Mention, after: Mention, start: Place) {
+  require after.subject == before.subject and after.place.is_sum(start, before.place)
+  claim after.plans() == before.plans().map(plan => plan.moved(start.at, start.region))
+
+  if before.subject is :nest(nest) {
+    prove every plan in nest.layout.plans() {
+      plan.moved(after.place.at, after.place.region)
+        == plan.moved(before.place.at, before.place.region).moved(start.at, start.region)
+    }
+  }
+}
+
+// What a block needs to know of one parameter.
+internal proof fn plan_of_parameter(layout: Layout, index: Size) {
+  require index < layout.size()
+
+  spec plan = layout.plans()[index]
+  spec rule = layout.rules[layout.rule_of(index)]
+  claim plan.kind == rule.kind and plan.low == rule.accepts.low and plan.high == rule.accepts.high
+  claim plan.sites.size == rule.holes.size and plan.sites.size > 0
+  claim every at, hole in rule.holes {
+    plan.sites[at] == Site {
+      at: plan.sites[0].at + hole.place.at,
+      region: plan.sites[0].region + hole.place.region,
+      patch: hole.patch,
+    }
+  }
+}
+
+internal proof fn moving_a_nest(nest: Nest, place: Place) {
+  claim are_moved(nest.layout.plans(), nest.plans(place), place.at, place.region)
+
+  names_of_plans(nest.layout)
+}

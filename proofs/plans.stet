@@ -1,0 +1,223 @@
+// What merging, moving and patching do to plans.
+
+part of plans
+
+internal proof fn new_name_is_added(plans: [Plan], plan: Plan) {
+  require every known in plans { known.name != plan.name }
+  claim with_plan(plans, plan) == plans + [plan]
+
+  unfold with_plan(plans, plan)
+}
+
+internal proof fn known_name_is_merged(plans: [Plan], index: Int, plan: Plan) {
+  require have_distinct_names(plans), 0 <= index < plans.size, plans[index].name == plan.name
+  claim with_plan(plans, plan) == plans.with_item_at(index, plans[index].merged(plan))
+
+  unfold with_plan(plans, plan)
+}
+
+internal proof fn moving_a_plan(
+  name: [u8],
+  kind: Kind,
+  accepts: Range,
+  holes: [Hole],
+  at: Int,
+  region: Int,
+  by_at: Int,
+  by_region: Int,
+) {
+  claim Plan.of(name, kind, accepts, holes, at, region).moved(by_at, by_region)
+    == Plan.of(name, kind, accepts, holes, at + by_at, region + by_region)
+}
+
+internal spec fn with_plans(plans: [Plan], more: [Plan]) -> [Plan] {
+  last = more.last() else return plans
+  with_plan(with_plans(plans, more[..more.size - 1]), last)
+}
+
+internal proof fn gathering_more(plans: [Plan], more: [Plan]) {
+  claim gathered(plans + more) == with_plans(gathered(plans), more)
+}
+
+internal proof fn moving_a_merge(plan: Plan, other: Plan, at: Int, region: Int) {
+  claim plan.merged(other).moved(at, region)
+    == plan.moved(at, region).merged(other.moved(at, region))
+}
+
+// Gathering neither loses a hole nor makes one up, and gives each to the parameter of its name.
+internal proof fn gathering_keeps_sites(plans: [Plan]) {
+  claim every plan in gathered(plans) {
+    every site in plan.sites { has_site(plans, plan.name, site) }
+  }
+
+  claim every plan in plans {
+    every site in plan.sites { has_site(gathered(plans), plan.name, site) }
+  }
+
+  if plans.last() is some(last) {
+    earlier = plans[..plans.size - 1]
+    gathering_keeps_sites(earlier)
+    adding_keeps_sites(gathered(earlier), last)
+  }
+}
+
+spec fn has_site(plans: [Plan], name: [u8], site: Site) -> Bool {
+  any plan in plans { plan.name == name and plan.sites.has(site) }
+}
+
+proof fn adding_keeps_sites(plans: [Plan], added: Plan) {
+  spec after = with_plan(plans, added)
+  claim every plan in after {
+    every site in plan.sites {
+      has_site(plans, plan.name, site) or (plan.name == added.name and added.sites.has(site))
+    }
+  }
+
+  claim every at, plan in plans {
+    at < after.size
+      and after[at].name == plan.name
+      and every site in plan.sites { after[at].sites.has(site) }
+  }
+
+  claim every site in added.sites { has_site(after, added.name, site) }
+
+  unfold with_plan(plans, added)
+}
+
+internal proof fn gathering_keeps_the_layout(plans: [Plan], bytes: [u8], edges: [Edge]) {
+  require are_laid_out(plans, bytes, edges)
+  claim are_laid_out(gathered(plans), bytes, edges)
+
+  gathering_keeps_sites(plans)
+  unfold are_apart(plans)
+  unfold are_apart(gathered(plans))
+}
+
+internal spec fn are_before(plans: [Plan], at: Int, region: Int) -> Bool {
+  every plan in plans {
+    every site in plan.sites { site.is_before(at, region) }
+  }
+}
+
+// A recording can grow, or change after its last hole.
+internal proof fn writing_after_the_holes(
+  plans: [Plan],
+  before: [u8],
+  after: [u8],
+  edges: [Edge],
+  more: [Edge],
+  at: Int,
+) {
+  require are_laid_out(plans, before, edges), are_before(plans, at, edges.size)
+  require 0 <= at <= min(before.size, after.size), after[..at] == before[..at]
+  claim are_laid_out(plans, after, edges + more)
+}
+
+internal proof fn adding_a_hole(plans: [Plan], added: Plan, bytes: [u8], edges: [Edge]) {
+  require are_laid_out(plans, bytes, edges)
+  require added.sites is [site]
+    and site.is_in(bytes)
+    and site.is_among(edges)
+    and are_before(plans, site.at, site.region)
+  claim are_laid_out(plans + [added], bytes, edges)
+
+  unfold are_apart(plans)
+  unfold are_apart(plans + [added])
+}
+
+// Whether the holes are the same apart from their places. Names may change, unless that would
+// split a parameter.
+internal spec fn are_moved(plans: [Plan], moved: [Plan], at: Int, region: Int) -> Bool {
+  moved.size == plans.size and every i, plan in plans {
+    moved[i].sites == plan.moved(at, region).sites
+      and every j, other in plans { other.name != plan.name or moved[j].name == moved[i].name }
+  }
+}
+
+internal proof fn joining(
+  plans: [Plan],
+  bytes: [u8],
+  edges: [Edge],
+  inner: [Plan],
+  inner_bytes: [u8],
+  inner_edges: [Edge],
+  moved: [Plan],
+) {
+  require are_laid_out(plans, bytes, edges), are_laid_out(inner, inner_bytes, inner_edges)
+  require are_moved(inner, moved, bytes.size, edges.size)
+  claim are_laid_out(plans + moved, bytes + inner_bytes, edges + inner_edges)
+
+  writing_after_the_holes(plans, bytes, bytes + inner_bytes, edges, inner_edges, bytes.size)
+  prove every plan in inner {
+    every site in plan.sites {
+      site.moved(bytes.size, edges.size).is_in(bytes + inner_bytes)
+        and site.moved(bytes.size, edges.size).is_among(edges + inner_edges)
+    }
+  }
+
+  prove every i, plan in moved {
+    every k, site in plan.sites { site == inner[i].sites[k].moved(bytes.size, edges.size) }
+  }
+
+  prove are_apart(moved) by {
+    unfold are_apart(inner)
+    unfold are_apart(moved)
+  }
+
+  joining_apart(plans, moved, bytes.size, edges.size)
+}
+
+proof fn joining_apart(plans: [Plan], later: [Plan], at: Int, region: Int) {
+  require are_apart(plans), are_apart(later), are_before(plans, at, region)
+  require every plan in later {
+    every site in plan.sites { site.at >= at and site.region >= region }
+  }
+
+  claim are_apart(plans + later)
+
+  unfold are_apart(plans)
+  unfold are_apart(later)
+  unfold are_apart(plans + later)
+}
+
+// Whether two holes are the same one, or have no byte in common.
+internal spec fn Site.is_clear_of(self, other: Site) -> Bool {
+  @end() <= other.at or other.end() <= @at
+}
+
+internal proof fn own_holes_are_apart(plans: [Plan], index: Int) {
+  require are_apart(plans), 0 <= index < plans.size
+  claim every a in plans[index].sites {
+    every b in plans[index].sites { a == b or a.is_clear_of(b) }
+  }
+
+  unfold are_apart(plans)
+}
+
+// Patching one parameter leaves every other's holes alone.
+internal proof fn patching(plans: [Plan], before: [u8], after: [u8], edges: [Edge], index: Int) {
+  require are_laid_out(plans, before, edges), have_distinct_names(plans), 0 <= index < plans.size
+  require plans[index].covers_changes(before, after)
+  require every site in plans[index].sites { site.is_in(after) }
+  claim every other, plan in plans {
+    other == index or every site in plan.sites {
+      every at in site.at..site.end() { after[at] == before[at] }
+    }
+  }
+
+  claim are_laid_out(plans, after, edges)
+
+  prove every other, plan in plans {
+    other == index or every site in plan.sites {
+      every own in plans[index].sites { site.is_clear_of(own) }
+    }
+  } by {
+    unfold are_apart(plans)
+  }
+
+  prove every other, plan in plans {
+    other == index or every site in plan.sites {
+      every at in site.at..site.end() { after[at] == before[at] }
+    }
+  }
+}
