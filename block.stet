@@ -6,7 +6,10 @@ import ./formula { Range, any_int }
 import ./holes { Hole, Kind, text_at, write_text }
 import ./layout { Layout, Preset, Rule, names_of_plans, plan_of_parameter }
 import ./name_index { hash_of }
-import ./plans { Plan, Site, are_laid_out, own_holes_are_apart, patching, word_at }
+import ./plans {
+  Plan, Site, are_laid_out, filling_the_holes, keeping_the_holes, own_holes_are_apart, patching,
+  word_at,
+}
 import ./recorder { Mistake, Recorder }
 import ./sections { Sections }
 import ./shortcut { Shortcut }
@@ -56,6 +59,13 @@ pub type Block {
   claim @bytes.size >= spare_size and @bytes.load_le32(0) == 0
   claim are_parameters_of(@layout, @parameters)
   claim are_laid_out(@layout.plans(), @bytes[spare_size..], @layout.edges)
+
+  // Every hole of a parameter that has a value holds that value, or its formula's answer for it.
+  claim every index, parameter in @parameters {
+    if parameter.is_bound() {
+      @layout.plans()[index].is_filled(@bytes[spare_size..], parameter.number)
+    }
+  }
 
   claim @shortcuts.size == @layout.rules.size
   claim every index, rule in @layout.rules { rule.is_served_by(@shortcuts[index]) }
@@ -138,15 +148,13 @@ pub fn Block.has(self, name: Str) -> Bool { @layout.find(name) is not none }
 // Gives a parameter a value, and returns how many holes were rewritten. That's none of them if it
 // had that value already. A value that's refused changes nothing.
 pub fn Block.bind(edit self, name: Str, value: Value) -> ignorable Size fails Refusal {
+  claim fails == not (old self).accepts(name, value)
   claim if fails { identical(self, old self) }
-  claim if succeeds {
-    any index, plan in @layout.plans() { plan.name == name and kept_others(old self, self, index) }
+  claim every index, plan in @layout.plans() {
+    if succeeds and plan.name == name { is_binding(old self, self, index, value, result) }
   }
 
-  // Binding the number that a parameter already has is free.
-  claim if succeeds and (old self).has_number(name, value) { result == 0 }
-  claim if (old self).has_number(name, value) { identical(self, old self) }
-
+  proof names_of_plans(@layout)
   @bind_at(@index_of(name), value)
 }
 
@@ -198,7 +206,15 @@ pub fn Block.slot(self, name: Str) -> Slot fails Refusal {
 
 // Does what `bind` does, without looking up a name.
 pub inline fn Block.bind_slot(edit self, slot: Slot, value: Value) -> ignorable Size fails Refusal {
-  claim if fails { identical(self, old self) } else { kept_others(old self, self, slot.index) }
+  claim if fails {
+    identical(self, old self)
+  } else {
+    is_binding(old self, self, slot.index, value, result)
+  }
+
+  claim if slot.names_hash == old @names_hash {
+    fails == not (old self).accepts_at(slot.index, value)
+  }
 
   if slot.names_hash != @names_hash and not @has_name_of(slot) { fail :foreign_slot }
   @bind_at(slot.index, value)
@@ -209,18 +225,30 @@ fn Block.has_name_of(self, slot: Slot) -> Bool {
 }
 
 fn Block.index_of(self, name: Str) -> Size fails Refusal {
-  claim if succeeds { @layout.find(name) is some(index) and index == result }
+  claim if succeeds {
+    result < @parameters.size and @layout.plans()[result].name == name
+  } else {
+    every plan in @layout.plans() { plan.name != name }
+  }
 
   @layout.find(name) else fail :unknown(name)
 }
 
 inline fn Block.bind_at(edit self, index: Size, value: Value) -> Size fails Refusal {
+  claim fails == not (old self).accepts_at(index, value)
+  claim if fails {
+    identical(self, old self)
+  } else {
+    is_binding(old self, self, index, value, result)
+  }
+
   rewritten = match value {
     :number(number) => @patch_by_shortcut(index, number) else @patch_words(index, :number, number)
     :color(_) | :flag(_) => @patch_words(index, value.kind(), value.as_number())
     :text(text) => @patch_text(index, text)
   }
 
+  proof if rewritten is not none { holes_of_a_value(self, index) }
   rewritten else fail @refusal(index, value.kind())
 }
 
@@ -256,13 +284,17 @@ inline fn Value.as_number(self) -> Int {
 // This one is for a number that has one hole and a value already.
 inline fn Block.patch_by_shortcut(edit self, index: Size, number: Int) -> Size? {
   claim never allocates
-  claim kept_others(old self, self, index)
-  claim if result is none { identical(self, old self) } else { @parameters[index].number == number }
+  claim if result is some(count) {
+    is_patch(old self, self, index, :number, number, [], count)
+  } else {
+    identical(self, old self)
+  }
 
   edit parameter = @parameters[index]
   shortcut = try @shortcuts.get(parameter.rule)
   if not shortcut.has(number) { return none }
   proof plan_with_a_shortcut(@layout, index, shortcut, number)
+  proof holes_of_a_value(old self, index)
 
   // Whether a value has changed is often too hard to predict for a branch. So if it hasn't, its
   // hole is left alone by writing a zero to the spare bytes instead, which are always zeros.
@@ -271,28 +303,33 @@ inline fn Block.patch_by_shortcut(edit self, index: Size, number: Int) -> Size? 
   if at + word_size > @bytes.size { panic("a hole is inside its block") }
   @bytes.store_le32(at, shortcut.word_for(number) * changes)
   parameter.number = number
-  proof patching_a_block(@layout, old @bytes, @bytes, index)
+  proof patching_a_block(old self, @bytes, index, number, [])
   changes
 }
 
 fn Block.patch_words(edit self, index: Size, kind: Kind, number: Int) -> Size? {
   claim never allocates
-  claim kept_others(old self, self, index)
-  claim if result is none { identical(self, old self) } else { @parameters[index].number == number }
+  proved require kind is not :text
+  claim if result is some(count) {
+    is_patch(old self, self, index, kind, number, [], count)
+  } else {
+    identical(self, old self) and not @allows(index, kind, number)
+  }
 
   edit parameter = @parameters[index]
   rule = @layout.rules[parameter.rule_index()]
+  proof plan_of_parameter(@layout, index)
   if not rule.allows(kind, number) { return none }
   if parameter.is_bound() and parameter.number == number { return 0 }
 
   parameter.number = number
-  proof plan_of_parameter(@layout, index)
+  proof own_holes_are_apart(@layout.plans(), index)
   has_marker =
     write_words(edit @bytes, parameter.at, rule.holes, number, proof_only(@layout.plans()[index]))
-  proof patching_a_block(@layout, old @bytes, @bytes, index)
+  proof patching_a_block(old self, @bytes, index, number, [])
   count = rule.holes.size
   if not parameter.is_bound() or (has_marker and not @sections.is_complete()) {
-    @update_sections(index)
+    update_sections(edit @sections, edit parameter, @layout, index)
   }
 
   count
@@ -301,16 +338,17 @@ fn Block.patch_words(edit self, index: Size, kind: Kind, number: Int) -> Size? {
 // A text is only kept in its holes, so that binding one doesn't allocate.
 fn Block.patch_text(edit self, index: Size, text: [u8]) -> Size? {
   claim never allocates
-  claim kept_others(old self, self, index)
-  claim if result is none {
-    identical(self, old self)
+  claim if result is some(count) {
+    is_patch(old self, self, index, :text, text.size, text, count)
   } else {
-    @parameters[index].number == text.size
+    identical(self, old self) and not @allows(index, :text, text.size)
   }
 
   edit parameter = @parameters[index]
   rule = @layout.rules[parameter.rule_index()]
+  proof plan_of_parameter(@layout, index)
   if not rule.allows(:text, text.size) { return none }
+  prove text_at(@bytes, parameter.at) == (old self).text_of(index)
   if parameter.is_bound()
       and parameter.number == text.size
       and text_at(@bytes, parameter.at) == text {
@@ -318,23 +356,31 @@ fn Block.patch_text(edit self, index: Size, text: [u8]) -> Size? {
   }
 
   parameter.number = text.size
-  proof plan_of_parameter(@layout, index)
   proof own_holes_are_apart(@layout.plans(), index)
   write_texts(edit @bytes, parameter.at, rule.holes, text, proof_only(@layout.plans()[index]))
-  proof patching_a_block(@layout, old @bytes, @bytes, index)
+  proof patching_a_block(old self, @bytes, index, text.size, text)
   count = rule.holes.size
-  if not parameter.is_bound() { @update_sections(index) }
+  if not parameter.is_bound() {
+    update_sections(edit @sections, edit parameter, @layout, index)
+  }
+
   count
 }
 
 // Tells the sections about a parameter's new value, and marks it as bound.
-fn Block.update_sections(edit self, index: Size) {
-  edit parameter = @parameters[index]
-  first_region = @layout.place_of(index).region
-  for hole in @layout.rules[parameter.rule_index()].holes {
+fn update_sections(
+  edit sections: Sections,
+  edit parameter: Parameter,
+  layout: Layout,
+  index: Size,
+) {
+  claim parameter == Parameter { ..old parameter, rule: i32((old parameter).rule_index()) }
+
+  first_region = layout.place_of(index).region
+  for hole in layout.rules[parameter.rule_index()].holes {
     region = first_region + hole.place.region
-    if not parameter.is_bound() { @sections.fill_hole(region) }
-    if hole.patch is :marker(test) { @sections.switch(region, test.passes(parameter.number)) }
+    if not parameter.is_bound() { sections.fill_hole(region) }
+    if hole.patch is :marker(test) { sections.switch(region, test.passes(parameter.number)) }
   }
 
   parameter.rule = i32(parameter.rule_index())
@@ -348,14 +394,21 @@ inline fn write_words(
   number: Int,
   plan: ProofOnly<Plan>,
 ) -> Bool {
-  proved require has_holes(plan, first, holes) and bytes.size >= spare_size
+  proved require has_holes(plan, first, holes) and has_separate_holes(plan)
+  proved require bytes.size >= spare_size and every site in plan.sites { site.at >= 0 }
   claim wrote_only_holes(old bytes, bytes, plan)
-  claim every site in plan.sites { site.patch is not :text(_) }
+  claim every site in plan.sites {
+    site.patch is not :text(_) and site.holds(bytes[spare_size..], number, [])
+  }
 
   var has_marker = false
   for done, hole in holes {
     invariant wrote_only_holes(old bytes, bytes, plan)
-    invariant every site in plan.sites[..done] { site.patch is not :text(_) }
+    invariant every site in plan.sites[..done] {
+      site.patch is not :text(_)
+        and site.end() <= bytes.size - spare_size
+        and site.holds(bytes[spare_size..], number, [])
+    }
 
     word = match hole.patch {
       :linear(linear) => linear.word_for(number)
@@ -367,6 +420,7 @@ inline fn write_words(
       :text(_) => panic("only a text parameter has text holes")
     }
 
+    prove word == hole.patch.word(number)
     bytes.store_le32(Int(first) + hole.place.at, word)
   }
 
@@ -385,16 +439,16 @@ inline fn write_texts(
     site.patch is :text(room) and text.size <= room and site.is_in(bytes[spare_size..])
   }
 
-  proved require every a in plan.sites {
-    every b in plan.sites { a == b or a.is_clear_of(b) }
-  }
-
+  proved require has_separate_holes(plan)
   claim wrote_only_holes(old bytes, bytes, plan)
-  claim every site in plan.sites { site.is_in(bytes[spare_size..]) }
+  claim every site in plan.sites {
+    site.is_in(bytes[spare_size..]) and site.holds(bytes[spare_size..], text.size, text)
+  }
 
   for done, hole in holes {
     invariant wrote_only_holes(old bytes, bytes, plan)
     invariant every site in plan.sites { site.is_in(bytes[spare_size..]) }
+    invariant every site in plan.sites[..done] { site.holds(bytes[spare_size..], text.size, text) }
 
     spec before = bytes
     write_text(edit bytes, first + hole.place.at, text)
@@ -430,12 +484,66 @@ pub fn Block.unfilled(self) -> List<Text> {
 
 // The claims above are written in terms of these definitions.
 
-spec fn Block.has_number(self, name: Str, value: Value) -> Bool {
-  @layout.find(name) is some(index)
-    and index < @parameters.size
-    and value is :number(number)
+// A text has its length as its number, and any other value has an empty text.
+spec fn Value.as_text(self) -> [u8] {
+  if self is :text(text) { text.bytes } else { [] }
+}
+
+spec fn Block.allows(self, index: Int, kind: Kind, number: Int) -> Bool {
+  0 <= index < @layout.size() and @layout.plans()[index].allows(kind, number)
+}
+
+spec fn Block.accepts_at(self, index: Int, value: Value) -> Bool {
+  @allows(index, value.kind(), value.as_number())
+}
+
+// Whether the block has a parameter of this name, which allows the value.
+spec fn Block.accepts(self, name: Str, value: Value) -> Bool {
+  any plan in @layout.plans() {
+    plan.name == name and plan.allows(value.kind(), value.as_number())
+  }
+}
+
+spec fn Block.text_of(self, index: Int) -> [u8] {
+  require 0 <= index < @layout.size()
+
+  @layout.plans()[index].text_in(@bytes[spare_size..])
+}
+
+spec fn Block.has_setting(self, index: Int, number: Int, text: [u8]) -> Bool {
+  0 <= index < @parameters.size
     and @parameters[index].is_bound()
     and @parameters[index].number == number
+    and @text_of(index) == text
+}
+
+// Whether the parameter now has this value, which each of its holes holds, and nothing else
+// changed.
+spec fn is_binding(before: Block, after: Block, index: Int, value: Value, rewritten: Int) -> Bool {
+  (number, text) = (value.as_number(), value.as_text())
+  is_patch(before, after, index, value.kind(), number, text, rewritten)
+    and every site in before.layout.plans()[index].sites {
+      site.holds(after.bytes[spare_size..], number, text)
+    }
+}
+
+spec fn is_patch(
+  before: Block,
+  after: Block,
+  index: Int,
+  kind: Kind,
+  number: Int,
+  text: [u8],
+  rewritten: Int,
+) -> Bool {
+  before.allows(index, kind, number)
+    and after.has_setting(index, number, text)
+    and kept_others(before, after, index)
+    and if before.has_setting(index, number, text) {
+      rewritten == 0 and identical(after, before)
+    } else {
+      rewritten == before.layout.plans()[index].sites.size
+    }
 }
 
 // Whether the block kept its layout, its other parameters, and every byte outside this one's holes.
@@ -444,7 +552,8 @@ spec fn kept_others(before: Block, after: Block, index: Int) -> Bool {
     and identical(after.layout, before.layout)
     and wrote_only_holes(before.bytes, after.bytes, before.layout.plans()[index])
     and (every other, parameter in before.parameters {
-      other == index or identical(after.parameters[other], parameter)
+      other == index
+        or (after.parameters[other] == parameter and after.text_of(other) == before.text_of(other))
     })
 }
 

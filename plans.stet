@@ -138,3 +138,26 @@ internal spec fn Plan.covers_changes(self, before: [u8], after: [u8]) -> Bool {
     after[at] == byte or any site in @sites { site.at <= at < site.end() }
   }
 }
+
+// What the holes hold.
+
+// Whether the hole has the word for this number, and if it's a text's, this text after that.
+internal spec fn Site.holds(self, bytes: [u8], number: Int, text: [u8]) -> Bool {
+  word_at(bytes, @at) == @patch.word(number)
+    and (@patch is not :text(_)
+      or (text.size == number and appears_at(bytes, text, @at + word_size)))
+}
+
+// The text in a parameter's first hole. For any other kind, it's empty.
+internal spec fn Plan.text_in(self, bytes: [u8]) -> [u8] {
+  if @kind is not :text or @sites.is_empty() { return [] }
+  start = @sites[0].at + word_size
+  end = start + word_at(bytes, @sites[0].at)
+  if 0 <= start <= end <= bytes.size { bytes[start..end] } else { [] }
+}
+
+// Whether the parameter allows this number, and all of its holes hold it, with the same text.
+internal spec fn Plan.is_filled(self, bytes: [u8], number: Int) -> Bool {
+  opaque
+  @allows(@kind, number) and every site in @sites { site.holds(bytes, number, @text_in(bytes)) }
+}

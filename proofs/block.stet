@@ -16,19 +16,65 @@ spec fn has_holes(plan: Plan, first: Int, holes: [Hole]) -> Bool {
   }
 }
 
-proof fn patching_a_block(layout: Layout, before: [u8], after: [u8], index: Int) {
-  require 0 <= index < layout.size(), before.size >= spare_size
-  require are_laid_out(layout.plans(), before[spare_size..], layout.edges)
-  require wrote_only_holes(before, after, layout.plans()[index])
-  require every site in layout.plans()[index].sites {
-    site.patch is not :text(_) or site.is_in(after[spare_size..])
+// Whether these holes are clear of each other.
+spec fn has_separate_holes(plan: Plan) -> Bool {
+  every a in plan.sites {
+    every b in plan.sites { a == b or a.is_clear_of(b) }
+  }
+}
+
+// Writing a value to one parameter's holes, and nowhere else, keeps every other's as they were.
+proof fn patching_a_block(before: Block, bytes: [u8], index: Size, number: Int, text: [u8]) {
+  require index < before.layout.size()
+
+  spec plans = before.layout.plans()
+
+  require wrote_only_holes(before.bytes, bytes, plans[index])
+  require plans[index].allows(plans[index].kind, number),
+    plans[index].kind is :text or text.is_empty()
+  require every site in plans[index].sites {
+    site.holds(bytes[spare_size..], number, text)
+      and (site.patch is not :text(_) or site.is_in(bytes[spare_size..]))
   }
 
-  claim are_laid_out(layout.plans(), after[spare_size..], layout.edges)
-  claim after[..spare_size] == before[..spare_size]
+  claim are_laid_out(plans, bytes[spare_size..], before.layout.edges)
+  claim bytes[..spare_size] == before.bytes[..spare_size]
+  claim plans[index].is_filled(bytes[spare_size..], number)
+    and plans[index].text_in(bytes[spare_size..]) == text
+  claim every other, parameter in before.parameters {
+    if other != index {
+      plans[other].text_in(bytes[spare_size..]) == before.text_of(other)
+        and (not parameter.is_bound()
+          or plans[other].is_filled(bytes[spare_size..], parameter.number))
+    }
+  } by {
+    plan_of_parameter(before.layout, other)
+    keeping_the_holes(
+      plans[other],
+      before.bytes[spare_size..],
+      bytes[spare_size..],
+      parameter.number,
+    )
+  }
 
-  names_of_plans(layout)
-  patching(layout.plans(), before[spare_size..], after[spare_size..], layout.edges, index)
+  names_of_plans(before.layout)
+  plan_of_parameter(before.layout, index)
+  patching(plans, before.bytes[spare_size..], bytes[spare_size..], before.layout.edges, index)
+  filling_the_holes(plans[index], bytes[spare_size..], number, text)
+}
+
+// The holes of a parameter that has a value all hold it.
+proof fn holes_of_a_value(block: Block, index: Size) {
+  require index < block.parameters.size, block.parameters[index].is_bound()
+
+  spec plan = block.layout.plans()[index]
+  spec number = block.parameters[index].number
+  claim plan.allows(plan.kind, number)
+  claim every site in plan.sites {
+    site.holds(block.bytes[spare_size..], number, block.text_of(index))
+  }
+
+  unfold plan.is_filled(block.bytes[spare_size..], number)
 }
 
 proof fn plan_with_a_shortcut(layout: Layout, index: Size, shortcut: Shortcut, number: Int) {

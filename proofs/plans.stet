@@ -221,3 +221,33 @@ internal proof fn patching(plans: [Plan], before: [u8], after: [u8], edges: [Edg
     }
   }
 }
+
+// What a parameter's holes hold depends on no other bytes.
+internal proof fn keeping_the_holes(plan: Plan, before: [u8], after: [u8], number: Int) {
+  require after.size == before.size
+  require every site in plan.sites {
+    site.is_in(before)
+      and (site.patch is :text(_)) == (plan.kind is :text)
+      and every at in site.at..site.end() { after[at] == before[at] }
+  }
+
+  claim plan.text_in(after) == plan.text_in(before)
+  claim if plan.is_filled(before, number) { plan.is_filled(after, number) }
+
+  prove every site in plan.sites { word_at(after, site.at) == word_at(before, site.at) }
+  prove plan.text_in(after) == plan.text_in(before)
+
+  unfold plan.is_filled(before, number)
+  unfold plan.is_filled(after, number)
+}
+
+internal proof fn filling_the_holes(plan: Plan, bytes: [u8], number: Int, text: [u8]) {
+  require plan.sites.size > 0, plan.allows(plan.kind, number)
+  require if plan.kind is :text { plan.sites[0].patch is :text(_) } else { text.is_empty() }
+  require every site in plan.sites { site.holds(bytes, number, text) }
+  claim plan.is_filled(bytes, number) and plan.text_in(bytes) == text
+
+  prove plan.text_in(bytes) == text
+
+  unfold plan.is_filled(bytes, number)
+}
