@@ -67,6 +67,7 @@ pub type Block {
     }
   }
 
+  claim @names_hash == @layout.names_hash
   claim @shortcuts.size == @layout.rules.size
   claim every index, rule in @layout.rules { rule.is_served_by(@shortcuts[index]) }
 
@@ -143,7 +144,11 @@ inline fn Block.rule_of(self, index: Size) -> read Rule {
 }
 
 // Says whether the block has a parameter of this name.
-pub fn Block.has(self, name: Str) -> Bool { @layout.find(name) is not none }
+pub fn Block.has(self, name: Str) -> Bool {
+  claim result == any plan in @layout.plans() { plan.name == name }
+
+  @layout.find(name) is not none
+}
 
 // Gives a parameter a value, and returns how many holes were rewritten. That's none of them if it
 // had that value already. A value that's refused changes nothing.
@@ -160,6 +165,9 @@ pub fn Block.bind(edit self, name: Str, value: Value) -> ignorable Size fails Re
 
 // Binds several values in order, or if one of them is refused, none.
 pub fn Block.bind_all(edit self, values: [(Str, Value)]) -> ignorable Size fails Refusal {
+  claim fails == any (name, value) in values { not (old self).accepts(name, value) }
+  claim if fails { identical(self, old self) } else { is_batch(old self, self, values) }
+
   if values.size > small_batch {
     var lookups = List.filled(values.size, Lookup {})
     return @bind_batch(values, edit lookups)
@@ -178,14 +186,26 @@ data Lookup { hash: u64 = 0, index: u32 = 0 }
 fn Block.bind_batch(edit self, values: [(Str, Value)], edit lookups: [Lookup]) -> Size
     fails Refusal {
   require lookups.size == values.size
+  claim fails == any (name, value) in values { not (old self).accepts(name, value) }
+  claim if fails { identical(self, old self) } else { is_batch(old self, self, values) }
 
+  proof names_of_plans(@layout)
   for at, (name, _) in values {
+    invariant every done in 0..at { lookups[done].hash == hash_of(values[done].0) }
+
     lookups[at].hash = hash_of(name)
     @layout.prefetch(lookups[at].hash)
   }
 
   for at, (name, value) in values {
+    invariant every later in at..values.size { lookups[later].hash == hash_of(values[later].0) }
+    invariant every done in 0..at {
+      @accepts_at(lookups[done].index, values[done].1)
+        and @layout.plans()[lookups[done].index].name == values[done].0
+    }
+
     index = @layout.find_hashed(name, lookups[at].hash) else fail :unknown(name)
+    proof plan_of_parameter(@layout, index)
     if not @rule_of(index).allows(value.kind(), value.as_number()) {
       fail @refusal(index, value.kind())
     }
@@ -195,12 +215,24 @@ fn Block.bind_batch(edit self, values: [(Str, Value)], edit lookups: [Lookup]) -
   }
 
   var rewritten = 0
-  for at, (_, value) in values { rewritten += @bind_at(lookups[at].index, value) }
+  for at, (_, value) in values {
+    invariant is_batch(old self, self, values[..at])
+
+    spec before = self
+    rewritten += @bind_at(lookups[at].index, value)
+    proof binding_one_more(old self, before, self, values[..at + 1], lookups[at].index)
+  }
+
   rewritten
 }
 
 // Looks a name up once, for a parameter that's bound in every frame.
 pub fn Block.slot(self, name: Str) -> Slot fails Refusal {
+  claim succeeds == any plan in @layout.plans() { plan.name == name }
+  claim if succeeds {
+    @layout.plans()[result.index].name == name and result.names_hash == @names_hash
+  }
+
   Slot { index: @index_of(name), names_hash: @layout.names_hash, name_hash: hash_of(name) }
 }
 
@@ -546,19 +578,51 @@ spec fn is_patch(
     }
 }
 
+// Whether each parameter that's named has the last value that it was given, and nothing else
+// changed.
+spec fn is_batch(before: Block, after: Block, values: [(Str, Value)]) -> Bool {
+  identical(after.layout, before.layout)
+    and after.bytes.size == before.bytes.size
+    and (every index, plan in before.layout.plans() {
+      match last_value(values, plan.name) {
+        some(value) => after.has_setting(index, value.as_number(), value.as_text())
+        none => kept_parameter(before, after, index)
+      }
+    })
+    and every at, byte in before.bytes {
+      after.bytes[at] == byte or any plan in before.layout.plans() {
+        last_value(values, plan.name) is not none and is_in_a_hole(at, plan)
+      }
+    }
+}
+
+spec fn last_value(values: [(Str, Value)], name: [u8]) -> Value? {
+  (last_name, value) = try values.last()
+  if last_name == name { value } else { last_value(values[..values.size - 1], name) }
+}
+
 // Whether the block kept its layout, its other parameters, and every byte outside this one's holes.
 spec fn kept_others(before: Block, after: Block, index: Int) -> Bool {
   0 <= index < before.parameters.size
     and identical(after.layout, before.layout)
     and wrote_only_holes(before.bytes, after.bytes, before.layout.plans()[index])
-    and (every other, parameter in before.parameters {
-      other == index
-        or (after.parameters[other] == parameter and after.text_of(other) == before.text_of(other))
-    })
+    and every other in 0..before.parameters.size {
+      other == index or kept_parameter(before, after, other)
+    }
+}
+
+spec fn kept_parameter(before: Block, after: Block, index: Int) -> Bool {
+  0 <= index < min(before.parameters.size, after.parameters.size)
+    and after.parameters[index] == before.parameters[index]
+    and after.text_of(index) == before.text_of(index)
 }
 
 spec fn wrote_only_holes(before: [u8], after: [u8], plan: Plan) -> Bool {
-  after.size == before.size and every at, byte in before {
-    after[at] == byte or any site in plan.sites { site.at <= at - spare_size < site.end() }
-  }
+  after.size == before.size
+    and every at, byte in before { after[at] == byte or is_in_a_hole(at, plan) }
+}
+
+// The offset counts the spare bytes.
+spec fn is_in_a_hole(at: Int, plan: Plan) -> Bool {
+  any site in plan.sites { site.at <= at - spare_size < site.end() }
 }

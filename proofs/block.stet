@@ -90,3 +90,30 @@ proof fn plan_with_a_shortcut(layout: Layout, index: Size, shortcut: Shortcut, n
   prove layout.rules[layout.rule_of(index)].is_served_at(shortcut, number)
   unfold layout.rules[layout.rule_of(index)].is_served_at(shortcut, number)
 }
+
+proof fn binding_one_more(
+  first: Block,
+  before: Block,
+  after: Block,
+  values: [(Str, Value)],
+  index: Int,
+) {
+  require values.size > 0, is_batch(first, before, values[..values.size - 1])
+
+  spec last = values[values.size - 1]
+
+  require kept_others(before, after, index), before.layout.plans()[index].name == last.0
+  require after.has_setting(index, last.1.as_number(), last.1.as_text())
+
+  claim is_batch(first, after, values)
+
+  names_of_plans(first.layout)
+  prove every other, plan in first.layout.plans() {
+    last_value(values, plan.name)
+      == if other == index {
+        some(last.1)
+      } else {
+        last_value(values[..values.size - 1], plan.name)
+      }
+  }
+}
