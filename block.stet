@@ -1,17 +1,20 @@
 // A finished recording, whose holes are patched in place.
 
-part proofs/block
+part proofs/block, proofs/submit
 
 import ./formula { Range, any_int }
 import ./holes { Hole, Kind, text_at, write_text }
 import ./layout { Layout, Preset, Rule, names_of_plans, plan_of_parameter }
 import ./name_index { hash_of }
 import ./plans {
-  Plan, Site, are_laid_out, filling_the_holes, keeping_the_holes, own_holes_are_apart, patching,
-  word_at,
+  Plan, Site, are_laid_out, filling_the_holes, keeping_the_holes, markers_are_unique,
+  own_holes_are_apart, patching, word_at,
 }
 import ./recorder { Mistake, Recorder }
-import ./sections { Sections }
+import ./sections {
+  Sections, active_region, blocked_by_active_holes, has_same_shape, sections_of_starts,
+  starts_around,
+}
 import ./shortcut { Shortcut }
 import ./wire { Color, Opcode, alignment, word_size }
 
@@ -67,6 +70,9 @@ pub type Block {
     }
   }
 
+  // The sections know which holes are unfilled, and while any is, which markers are on.
+  claim is_tracked(@sections, @layout, @parameters)
+
   claim @names_hash == @layout.names_hash
   claim @shortcuts.size == @layout.rules.size
   claim every index, rule in @layout.rules { rule.is_served_by(@shortcuts[index]) }
@@ -88,12 +94,22 @@ inline fn Parameter.rule_index(self) -> Size { max(@rule, ~@rule) }
 internal fn Block.new(take recording: Recorder) -> Block fails Mistake {
   (records, layout, presets) = recording.finish()
   var sections = Sections(layout.edges)
+  spec blank = sections
   parameters = List.filled_by(layout.size(), index => {
+    invariant has_added(blank, sections, layout, index, [])
+
     (first, rule) = (layout.place_of(index), layout.rule_of(index))
-    for hole in layout.rules[rule].holes { sections.add_hole(first.region + hole.place.region) }
+    proof plan_of_parameter(layout, index)
+    for done, hole in layout.rules[rule].holes {
+      invariant has_added(blank, sections, layout, index, layout.plans()[index].sites[..done])
+
+      sections.add_hole(first.region + hole.place.region)
+    }
+
     Parameter { at: spare_size + first.at, rule: ~i32(rule) }
   })
 
+  proof tracking_starts(blank, sections, layout, parameters)
   spec recorded = records
   var bytes = records
   bytes.reserve_exact(spare_size)
@@ -336,6 +352,7 @@ inline fn Block.patch_by_shortcut(edit self, index: Size, number: Int) -> Size? 
   @bytes.store_le32(at, shortcut.word_for(number) * changes)
   parameter.number = number
   proof patching_a_block(old self, @bytes, index, number, [])
+  proof tracking_needs_no_update(old self, index, @parameters[index])
   changes
 }
 
@@ -361,7 +378,11 @@ fn Block.patch_words(edit self, index: Size, kind: Kind, number: Int) -> Size? {
   proof patching_a_block(old self, @bytes, index, number, [])
   count = rule.holes.size
   if not parameter.is_bound() or (has_marker and not @sections.is_complete()) {
+    proof markers_of_a_block(old self, index)
     update_sections(edit @sections, edit parameter, @layout, index)
+    proof tracking_an_update(old self, @sections, index, @parameters[index])
+  } else {
+    proof tracking_needs_no_update(old self, index, @parameters[index])
   }
 
   count
@@ -393,7 +414,11 @@ fn Block.patch_text(edit self, index: Size, text: [u8]) -> Size? {
   proof patching_a_block(old self, @bytes, index, text.size, text)
   count = rule.holes.size
   if not parameter.is_bound() {
+    proof markers_of_a_block(old self, index)
     update_sections(edit @sections, edit parameter, @layout, index)
+    proof tracking_an_update(old self, @sections, index, @parameters[index])
+  } else {
+    proof tracking_needs_no_update(old self, index, @parameters[index])
   }
 
   count
@@ -406,10 +431,16 @@ fn update_sections(
   layout: Layout,
   index: Size,
 ) {
+  proved require index < layout.size() and parameter.rule_index() == layout.rule_of(index)
+  proved require has_own_sections(sections, layout.plans()[index].sites)
   claim parameter == Parameter { ..old parameter, rule: i32((old parameter).rule_index()) }
+  claim is_update(old sections, sections, layout.plans()[index].sites, old parameter)
 
+  proof plan_of_parameter(layout, index)
   first_region = layout.place_of(index).region
-  for hole in layout.rules[parameter.rule_index()].holes {
+  for done, hole in layout.rules[parameter.rule_index()].holes {
+    invariant is_update(old sections, sections, layout.plans()[index].sites[..done], parameter)
+
     region = first_region + hole.place.region
     if not parameter.is_bound() { sections.fill_hole(region) }
     if hole.patch is :marker(test) { sections.switch(region, test.passes(parameter.number)) }
@@ -428,6 +459,7 @@ inline fn write_words(
 ) -> Bool {
   proved require has_holes(plan, first, holes) and has_separate_holes(plan)
   proved require bytes.size >= spare_size and every site in plan.sites { site.at >= 0 }
+  claim result or every site in plan.sites { site.patch is not :marker(_) }
   claim wrote_only_holes(old bytes, bytes, plan)
   claim every site in plan.sites {
     site.patch is not :text(_) and site.holds(bytes[spare_size..], number, [])
@@ -435,6 +467,7 @@ inline fn write_words(
 
   var has_marker = false
   for done, hole in holes {
+    invariant has_marker or every site in plan.sites[..done] { site.patch is not :marker(_) }
     invariant wrote_only_holes(old bytes, bytes, plan)
     invariant every site in plan.sites[..done] {
       site.patch is not :text(_)
@@ -493,6 +526,11 @@ inline fn write_texts(
 
 // Returns the bytes for a renderer, without copying them. There's no other way to get at them.
 pub fn Block.submit(self) -> [u8] fails Unfilled {
+  claim fails == any index in 0..@parameters.size { @is_missing(index) }
+  claim if succeeds { result == @bytes[spare_size..] }
+  claim if fails Unfilled(unfilled) { @lists_missing(unfilled.names, @parameters.size) }
+
+  proof blocked_by_missing_parameters(self)
   if @sections.is_blocked() { fail Unfilled { names: @unfilled() } }
   @records()
 }
@@ -501,10 +539,16 @@ internal fn Block.records(self) -> [u8] { @bytes[spare_size..] }
 
 // Returns the names of the parameters that keep the block from being submitted.
 pub fn Block.unfilled(self) -> List<Text> {
+  claim @lists_missing(result, @parameters.size)
+
   active = @sections.active_regions()
   var names = List<Text>()
   for index, parameter in @parameters {
+    invariant @lists_missing(names, index)
+
     if parameter.is_bound() { continue }
+    proof plan_of_parameter(@layout, index)
+    proof drawn_sites(self, index)
     first = @layout.place_of(index)
     if @rule_of(index).holes.any(hole => active[first.region + hole.place.region]) {
       names.push(@layout.name_of(index))
@@ -625,4 +669,35 @@ spec fn wrote_only_holes(before: [u8], after: [u8], plan: Plan) -> Bool {
 // The offset counts the spare bytes.
 spec fn is_in_a_hole(at: Int, plan: Plan) -> Bool {
   any site in plan.sites { site.at <= at - spare_size < site.end() }
+}
+
+// Whether this parameter has no value, and has a hole that would be drawn.
+spec fn Block.is_missing(self, index: Int) -> Bool {
+  0 <= index < @parameters.size
+    and not @parameters[index].is_bound()
+    and any site in @layout.plans()[index].sites { @is_drawn(site.region) }
+}
+
+spec fn Block.is_drawn(self, region: Int) -> Bool {
+  every start in starts_around(@layout.edges, region) {
+    is_switched_on(@layout, @parameters, start)
+  }
+}
+
+// Whether the section that starts at this edge has a condition that's bound, and holds.
+spec fn is_switched_on(layout: Layout, parameters: [Parameter], start: Int) -> Bool {
+  any index, parameter in parameters {
+    index < layout.size() and parameter.is_bound() and any site in layout.plans()[index].sites {
+      site.region == start and site.is_on_for(parameter.number)
+    }
+  }
+}
+
+// Whether these are the names of the missing parameters among the first few, in order.
+spec fn Block.lists_missing(self, names: [Text], count: Int) -> Bool {
+  require 0 <= count <= @layout.size()
+
+  names.map(name => name.bytes) == range_list(0, count)
+    .filter(index => @is_missing(index))
+    .map(index => @layout.plans()[index].name)
 }

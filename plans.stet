@@ -161,3 +161,12 @@ internal spec fn Plan.is_filled(self, bytes: [u8], number: Int) -> Bool {
   opaque
   @allows(@kind, number) and every site in @sites { site.holds(bytes, number, @text_in(bytes)) }
 }
+
+internal spec fn Site.is_marker_at(self, start: Int) -> Bool {
+  @patch is :marker(_) and @region == start
+}
+
+// Whether this is a marker, which this number would switch on.
+internal spec fn Site.is_on_for(self, number: Int) -> Bool {
+  @patch is :marker(test) and test.holds_for(number)
+}

@@ -251,3 +251,18 @@ internal proof fn filling_the_holes(plan: Plan, bytes: [u8], number: Int, text: 
 
   unfold plan.is_filled(bytes, number)
 }
+
+internal proof fn markers_are_unique(plans: [Plan], index: Int) {
+  require are_apart(plans), have_distinct_names(plans), 0 <= index < plans.size
+  claim every own in plans[index].sites {
+    every other, plan in plans {
+      every site in plan.sites {
+        own.patch is not :marker(_)
+          or not site.is_marker_at(own.region)
+          or (other == index and site == own)
+      }
+    }
+  }
+
+  unfold are_apart(plans)
+}
