@@ -7,7 +7,7 @@ import ./holes { Hole, Kind, text_at, write_text }
 import ./layout { Layout, Preset, Rule, names_of_plans, plan_of_parameter }
 import ./name_index { hash_of }
 import ./plans {
-  Plan, Site, are_laid_out, filling_the_holes, keeping_the_holes, markers_are_unique,
+  Plan, Site, are_laid_out, filling_the_holes, gathered, keeping_the_holes, markers_are_unique,
   own_holes_are_apart, patching, word_at,
 }
 import ./recorder { Mistake, Recorder }
@@ -92,6 +92,11 @@ inline fn Parameter.is_bound(self) -> Bool { @rule >= 0 }
 inline fn Parameter.rule_index(self) -> Size { max(@rule, ~@rule) }
 
 internal fn Block.new(take recording: Recorder) -> Block fails Mistake {
+  // The block has the recording's holes, and apart from those, its bytes.
+  claim if succeeds {
+    result.layout.plans() == gathered(recording.plans()) and result.has_records(recording.bytes)
+  }
+
   (records, layout, presets) = recording.finish()
   var sections = Sections(layout.edges)
   spec blank = sections
@@ -124,11 +129,19 @@ internal fn Block.new(take recording: Recorder) -> Block fails Mistake {
     layout: Frozen.of(layout),
   }
 
-  for preset in presets { block.carry_over(preset) }
+  spec whole = block.layout
+  for preset in presets {
+    invariant identical(block.layout, whole) and block.has_records(recorded)
+
+    block.carry_over(preset)
+  }
+
   block
 }
 
 fn Block.carry_over(edit self, preset: Preset) fails Mistake {
+  claim if succeeds { kept_others(old self, self, preset.index) }
+
   Preset { index, number, text } = preset
   kind = @rule_of(index).kind
   was_bound = @parameters[index].is_bound()
@@ -577,6 +590,13 @@ spec fn Block.accepts_at(self, index: Int, value: Value) -> Bool {
 spec fn Block.accepts(self, name: Str, value: Value) -> Bool {
   any plan in @layout.plans() {
     plan.name == name and plan.allows(value.kind(), value.as_number())
+  }
+}
+
+spec fn Block.has_records(self, recorded: [u8]) -> Bool {
+  @bytes.size == spare_size + recorded.size and every at, byte in recorded {
+    @bytes[spare_size + at] == byte
+      or any plan in @layout.plans() { is_in_a_hole(spare_size + at, plan) }
   }
 }
 

@@ -45,6 +45,10 @@ internal spec fn Plan.moved(self, at: Int, region: Int) -> Plan {
   Plan { ..self, sites: @sites.map(site => site.moved(at, region)) }
 }
 
+internal spec fn moved_plans(plans: [Plan], at: Int, region: Int) -> [Plan] {
+  plans.map(plan => plan.moved(at, region))
+}
+
 // One parameter with the holes of both, which allows only what both do.
 internal spec fn Plan.merged(self, other: Plan) -> Plan {
   Plan {

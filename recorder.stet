@@ -1,15 +1,15 @@
 // Writes commands as records, and remembers where their holes are.
 
 import ./block { Block }
-import ./formula { Range, accepted_range, any_i32, any_int }
+import ./formula { Range, Step, accepted_range, any_i32, any_int, fits, low_word }
 import ./holes { Kind, Patch, Place, same_outside, write_text }
 import ./layout {
   Layout, Mention, Nest, Preset, lay_out, moving_a_nest, moving_mentions, names_of_plans, plans_of,
 }
-import ./operands { ColorOperand, Condition, Field, NumberOperand, TextOperand }
+import ./operands { ColorOperand, Condition, Field, NumberOperand, TextOperand, Wording }
 import ./plans {
   Plan, Site, adding_a_hole, are_before, are_laid_out, gathered, gathering_keeps_the_layout,
-  joining, word_at, writing_after_the_holes,
+  moved_plans, joining, word_at, writing_after_the_holes,
 }
 import ./sections { Edge }
 import ./wire { Align, Opcode, alignment, header_size, word_size }
@@ -43,11 +43,16 @@ Mistake is Shown {
 //
 // A number can be an Int or a Formula, a color can be a Color or a ColorHole, and a text can be a
 // Str, a Text or a TextHole.
-pub type Recorder { bytes: List<u8> = [], mentions: List<Mention> = [], edges: List<Edge> = [] }
+pub type Recorder {
+  internal readonly bytes: List<u8> = [],
+  mentions: List<Mention> = [],
+  edges: List<Edge> = [],
+}
   claim every mention in @mentions { mention.is_well_formed() }
   claim are_laid_out(plans_of(@mentions), @bytes, @edges)
-
-spec fn Recorder.plans(self) -> [Plan] { plans_of(@mentions) }
+  claim every pub method {
+    if fails { identical(self, old self) }
+  }
 
 pub fn Recorder.rect(
   edit self,
@@ -81,6 +86,12 @@ pub fn Recorder.text(
   text: any TextOperand,
   align: Align = :left,
 ) fails Mistake {
+  // A text's hole is where a fixed text would have been, and its room is the size that was asked
+  // for.
+  claim if succeeds {
+    @has_wording(old @bytes.size + header_size + 5 * word_size, text.wording())
+  }
+
   fields = [x.field(), y.field(), size.field(), color.field(), :fixed(Int(align))]
   match text.wording() {
     :fixed(words) => {
@@ -143,7 +154,32 @@ pub fn Recorder.clip<E>(
 // Puts all that draw records in a section, which is skipped unless the condition holds.
 pub fn Recorder.section<E>(edit self, condition: Condition, draw: fn(edit Recorder) fails E)
     fails Mistake | E {
-  inner = recorded(draw)
+  @add_section(condition, recorded(draw))
+}
+
+fn Recorder.add_section(edit self, condition: Condition, take inner: Recorder) fails Mistake {
+  spec start = old @bytes.size
+  spec region = old @edges.size
+  spec count = (old self).plans().size
+
+  claim if fails { identical(self, old self) }
+  claim if succeeds {
+    @bytes.size >= start + header_size
+      and @bytes[start + header_size..] == inner.bytes
+      and (old @bytes).is_prefix_of(@bytes)
+      and word_at(@bytes, start + word_size) == @bytes.size - start
+      and @edges == old @edges + [Edge.start] + inner.edges + [Edge.end]
+  }
+
+  claim if succeeds {
+    @plans().size > count
+      and @plans()
+        == (old self).plans()
+          + [@plans()[count]]
+          + moved_plans(inner.plans(), start + header_size, region + 1)
+      and is_marker_for(@plans()[count], condition, start, region)
+  }
+
   size = header_size + inner.bytes.size
   @check_room(size)
   accepts =
@@ -162,14 +198,35 @@ pub fn Recorder.section<E>(edit self, condition: Condition, draw: fn(edit Record
 // Parameters that end up with the same name become one.
 pub fn Recorder.nest(edit self, block: Block, prefix: Str = "", renames: [(Str, Str)] = [])
     fails Mistake {
+  spec inner_plans = block.layout.plans()
+
+  // The copy has the block's own bytes, sections and holes, all moved by the same distance.
+  claim if succeeds {
+    @bytes == old @bytes + block.records()
+      and @edges == old @edges + block.layout.edges
+      and @plans()
+        == (old self).plans() + renamed_plans(
+          moved_plans(inner_plans, old @bytes.size, old @edges.size),
+          prefix,
+          renames,
+        )
+  }
+
+  proof names_of_plans(block.layout)
   var new_names = Map<u32, Text>()
-  for (name, new_name) in renames {
+  for done, (name, new_name) in renames {
+    invariant every index: u32 {
+      if index < inner_plans.size {
+        has_rename(new_names.get(index), renames[..done], inner_plans[index].name)
+      }
+    }
+
     index = block.layout.find(name) else fail :bad_rename(name)
     if new_names.put(index, new_name) is not none { fail :bad_rename(name) }
   }
 
   @check_room(block.records().size)
-  proof names_of_plans(block.layout)
+  spec by_index = new_names
   if block.layout.size() > 0 {
     nest = Nest {
       layout: block.layout,
@@ -180,6 +237,13 @@ pub fn Recorder.nest(edit self, block: Block, prefix: Str = "", renames: [(Str, 
 
     place = @end()
     spec moved = nest.plans(place)
+    prove every index, plan in inner_plans {
+      nest.new_name(index) == nested_name(plan.name, prefix, renames)
+    } by {
+      prove has_rename(by_index.get(u32(index)), renames, plan.name)
+    }
+
+    prove moved == renamed_plans(moved_plans(inner_plans, place.at, place.region), prefix, renames)
     proof moving_a_nest(nest, place)
     proof joining(
       @plans(),
@@ -231,6 +295,8 @@ internal fn recorded<E>(draw: fn(edit Recorder) fails E) -> Recorder fails E {
 }
 
 fn Recorder.enclose(edit self, push: Opcode, fields: [Field], take inner: Recorder) {
+  claim if fails { identical(self, old self) }
+
   @check_room(record_size(fields.size * word_size) + inner.bytes.size + header_size)
   @add(push, fields)
   @append(inner)
@@ -239,7 +305,7 @@ fn Recorder.enclose(edit self, push: Opcode, fields: [Field], take inner: Record
 
 // Adds another recording to the end of this one, and relocates its holes.
 fn Recorder.append(edit self, take inner: Recorder) {
-  spec moved = (old inner).plans().map(plan => plan.moved(old @bytes.size, old @edges.size))
+  spec moved = moved_plans((old inner).plans(), old @bytes.size, old @edges.size)
 
   claim @plans() == (old self).plans() + moved
   claim @bytes == old @bytes + inner.bytes and @edges == old @edges + inner.edges
@@ -270,8 +336,24 @@ fn Recorder.append(edit self, take inner: Recorder) {
 fn Recorder.add(edit self, opcode: Opcode, fields: [Field], tail_size: Int = 0) -> ignorable u32 {
   proved require tail_size >= 0
   claim if fails { identical(self, old self) }
+  claim if fails and fields.is_empty() { old @bytes.size + record_size(tail_size) > max_block_size }
   claim if succeeds {
-    are_before(@plans(), result, @edges.size)
+    @bytes.size == old @bytes.size + record_size(fields.size * word_size + tail_size)
+      and (old @bytes).is_prefix_of(@bytes)
+      and (old self).plans().is_prefix_of(@plans())
+      and @plans().size == (old self).plans().size + fields.count(field => field is not :fixed(_))
+  }
+
+  // A hole is just where a fixed value would have been.
+  claim if succeeds {
+    every index, field in fields {
+      @has_field(old @bytes.size + header_size + index * word_size, field)
+    }
+  }
+
+  claim if succeeds {
+    result == old @bytes.size + header_size + fields.size * word_size
+      and are_before(@plans(), result, @edges.size)
       and result + tail_size <= @bytes.size
       and every at in result..@bytes.size { @bytes[at] == 0 }
   }
@@ -291,7 +373,12 @@ fn Recorder.add(edit self, opcode: Opcode, fields: [Field], tail_size: Int = 0) 
     invariant are_before(@plans(), next, @edges.size)
     invariant @bytes.size == start + size and @bytes[..start] == old @bytes and @edges == old @edges
     invariant every at in next..@bytes.size { @bytes[at] == 0 }
-    invariant (old @mentions).is_prefix_of(@mentions)
+    invariant (old @mentions).is_prefix_of(@mentions) and (old self).plans().is_prefix_of(@plans())
+    invariant @plans().size
+      == (old self).plans().size + fields[..index].count(done => done is not :fixed(_))
+    invariant every done in 0..index {
+      @has_field(start + header_size + done * word_size, fields[done])
+    }
 
     @set_field(u32(start + header_size + index * word_size), field) catch mistake {
       @bytes.truncate(start)
@@ -305,6 +392,7 @@ fn Recorder.add(edit self, opcode: Opcode, fields: [Field], tail_size: Int = 0) 
 
 fn Recorder.add_header(edit self, opcode: Opcode, size: Int) {
   claim @bytes.size == old @bytes.size + header_size and (old @bytes).is_prefix_of(@bytes)
+  claim word_at(@bytes, old @bytes.size + word_size) == size
   claim @mentions == old @mentions and @edges == old @edges
 
   @bytes.put_le32(opcode.code())
@@ -328,7 +416,10 @@ inline fn Recorder.set_field(edit self, at: u32, field: Field) {
   proved require are_before(@plans(), at, @edges.size) and at + word_size <= @bytes.size
   claim are_before(@plans(), at + word_size, @edges.size)
   claim same_outside(old @bytes, @bytes, at, at + word_size) and @edges == old @edges
-  claim (old @mentions).is_prefix_of(@mentions)
+  claim (old @mentions).is_prefix_of(@mentions) and (old self).plans().is_prefix_of(@plans())
+  claim if succeeds {
+    @has_field(at, field) and @plans().size == (old self).plans().size + Int(field is not :fixed(_))
+  }
 
   match field {
     :fixed(number) => {
@@ -368,4 +459,87 @@ fn record_size(content_size: Int) -> Int { (header_size + content_size).round_up
 
 fn Recorder.check_room(self, size: Int) {
   if size > max_block_size - @bytes.size { fail Mistake.too_large }
+}
+
+// The claims above are written in terms of these definitions.
+
+internal spec fn Recorder.plans(self) -> [Plan] { plans_of(@mentions) }
+
+spec fn Recorder.has_field(self, at: Int, field: Field) -> Bool {
+  match field {
+    :fixed(number) => any_i32.covers(number) and word_at(@bytes, at) == low_word(number)
+    :number(name, steps) => any plan in @plans() {
+      is_word_for(plan, name, :number, steps, at, @edges.size)
+        and allows_what_fits(plan, steps, any_i32)
+    }
+    :color(name) => any plan in @plans() {
+      is_word_for(plan, name, :color, [], at, @edges.size) and allows_what_fits(plan, [], any_int)
+    }
+  }
+}
+
+spec fn Recorder.has_wording(self, at: Int, wording: Wording) -> Bool {
+  match wording {
+    :fixed(words) => word_at(@bytes, at) == words.size and appears_at(@bytes, words, at + word_size)
+    :hole(name, max_bytes) => @plans().last() is some(plan)
+      and plan.name == name
+      and plan.kind is :text
+      and plan.low == 0
+      and plan.high == max_bytes
+      and plan.sites is [site]
+      and site.at == at
+      and site.region == @edges.size
+      and site.patch is :text(room)
+      and room == max_bytes
+  }
+}
+
+spec fn is_word_for(
+  plan: Plan,
+  name: [u8],
+  kind: Kind,
+  steps: [Step],
+  at: Int,
+  region: Int,
+) -> Bool {
+  plan.name == name
+    and plan.kind == kind
+    and plan.sites is [site]
+    and site.at == at
+    and site.region == region
+    and site.patch.follows(steps)
+}
+
+spec fn is_marker_for(plan: Plan, condition: Condition, at: Int, region: Int) -> Bool {
+  plan.name == condition.name
+    and plan.kind == condition.kind
+    and allows_what_fits(plan, condition.test.steps, any_int)
+    and plan.sites is [site]
+    and site.at == at
+    and site.region == region
+    and site.patch is :marker(test)
+    and test.value == condition.test
+}
+
+spec fn allows_what_fits(plan: Plan, steps: [Step], target: Range) -> Bool {
+  every n: Int { plan.allows(plan.kind, n) == fits(steps, n, target) }
+}
+
+spec fn renamed_plans(plans: [Plan], prefix: Str, renames: [(Str, Str)]) -> [Plan] {
+  plans.map(plan => Plan { ..plan, name: nested_name(plan.name, prefix, renames) })
+}
+
+spec fn nested_name(name: [u8], prefix: Str, renames: [(Str, Str)]) -> [u8] {
+  if renames.first_where(rename => rename.0 == name) is some(rename) {
+    rename.1.bytes
+  } else {
+    prefix.bytes + name
+  }
+}
+
+// Whether this is the new name in each of the renames that has the name, or none if none does.
+spec fn has_rename(found: Text?, renames: [(Str, Str)], name: [u8]) -> Bool {
+  (found is not none) == (any rename in renames { rename.0 == name }) and every rename in renames {
+    rename.0 != name or (found is some(new_name) and new_name == rename.1)
+  }
 }

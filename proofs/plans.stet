@@ -61,6 +61,25 @@ internal proof fn gathering_keeps_sites(plans: [Plan]) {
   }
 }
 
+// A gathered parameter allows a value exactly if every mention of its name does.
+pub proof fn gathering_keeps_limits(plans: [Plan], kind: Kind, number: Int) {
+  claim have_distinct_names(gathered(plans))
+  claim every plan in plans {
+    any whole in gathered(plans) { whole.name == plan.name }
+  }
+
+  claim every whole in gathered(plans) {
+    whole.allows(kind, number)
+      == every plan in plans { plan.name != whole.name or plan.allows(kind, number) }
+  }
+
+  if plans.last() is some(last) {
+    earlier = plans[..plans.size - 1]
+    gathering_keeps_limits(earlier, kind, number)
+    unfold with_plan(gathered(earlier), last)
+  }
+}
+
 spec fn has_site(plans: [Plan], name: [u8], site: Site) -> Bool {
   any plan in plans { plan.name == name and plan.sites.has(site) }
 }
