@@ -7,8 +7,8 @@ import ./holes { Hole, Kind, text_at, write_text }
 import ./layout { Layout, Preset, Rule, names_of_plans, plan_of_parameter }
 import ./name_index { hash_of }
 import ./plans {
-  Plan, Site, are_laid_out, filling_the_holes, gathered, keeping_the_holes, markers_are_unique,
-  own_holes_are_apart, patching, word_at,
+  Plan, Site, are_laid_out, gathered, keeping_the_holes, markers_are_unique, own_holes_are_apart,
+  patching,
 }
 import ./recorder { Mistake, Recorder }
 import ./sections {
@@ -58,8 +58,10 @@ pub type Block {
   names_hash: u64,            // This is the layout's, kept where it's quicker to reach.
   sections: Sections,
 }
-  // The parameters are the layout's, whose holes are inside the records and don't overlap.
   claim @bytes.size >= spare_size and @bytes.load_le32(0) == 0
+
+  // The parameters are the layout's, whose holes are inside the records and don't overlap. Each
+  // text fits its room, with only zeros after it.
   claim are_parameters_of(@layout, @parameters)
   claim are_laid_out(@layout.plans(), @bytes[spare_size..], @layout.edges)
 
@@ -73,6 +75,7 @@ pub type Block {
   // The sections know which holes are unfilled, and while any is, which markers are on.
   claim is_tracked(@sections, @layout, @parameters)
 
+  // What's kept to make binding quicker agrees with the layout.
   claim @names_hash == @layout.names_hash
   claim @shortcuts.size == @layout.rules.size
   claim every index, rule in @layout.rules { rule.is_served_by(@shortcuts[index]) }
@@ -101,8 +104,6 @@ internal fn Block.new(take recording: Recorder) -> Block fails Mistake {
   var sections = Sections(layout.edges)
   spec blank = sections
   parameters = List.filled_by(layout.size(), index => {
-    invariant has_added(blank, sections, layout, index, [])
-
     (first, rule) = (layout.place_of(index), layout.rule_of(index))
     proof plan_of_parameter(layout, index)
     for done, hole in layout.rules[rule].holes {
@@ -115,11 +116,9 @@ internal fn Block.new(take recording: Recorder) -> Block fails Mistake {
   })
 
   proof tracking_starts(blank, sections, layout, parameters)
-  spec recorded = records
   var bytes = records
   bytes.reserve_exact(spare_size)
   bytes.replace_range(0, 0, [0; spare_size])
-  prove bytes[spare_size..] == recorded
   var block = Block {
     bytes,
     parameters,
@@ -129,13 +128,7 @@ internal fn Block.new(take recording: Recorder) -> Block fails Mistake {
     layout: Frozen.of(layout),
   }
 
-  spec whole = block.layout
-  for preset in presets {
-    invariant identical(block.layout, whole) and block.has_records(recorded)
-
-    block.carry_over(preset)
-  }
-
+  for preset in presets { block.carry_over(preset) }
   block
 }
 
@@ -227,7 +220,6 @@ fn Block.bind_batch(edit self, values: [(Str, Value)], edit lookups: [Lookup]) -
   }
 
   for at, (name, value) in values {
-    invariant every later in at..values.size { lookups[later].hash == hash_of(values[later].0) }
     invariant every done in 0..at {
       @accepts_at(lookups[done].index, values[done].1)
         and @layout.plans()[lookups[done].index].name == values[done].0
@@ -245,8 +237,6 @@ fn Block.bind_batch(edit self, values: [(Str, Value)], edit lookups: [Lookup]) -
 
   var rewritten = 0
   for at, (_, value) in values {
-    invariant is_batch(old self, self, values[..at])
-
     spec before = self
     rewritten += @bind_at(lookups[at].index, value)
     proof binding_one_more(old self, before, self, values[..at + 1], lookups[at].index)
@@ -370,8 +360,8 @@ inline fn Block.patch_by_shortcut(edit self, index: Size, number: Int) -> Size? 
 }
 
 fn Block.patch_words(edit self, index: Size, kind: Kind, number: Int) -> Size? {
-  claim never allocates
   proved require kind is not :text
+  claim never allocates
   claim if result is some(count) {
     is_patch(old self, self, index, kind, number, [], count)
   } else {
@@ -414,7 +404,6 @@ fn Block.patch_text(edit self, index: Size, text: [u8]) -> Size? {
   rule = @layout.rules[parameter.rule_index()]
   proof plan_of_parameter(@layout, index)
   if not rule.allows(:text, text.size) { return none }
-  prove text_at(@bytes, parameter.at) == (old self).text_of(index)
   if parameter.is_bound()
       and parameter.number == text.size
       and text_at(@bytes, parameter.at) == text {
@@ -427,7 +416,6 @@ fn Block.patch_text(edit self, index: Size, text: [u8]) -> Size? {
   proof patching_a_block(old self, @bytes, index, text.size, text)
   count = rule.holes.size
   if not parameter.is_bound() {
-    proof markers_of_a_block(old self, index)
     update_sections(edit @sections, edit parameter, @layout, index)
     proof tracking_an_update(old self, @sections, index, @parameters[index])
   } else {
@@ -481,7 +469,6 @@ inline fn write_words(
   var has_marker = false
   for done, hole in holes {
     invariant has_marker or every site in plan.sites[..done] { site.patch is not :marker(_) }
-    invariant wrote_only_holes(old bytes, bytes, plan)
     invariant every site in plan.sites[..done] {
       site.patch is not :text(_)
         and site.end() <= bytes.size - spare_size
@@ -498,13 +485,13 @@ inline fn write_words(
       :text(_) => panic("only a text parameter has text holes")
     }
 
-    prove word == hole.patch.word(number)
     bytes.store_le32(Int(first) + hole.place.at, word)
   }
 
   has_marker
 }
 
+// Here and in `write_words`, the plan describes the same holes, for the claims.
 inline fn write_texts(
   edit bytes: [u8],
   first: u32,
@@ -524,16 +511,10 @@ inline fn write_texts(
   }
 
   for done, hole in holes {
-    invariant wrote_only_holes(old bytes, bytes, plan)
     invariant every site in plan.sites { site.is_in(bytes[spare_size..]) }
     invariant every site in plan.sites[..done] { site.holds(bytes[spare_size..], text.size, text) }
 
-    spec before = bytes
     write_text(edit bytes, first + hole.place.at, text)
-    prove before.load_le32(first + hole.place.at)
-      == word_at(before[spare_size..], plan.sites[done].at)
-    prove bytes.load_le32(first + hole.place.at)
-      == word_at(bytes[spare_size..], plan.sites[done].at)
   }
 }
 
@@ -623,6 +604,8 @@ spec fn is_binding(before: Block, after: Block, index: Int, value: Value, rewrit
     }
 }
 
+// Whether the parameter allowed this value and now has it. If it had it already, nothing at all
+// changed, and otherwise all of its holes were counted.
 spec fn is_patch(
   before: Block,
   after: Block,

@@ -118,6 +118,8 @@ internal fn Linear.of(steps: [Step]) -> Linear? {
   }
 
   var factor = u32(1), offset = u32(0)
+
+  // These are the same two without wrapping.
   spec var whole_factor = 1
   spec var whole_offset = 0
   for at, step in steps {
@@ -142,17 +144,11 @@ internal fn Linear.of(steps: [Step]) -> Linear? {
     }
   }
 
-  prove every n: Int {
-    u32.wrap(n) *% factor +% offset == low_word(n * whole_factor + whole_offset)
-  } by {
-    low_word_of_product(n, whole_factor)
-  }
-
   Linear { factor, offset }
 }
 
 internal inline fn Linear.word_for(self, value: Int) -> u32 {
-  claim result == low_word(value * @factor + @offset) by { low_word_of_product(value, @factor) }
+  claim result == low_word(value * @factor + @offset)
 
   u32.wrap(value) *% @factor +% @offset
 }

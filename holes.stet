@@ -66,6 +66,7 @@ internal inline fn write_text(edit bytes: [u8], at: u32, text: [u8]) {
   overwrite(edit bytes[start..start + touched], text)
 }
 
+// Puts the text at the start of the room, and zeros in the rest.
 inline fn overwrite(edit room: [u8], text: [u8]) {
   proved require text.size <= room.size
   claim room[..text.size] == text
@@ -73,15 +74,9 @@ inline fn overwrite(edit room: [u8], text: [u8]) {
 
   if 8 <= text.size and room.size <= 32 {
     // Overlapping words cover any of these sizes, with no branch to mispredict.
-    for word in 1..4 {
-      invariant every offset in 8..min(8 * word, room.size) { room[offset] == 0 }
-
-      room.store_le64(min(8 * word, room.size - 8), 0)
-    }
-
+    for word in 1..4 { room.store_le64(min(8 * word, room.size - 8), 0) }
     for word in 0..4 {
       invariant every offset in 0..min(8 * word, text.size) { room[offset] == text[offset] }
-      invariant every offset in text.size..room.size { room[offset] == 0 }
 
       start = min(8 * word, text.size - 8)
       room.store_le64(start, text.load_le64(start))

@@ -11,8 +11,8 @@ import ./formula { Range }
 import ./holes { Hole, Kind, Patch, Place }
 import ./name_index { NameIndex, chained, hash_of }
 import ./plans {
-  Plan, Site, are_moved, gathered, gathering_more, with_plans, have_distinct_names,
-  known_name_is_merged, moving_a_merge, moving_a_plan, new_name_is_added, with_plan,
+  Plan, Site, are_moved, gathered, gathering_more, have_distinct_names, moving_a_merge,
+  moving_a_plan, new_name_is_added, with_plan, with_plans,
 }
 import ./recorder { Mistake }
 import ./sections { Edge }
@@ -32,7 +32,9 @@ internal type Layout {
     and @scopes[own_scope].place == Place {}
   claim every origin in @origins { origin.scope < @scopes.size and origin.entry < @entries.size }
   claim every entry in @entries { entry.rule < @rules.size }
+  // Merging holes into a parameter of scope 0 changes no other.
   claim own_parameters_share_nothing(@origins, @entries)
+  // No two parameters have the same name, and the index has them all.
   claim is_indexed(@index, spellings(@scopes, @entries, @origins))
 
 // The values that a parameter accepts, and its holes, whose places are counted from the first one.
@@ -206,16 +208,10 @@ fn Layout.add(
   hash = hash_of(name)
   if @find_hashed(name, hash) is some(index) {
     proof names_of_plans(self)
-    proof known_name_is_merged(
-      @plans(),
-      index,
-      Plan.of(name, kind, accepts, holes, place.at, place.region),
-    )
     @merge(index, place, kind, accepts, holes)
     return index
   }
 
-  proof new_name_is_added(@plans(), Plan.of(name, kind, accepts, holes, place.at, place.region))
   @add_parameter(hash, @own_origin(name, place, Rule { kind, accepts, holes }))
 }
 
@@ -236,12 +232,10 @@ inline fn Layout.add_parameter(edit self, hash: u64, origin: Origin) -> u32 {
 
   proof names_of_plans(self)
   spec names = spellings(@scopes, @entries, @origins)
-  spec old_index = @index
   index = u32(@origins.size)
   @origins.push(origin)
   @index.add(hash, index)
   prove spellings(@scopes, @entries, @origins) == names + [plan.name]
-  proof indexing_a_name(old_index, @index, names, plan.name, hash)
   @names_hash = chained(@names_hash, hash)
   index
 }
@@ -257,7 +251,6 @@ fn Layout.own_origin(edit self, take name: Text, place: Place, take rule: Rule) 
 
   @entries.push(Entry { stem: name, place, rule: u32(@rules.size) })
   @rules.push(rule)
-  prove spellings(@scopes, @entries, @origins) == spellings(@scopes, old @entries, @origins)
   Origin { scope: own_scope, entry: u32(@entries.size - 1) }
 }
 
@@ -285,16 +278,6 @@ fn Layout.merge(edit self, index: u32, place: Place, kind: Kind, accepts: Range,
     moving_a_merge(was.plan(entry.stem, 0, 0), added, first.at, first.region)
     moving_a_plan(entry.stem, was.kind, was.accepts, was.holes, 0, 0, first.at, first.region)
     moving_a_plan(entry.stem, now.kind, now.accepts, now.holes, 0, 0, first.at, first.region)
-    moving_a_plan(
-      entry.stem,
-      kind,
-      accepts,
-      holes,
-      place.at - first.at,
-      place.region - first.region,
-      first.at,
-      first.region,
-    )
   }
 }
 

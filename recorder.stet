@@ -9,7 +9,7 @@ import ./layout {
 import ./operands { ColorOperand, Condition, Field, NumberOperand, TextOperand, Wording }
 import ./plans {
   Plan, Site, adding_a_hole, are_before, are_laid_out, gathered, gathering_keeps_the_layout,
-  moved_plans, joining, word_at, writing_after_the_holes,
+  joining, moved_plans, word_at, writing_after_the_holes,
 }
 import ./sections { Edge }
 import ./wire { Align, Opcode, alignment, header_size, word_size }
@@ -49,6 +49,7 @@ pub type Recorder {
   edges: List<Edge> = [],
 }
   claim every mention in @mentions { mention.is_well_formed() }
+  // Every hole is inside the bytes, and no two overlap.
   claim are_laid_out(plans_of(@mentions), @bytes, @edges)
   claim every pub method {
     if fails { identical(self, old self) }
@@ -96,9 +97,7 @@ pub fn Recorder.text(
   match text.wording() {
     :fixed(words) => {
       at = @add(:text, fields, word_size + words.size)
-      spec blank = @bytes
       write_text(edit @bytes, at, words)
-      proof writing_after_the_holes(@plans(), blank, @bytes, @edges, [], at)
     }
     :hole(name, max_bytes) => {
       at = @add(:text, fields, word_size + max_bytes)
@@ -163,6 +162,8 @@ fn Recorder.add_section(edit self, condition: Condition, take inner: Recorder) f
   spec count = (old self).plans().size
 
   claim if fails { identical(self, old self) }
+
+  // The marker's size covers just the inner records, whose holes move to just inside the section.
   claim if succeeds {
     @bytes.size >= start + header_size
       and @bytes[start + header_size..] == inner.bytes
@@ -187,10 +188,10 @@ fn Recorder.add_section(edit self, condition: Condition, take inner: Recorder) f
 
   marker = @end()
   @add_header(:skip, size)
-  @add_edge(:start)
+  @edges.push(:start)
   @mention(condition.name, condition.kind, accepts, marker, :marker(Frozen.of(condition.test)))
   @append(inner)
-  @add_edge(:end)
+  @edges.push(:end)
 }
 
 // Adds a copy of a block, with any values that it has. Its parameters get the prefix, apart from
@@ -312,20 +313,7 @@ fn Recorder.append(edit self, take inner: Recorder) {
 
   start = @end()
   proof joining(@plans(), @bytes, @edges, inner.plans(), inner.bytes, inner.edges, moved)
-  for done, edit mention in inner.mentions {
-    invariant inner.mentions.size == (old inner).mentions.size
-    invariant every at, was in (old inner).mentions {
-      inner.mentions[at].subject == was.subject
-        and if at < done {
-          inner.mentions[at].place.is_sum(start, was.place)
-        } else {
-          inner.mentions[at].place == was.place
-        }
-    }
-
-    mention.place = start.plus(mention.place)
-  }
-
+  for edit mention in inner.mentions { mention.place = start.plus(mention.place) }
   proof moving_mentions((old inner).mentions, inner.mentions, start)
   @bytes.extend(inner.bytes)
   @edges.extend(inner.edges)
@@ -351,6 +339,7 @@ fn Recorder.add(edit self, opcode: Opcode, fields: [Field], tail_size: Int = 0) 
     }
   }
 
+  // The tail comes after every hole.
   claim if succeeds {
     result == old @bytes.size + header_size + fields.size * word_size
       and are_before(@plans(), result, @edges.size)
@@ -364,22 +353,8 @@ fn Recorder.add(edit self, opcode: Opcode, fields: [Field], tail_size: Int = 0) 
   start = @bytes.size
   mention_count = @mentions.size
   @add_header(opcode, size)
-  spec headed = @bytes
   @bytes.grow_to(start + size, 0)
-  proof writing_after_the_holes(@plans(), headed, @bytes, @edges, [], start)
   for index, field in fields {
-    spec next = start + header_size + index * word_size
-
-    invariant are_before(@plans(), next, @edges.size)
-    invariant @bytes.size == start + size and @bytes[..start] == old @bytes and @edges == old @edges
-    invariant every at in next..@bytes.size { @bytes[at] == 0 }
-    invariant (old @mentions).is_prefix_of(@mentions) and (old self).plans().is_prefix_of(@plans())
-    invariant @plans().size
-      == (old self).plans().size + fields[..index].count(done => done is not :fixed(_))
-    invariant every done in 0..index {
-      @has_field(start + header_size + done * word_size, fields[done])
-    }
-
     @set_field(u32(start + header_size + index * word_size), field) catch mistake {
       @bytes.truncate(start)
       @mentions.truncate(mention_count)
@@ -397,19 +372,6 @@ fn Recorder.add_header(edit self, opcode: Opcode, size: Int) {
 
   @bytes.put_le32(opcode.code())
   @bytes.put_le32(u32(size))
-  proof writing_after_the_holes(
-    plans_of(@mentions),
-    old @bytes,
-    @bytes,
-    @edges,
-    [],
-    old @bytes.size,
-  )
-}
-
-fn Recorder.add_edge(edit self, edge: Edge) {
-  proof writing_after_the_holes(@plans(), @bytes, @bytes, @edges, [edge], @bytes.size)
-  @edges.push(edge)
 }
 
 inline fn Recorder.set_field(edit self, at: u32, field: Field) {
@@ -424,7 +386,6 @@ inline fn Recorder.set_field(edit self, at: u32, field: Field) {
   match field {
     :fixed(number) => {
       @bytes.store_le32(at, u32.wrap(i32.of(number) else fail Mistake.out_of_range(number)))
-      proof writing_after_the_holes(plans_of(@mentions), old @bytes, @bytes, @edges, [], at)
     }
     :number(name, steps) => {
       accepts = accepted_range(steps, any_i32) else fail Mistake.overflowing(name)
@@ -452,7 +413,6 @@ fn Recorder.mention(
 
   proof adding_a_hole(@plans(), plan, @bytes, @edges)
   @mentions.push(Mention { place, subject: :hole(name, kind, accepts, patch) })
-  prove plans_of(@mentions) == (old self).plans() + [plan]
 }
 
 fn record_size(content_size: Int) -> Int { (header_size + content_size).round_up(alignment) }

@@ -35,12 +35,10 @@ internal fn Sections.new(edges: [Edge]) -> Sections {
   tree.push(Section { parent: top_level, is_on: true })
   of_region.push(top_level)
   for done, edge in edges {
-    invariant 0 < tree.size <= 1 << 32 and tree[top_level].parent == top_level
     invariant every index, section in tree {
       section.blockers == 0 and (index == 0 or (section.parent < index and not section.is_on))
     }
 
-    invariant every section in of_region { section < tree.size }
     invariant is_tree_of(edges[..done], tree, of_region) and current == of_region[done]
 
     if edge is :start { tree.push(Section { parent: current }) }
@@ -112,7 +110,6 @@ inline fn Sections.count_blocker(edit self, start: u32, change: Int) {
 
   var index = start
   loop {
-    invariant has_same_shape(old self, self) and has_same_switches(old self, self)
     invariant every other: u32 {
       @holes_in(other) + (if other == index { change } else { 0 })
         == (old self).holes_in(other) + (if other == start { change } else { 0 })

@@ -2,7 +2,7 @@
 
 part proofs/shortcut
 
-import ./formula { Linear, Range, Step, any_i32, any_int, exact, low_word }
+import ./formula { Linear, Range, Step, any_i32, exact, low_word }
 
 // For a value from first to last, a formula's answer is `value * factor + offset`, in fixed point
 // with 32 bits after the point, and then clamped. Other values have to take the formula's steps.
@@ -73,13 +73,6 @@ internal fn Shortcut.of(steps: [Step]) -> Shortcut {
     quotient_fits(factor, offset, divisor, reach, n)
   }
 
-  prove every n in -reach..=reach {
-    shortcut.word_for(n)
-      == low_word(max(shortcut.low, min((n * factor + offset).floor_div(divisor), shortcut.high)))
-  } by {
-    nothing_wraps(shortcut, n, (n * factor + offset).floor_div(divisor))
-  }
-
   shortcut
 }
 
@@ -139,7 +132,6 @@ fn Fraction.then(self, step: Step) -> Fraction? {
 
   prove every n: Int { next.quotient(n) == step.exact(@quotient(n)) } by {
     if step is :over(by) { quotient_of_quotient(n * @factor + @offset, @divisor, by) }
-    if step is :plus(amount) { quotient_of_sum(n * @factor + @offset, @divisor, amount) }
   }
 
   if @low is some(low) and @high is some(high) {

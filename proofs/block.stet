@@ -57,10 +57,7 @@ proof fn patching_a_block(before: Block, bytes: [u8], index: Size, number: Int, 
     )
   }
 
-  names_of_plans(before.layout)
-  plan_of_parameter(before.layout, index)
   patching(plans, before.bytes[spare_size..], bytes[spare_size..], before.layout.edges, index)
-  filling_the_holes(plans[index], bytes[spare_size..], number, text)
 }
 
 // The holes of a parameter that has a value all hold it.
@@ -73,8 +70,6 @@ proof fn holes_of_a_value(block: Block, index: Size) {
   claim every site in plan.sites {
     site.holds(block.bytes[spare_size..], number, block.text_of(index))
   }
-
-  unfold plan.is_filled(block.bytes[spare_size..], number)
 }
 
 proof fn plan_with_a_shortcut(layout: Layout, index: Size, shortcut: Shortcut, number: Int) {
@@ -86,9 +81,7 @@ proof fn plan_with_a_shortcut(layout: Layout, index: Size, shortcut: Shortcut, n
   claim plan.sites[0].patch is :linear(_) | :computed(_)
   claim plan.sites[0].patch.word(number) == shortcut.word_for(number)
 
-  plan_of_parameter(layout, index)
   prove layout.rules[layout.rule_of(index)].is_served_at(shortcut, number)
-  unfold layout.rules[layout.rule_of(index)].is_served_at(shortcut, number)
 }
 
 proof fn binding_one_more(
@@ -108,12 +101,4 @@ proof fn binding_one_more(
   claim is_batch(first, after, values)
 
   names_of_plans(first.layout)
-  prove every other, plan in first.layout.plans() {
-    last_value(values, plan.name)
-      == if other == index {
-        some(last.1)
-      } else {
-        last_value(values[..values.size - 1], plan.name)
-      }
-  }
 }

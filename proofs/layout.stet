@@ -24,34 +24,10 @@ spec fn is_indexed(index: NameIndex, names: [[u8]]) -> Bool {
     }
 }
 
-proof fn indexing_a_name(
-  before: NameIndex,
-  after: NameIndex,
-  names: [[u8]],
-  added: [u8],
-  hash: u64,
-) {
-  require is_indexed(before, names), names.size < 1 << 32, not names.has(added)
-  require any name: List<u8> { name == added and hash_of(name) == hash }
-  require after.holds(hash, u32(names.size))
-  require every other: u64 {
-    every found: u32 {
-      if before.holds(other, found) { after.holds(other, found) }
-    }
-  }
-
-  claim is_indexed(after, names + [added])
-
-  unfold is_indexed(before, names)
-  unfold is_indexed(after, names + [added])
-}
-
 internal proof fn names_of_plans(layout: Layout) {
   spec names = spellings(layout.scopes, layout.entries, layout.origins)
   claim every at in 0..layout.size() { layout.plans()[at].name == names[at] }
   claim have_distinct_names(layout.plans())
-
-  unfold is_indexed(layout.index, names)
 }
 
 spec fn own_parameters_share_nothing(origins: [Origin], entries: [Entry]) -> Bool {
@@ -148,13 +124,6 @@ internal proof fn moving_mentions(before: [Mention], after: [Mention], start: Pl
 proof fn moving_a_mention(before: Mention, after: Mention, start: Place) {
   require after.subject == before.subject and after.place.is_sum(start, before.place)
   claim after.plans() == before.plans().map(plan => plan.moved(start.at, start.region))
-
-  if before.subject is :nest(nest) {
-    prove every plan in nest.layout.plans() {
-      plan.moved(after.place.at, after.place.region)
-        == plan.moved(before.place.at, before.place.region).moved(start.at, start.region)
-    }
-  }
 }
 
 // What a block needs to know of one parameter.
@@ -177,6 +146,4 @@ internal proof fn plan_of_parameter(layout: Layout, index: Size) {
 
 internal proof fn moving_a_nest(nest: Nest, place: Place) {
   claim are_moved(nest.layout.plans(), nest.plans(place), place.at, place.region)
-
-  names_of_plans(nest.layout)
 }

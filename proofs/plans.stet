@@ -5,15 +5,6 @@ part of plans
 internal proof fn new_name_is_added(plans: [Plan], plan: Plan) {
   require every known in plans { known.name != plan.name }
   claim with_plan(plans, plan) == plans + [plan]
-
-  unfold with_plan(plans, plan)
-}
-
-internal proof fn known_name_is_merged(plans: [Plan], index: Int, plan: Plan) {
-  require have_distinct_names(plans), 0 <= index < plans.size, plans[index].name == plan.name
-  claim with_plan(plans, plan) == plans.with_item_at(index, plans[index].merged(plan))
-
-  unfold with_plan(plans, plan)
 }
 
 internal proof fn moving_a_plan(
@@ -57,7 +48,6 @@ internal proof fn gathering_keeps_sites(plans: [Plan]) {
   if plans.last() is some(last) {
     earlier = plans[..plans.size - 1]
     gathering_keeps_sites(earlier)
-    adding_keeps_sites(gathered(earlier), last)
   }
 }
 
@@ -76,7 +66,6 @@ pub proof fn gathering_keeps_limits(plans: [Plan], kind: Kind, number: Int) {
   if plans.last() is some(last) {
     earlier = plans[..plans.size - 1]
     gathering_keeps_limits(earlier, kind, number)
-    unfold with_plan(gathered(earlier), last)
   }
 }
 
@@ -84,32 +73,11 @@ spec fn has_site(plans: [Plan], name: [u8], site: Site) -> Bool {
   any plan in plans { plan.name == name and plan.sites.has(site) }
 }
 
-proof fn adding_keeps_sites(plans: [Plan], added: Plan) {
-  spec after = with_plan(plans, added)
-  claim every plan in after {
-    every site in plan.sites {
-      has_site(plans, plan.name, site) or (plan.name == added.name and added.sites.has(site))
-    }
-  }
-
-  claim every at, plan in plans {
-    at < after.size
-      and after[at].name == plan.name
-      and every site in plan.sites { after[at].sites.has(site) }
-  }
-
-  claim every site in added.sites { has_site(after, added.name, site) }
-
-  unfold with_plan(plans, added)
-}
-
 internal proof fn gathering_keeps_the_layout(plans: [Plan], bytes: [u8], edges: [Edge]) {
   require are_laid_out(plans, bytes, edges)
   claim are_laid_out(gathered(plans), bytes, edges)
 
   gathering_keeps_sites(plans)
-  unfold are_apart(plans)
-  unfold are_apart(gathered(plans))
 }
 
 internal spec fn are_before(plans: [Plan], at: Int, region: Int) -> Bool {
@@ -139,9 +107,6 @@ internal proof fn adding_a_hole(plans: [Plan], added: Plan, bytes: [u8], edges: 
     and site.is_among(edges)
     and are_before(plans, site.at, site.region)
   claim are_laid_out(plans + [added], bytes, edges)
-
-  unfold are_apart(plans)
-  unfold are_apart(plans + [added])
 }
 
 // Whether the holes are the same apart from their places. Names may change, unless that would
@@ -165,38 +130,6 @@ internal proof fn joining(
   require are_laid_out(plans, bytes, edges), are_laid_out(inner, inner_bytes, inner_edges)
   require are_moved(inner, moved, bytes.size, edges.size)
   claim are_laid_out(plans + moved, bytes + inner_bytes, edges + inner_edges)
-
-  writing_after_the_holes(plans, bytes, bytes + inner_bytes, edges, inner_edges, bytes.size)
-  prove every plan in inner {
-    every site in plan.sites {
-      site.moved(bytes.size, edges.size).is_in(bytes + inner_bytes)
-        and site.moved(bytes.size, edges.size).is_among(edges + inner_edges)
-    }
-  }
-
-  prove every i, plan in moved {
-    every k, site in plan.sites { site == inner[i].sites[k].moved(bytes.size, edges.size) }
-  }
-
-  prove are_apart(moved) by {
-    unfold are_apart(inner)
-    unfold are_apart(moved)
-  }
-
-  joining_apart(plans, moved, bytes.size, edges.size)
-}
-
-proof fn joining_apart(plans: [Plan], later: [Plan], at: Int, region: Int) {
-  require are_apart(plans), are_apart(later), are_before(plans, at, region)
-  require every plan in later {
-    every site in plan.sites { site.at >= at and site.region >= region }
-  }
-
-  claim are_apart(plans + later)
-
-  unfold are_apart(plans)
-  unfold are_apart(later)
-  unfold are_apart(plans + later)
 }
 
 // Whether two holes are the same one, or have no byte in common.
@@ -209,8 +142,6 @@ internal proof fn own_holes_are_apart(plans: [Plan], index: Int) {
   claim every a in plans[index].sites {
     every b in plans[index].sites { a == b or a.is_clear_of(b) }
   }
-
-  unfold are_apart(plans)
 }
 
 // Patching one parameter leaves every other's holes alone.
@@ -225,20 +156,6 @@ internal proof fn patching(plans: [Plan], before: [u8], after: [u8], edges: [Edg
   }
 
   claim are_laid_out(plans, after, edges)
-
-  prove every other, plan in plans {
-    other == index or every site in plan.sites {
-      every own in plans[index].sites { site.is_clear_of(own) }
-    }
-  } by {
-    unfold are_apart(plans)
-  }
-
-  prove every other, plan in plans {
-    other == index or every site in plan.sites {
-      every at in site.at..site.end() { after[at] == before[at] }
-    }
-  }
 }
 
 // What a parameter's holes hold depends on no other bytes.
@@ -252,23 +169,6 @@ internal proof fn keeping_the_holes(plan: Plan, before: [u8], after: [u8], numbe
 
   claim plan.text_in(after) == plan.text_in(before)
   claim if plan.is_filled(before, number) { plan.is_filled(after, number) }
-
-  prove every site in plan.sites { word_at(after, site.at) == word_at(before, site.at) }
-  prove plan.text_in(after) == plan.text_in(before)
-
-  unfold plan.is_filled(before, number)
-  unfold plan.is_filled(after, number)
-}
-
-internal proof fn filling_the_holes(plan: Plan, bytes: [u8], number: Int, text: [u8]) {
-  require plan.sites.size > 0, plan.allows(plan.kind, number)
-  require if plan.kind is :text { plan.sites[0].patch is :text(_) } else { text.is_empty() }
-  require every site in plan.sites { site.holds(bytes, number, text) }
-  claim plan.is_filled(bytes, number) and plan.text_in(bytes) == text
-
-  prove plan.text_in(bytes) == text
-
-  unfold plan.is_filled(bytes, number)
 }
 
 internal proof fn markers_are_unique(plans: [Plan], index: Int) {
@@ -282,6 +182,4 @@ internal proof fn markers_are_unique(plans: [Plan], index: Int) {
       }
     }
   }
-
-  unfold are_apart(plans)
 }

@@ -78,7 +78,6 @@ proof fn blockers_reach_the_top(sections: Sections, section: Int) {
 
   if section > 0 {
     parent = sections.tree[section].parent
-    prove sections.tree[1..][section - 1].blocks(parent) and sections.holes_in(parent) >= 0
     blockers_reach_the_top(sections, parent)
   }
 }
@@ -92,8 +91,6 @@ proof fn blockers_come_from_holes(sections: Sections, section: Int) {
 
   if sections.tree[1..].find_where(child => child.blocks(section)) is some(at) {
     blockers_come_from_holes(sections, at + 1)
-  } else {
-    prove sections.holes_in(section) > 0
   }
 }
 

@@ -21,11 +21,6 @@ proof fn quotient_of_quotient(number: Int, first: Int, second: Int) {
   claim number.floor_div(first).floor_div(second) == number.floor_div(first * second)
 }
 
-proof fn quotient_of_sum(number: Int, divisor: Int, amount: Int) {
-  require divisor > 0
-  claim (number + amount * divisor).floor_div(divisor) == number.floor_div(divisor) + amount
-}
-
 proof fn clamp_moves_last(step: Step, number: Int, low: Int, high: Int) {
   require step is :plus(_) | :times(_) | :over(_), low <= high
 
@@ -44,14 +39,14 @@ proof fn fixed_point_is_exact(factor: Int, offset: Int, divisor: Int, reach: Int
   offset_error = (offset * one).ceil_div(divisor) * divisor - offset * one
   prove 0 <= factor_error < divisor, 0 <= offset_error < divisor
   prove -reach * divisor <= n * factor_error <= reach * divisor
-  prove (2 * reach + 1) * divisor < one
   error = n * factor_error + offset_error + reach * divisor
-  prove 0 <= error < one
+
+  // Scaled by the divisor, the fixed-point sum is the exact one plus an error, which is too small
+  // to reach the next whole number.
   prove fixed * divisor == (n * factor + offset) * one + error
+  prove 0 <= error < one
   quotient = (n * factor + offset).floor_div(divisor)
   prove quotient * divisor <= n * factor + offset <= quotient * divisor + divisor - 1
-  prove quotient * one * divisor <= fixed * divisor < (quotient + 1) * one * divisor
-  prove quotient * one <= fixed < (quotient + 1) * one
 }
 
 proof fn quotient_fits(factor: Int, offset: Int, divisor: Int, reach: Int, n: Int) {
@@ -61,12 +56,4 @@ proof fn quotient_fits(factor: Int, offset: Int, divisor: Int, reach: Int, n: In
 
   prove reach * max(factor.abs(), 1) <= any_i32.high * divisor - offset.abs()
   prove (n * factor).abs() <= reach * max(factor.abs(), 1)
-}
-
-proof fn nothing_wraps(shortcut: Shortcut, n: Int, quotient: Int) {
-  require any_int.covers(n), any_i32.covers(quotient), shortcut.low <= shortcut.high
-  require (n * shortcut.factor + shortcut.offset) >> 32 == quotient
-  claim shortcut.word_for(n) == low_word(clamped(quotient, shortcut.low, shortcut.high))
-
-  prove n *% shortcut.factor +% shortcut.offset == n * shortcut.factor + shortcut.offset
 }

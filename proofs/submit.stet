@@ -74,26 +74,6 @@ spec fn has_added(
     }
 }
 
-proof fn counting_all(
-  blank: Sections,
-  sections: Sections,
-  layout: Layout,
-  parameters: [Parameter],
-  count: Int,
-  section: Int?,
-) {
-  require has_same_shape(blank, sections),
-    0 <= count <= parameters.size,
-    parameters.size == layout.size()
-  require every parameter in parameters { not parameter.is_bound() }
-  claim unfilled_count(sections, layout, parameters, count, section)
-    == all_count(blank, layout, count, section)
-
-  if count > 0 {
-    counting_all(blank, sections, layout, parameters, count - 1, section)
-  }
-}
-
 proof fn tracking_starts(
   blank: Sections,
   sections: Sections,
@@ -104,17 +84,6 @@ proof fn tracking_starts(
   require parameters.size == layout.size(),
     every parameter in parameters { not parameter.is_bound() }
   claim is_tracked(sections, layout, parameters)
-
-  counting_all(blank, sections, layout, parameters, parameters.size, none)
-  prove every section: u32 {
-    sections.holes_in(section)
-      == unfilled_count(sections, layout, parameters, parameters.size, section)
-  } by {
-    counting_all(blank, sections, layout, parameters, parameters.size, section)
-  }
-
-  sections_of_starts(sections, layout.edges)
-  unfold is_tracked(sections, layout, parameters)
 }
 
 // A binding.
@@ -155,9 +124,6 @@ proof fn markers_of_a_block(block: Block, index: Size) {
   require index < block.parameters.size
   claim has_own_sections(block.sections, block.layout.plans()[index].sites)
 
-  unfold is_tracked(block.sections, block.layout, block.parameters)
-  sections_of_starts(block.sections, block.layout.edges)
-  names_of_plans(block.layout)
   markers_are_unique(block.layout.plans(), index)
 }
 
@@ -210,7 +176,6 @@ proof fn switching_after_a_binding(block: Block, index: Size, parameter: Paramet
   claim (any site in sites { site.is_marker_at(start) })
     or is_on == is_switched_on(block.layout, block.parameters, start)
 
-  names_of_plans(block.layout)
   markers_are_unique(block.layout.plans(), index)
 }
 
@@ -221,25 +186,6 @@ proof fn tracking_needs_no_update(block: Block, index: Size, parameter: Paramete
 
   spec parameters = block.parameters.with_item_at(index, parameter)
   claim is_tracked(block.sections, block.layout, parameters)
-
-  counting_after_a_binding(block, block.sections, index, parameter, parameters.size, none)
-  prove every section: u32 {
-    unfilled_count(block.sections, block.layout, parameters, parameters.size, section)
-      == unfilled_count(block.sections, block.layout, block.parameters, parameters.size, section)
-  } by {
-    counting_after_a_binding(block, block.sections, index, parameter, parameters.size, section)
-  }
-
-  prove every start in 0..block.layout.edges.size {
-    block.sections.unfilled_holes == 0
-      or is_switched_on(block.layout, parameters, start)
-        == is_switched_on(block.layout, block.parameters, start)
-  } by {
-    switching_after_a_binding(block, index, parameter, start)
-  }
-
-  unfold is_tracked(block.sections, block.layout, block.parameters)
-  unfold is_tracked(block.sections, block.layout, parameters)
 }
 
 proof fn tracking_an_update(block: Block, sections: Sections, index: Size, parameter: Parameter) {
@@ -255,7 +201,6 @@ proof fn tracking_an_update(block: Block, sections: Sections, index: Size, param
   spec parameters = block.parameters.with_item_at(index, parameter)
   claim is_tracked(sections, block.layout, parameters)
 
-  unfold is_tracked(block.sections, block.layout, block.parameters)
   counting_after_a_binding(block, sections, index, parameter, parameters.size, none)
   prove every section: u32 {
     sections.holes_in(section)
@@ -273,8 +218,6 @@ proof fn tracking_an_update(block: Block, sections: Sections, index: Size, param
   } by {
     switching_after_a_binding(block, index, parameter, start)
   }
-
-  unfold is_tracked(sections, block.layout, parameters)
 }
 
 // Submitting.
@@ -299,11 +242,7 @@ proof fn drawn_sites(block: Block, index: Size) {
     active_region(block.sections, block.layout.edges, site.region)
   }
 
-  unfold is_tracked(block.sections, block.layout, block.parameters)
-  plan_of_parameter(block.layout, index)
   counted_sites(block, block.parameters.size, none)
-  prove count_in(block.sections, unfilled_sites(block.layout, block.parameters, index), none) > 0
-  prove block.sections.unfilled_holes > 0
 }
 
 proof fn missing_parameter_blocks(block: Block, index: Size) {
@@ -318,9 +257,6 @@ proof fn missing_parameter_blocks(block: Block, index: Size) {
       is some(site) {
     section = u32(block.sections.section_of(site.region))
     counted_sites(block, block.parameters.size, section)
-    prove count_in(block.sections, unfilled_sites(block.layout, block.parameters, index), section)
-      > 0
-    prove block.sections.is_active(section) and block.sections.holes_in(section) > 0
   }
 }
 
@@ -328,7 +264,6 @@ proof fn active_hole_is_missing(block: Block, section: u32) {
   require block.sections.is_active(section), block.sections.holes_in(section) > 0
   claim any index in 0..block.parameters.size { block.is_missing(index) }
 
-  unfold is_tracked(block.sections, block.layout, block.parameters)
   counted_sites(block, block.parameters.size, section)
   prove every index in 0..block.parameters.size {
     if count_in(block.sections, unfilled_sites(block.layout, block.parameters, index), section)
@@ -344,7 +279,6 @@ proof fn blocked_by_missing_parameters(block: Block) {
   claim block.sections.is_blocked()
     == any index in 0..block.parameters.size { block.is_missing(index) }
 
-  unfold is_tracked(block.sections, block.layout, block.parameters)
   blocked_by_active_holes(block.sections)
   prove every index in 0..block.parameters.size {
     if block.is_missing(index) { block.sections.is_blocked() }
