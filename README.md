@@ -86,19 +86,43 @@ bench/main.stet times a leaderboard with four records in each row, whose positio
 Names are looked up by a hash with fixed keys, so someone who can choose a block's parameter names can make it slow.
 
 ## What's proved
+Apart from the reader's, these are about calls that return. That recording and binding don't panic is only tested.
+
+Binding, by `bind` or `bind_slot`, for every block and every kind of value:
+- Afterward, each of the parameter's holes holds the new value: the answer of its formula's steps, the color, the text, or the marker that its condition calls for. That's so whichever shortcut worked the answer out, and it stays so while other parameters are bound.
+- No byte outside those holes changes, and nor does any other parameter. The count that's returned is the number of those holes.
+- Binding the value that a parameter already has changes nothing at all, and returns 0.
+- A text stays inside its own room, and the rest of the room is zeros.
+- `bind` refuses a value exactly if the name is unknown, the kind is wrong, or it doesn't fit one of the holes. So does `bind_slot`, with a slot from that block. A value that's refused changes nothing.
+- Patching a parameter's holes never allocates.
+
+Batches and submitting:
+- `bind_all` fails exactly if `bind` would refuse one of its values, and then changes nothing. Otherwise each parameter that it names has its last value, and no other parameter, and no byte outside their holes, changes.
+- `submit` fails exactly if a parameter with no value has a hole whose surrounding sections all have conditions that are bound and hold. It and `unfilled` name just those parameters. That the reader skips the same sections is only tested.
+
+Recording and nesting:
+- A hole is just where a fixed value for that field would be written. A number's hole accepts exactly the values for which no step overflows and the answer fits in an i32.
+- Every hole is inside its block, and no two overlap.
+- A nested copy has the block's own bytes, sections and holes, all moved by the same distance, under the names that the prefix and the renames give.
+- In the finished block, holes belong to the same parameter exactly if they have the same name, however its copies share their entries. No hole is lost or made up, and a lookup finds every name.
+- A recorder's method that fails adds nothing.
+
+Reading:
 - No bytes can make the reader panic or loop forever, and `replay` doesn't allocate.
-- A value that `bind` or `bind_slot` refuses changes nothing.
-- Those two leave the block's size, its names and holes, and its other parameters' numbers and lengths as they were.
-- Calling `bind` with the number that a parameter already has reports no holes rewritten.
-- In a sound block, that call changes nothing at all, and binding a number, a color or a flag changes no byte outside the holes listed for that parameter. A block is sound if its spare word is zero, and only parameters with a single hole have shortcuts (`is_sound` in block.stet). That every block is sound is only tested, and so are listing the right holes and keeping a text inside its own.
-- The range worked out for a formula has exactly the values for which no step overflows and the answer fits. That every usable formula gets a range, and that a block enforces them all, is only tested.
+
+The claims describe parameters by the plain model in plans.stet, and the lemmas are in proofs/.
 
 ## What's only tested
-tests/model.tests builds random scenes with nested blocks and sections, and compares the package with a plain version after every binding. It checks that:
-- a patched block decodes to the same commands as a fresh recording with those values;
-- submitting fails exactly when a hole that would be drawn is unfilled;
-- a value is refused exactly when it doesn't fit, and a binding reports rewriting just its parameter's holes, or none if the value is the same.
+The proofs stop at the bytes. That those decode to the commands of a fresh recording is tested, as are the format itself and the order of each command's fields. So are:
+- that a good recording is accepted, and which mistake a bad one fails with;
+- that a nested block's values come along, and that clashing ones are refused;
+- that `plus`, `is_at_most` and the like build the formula or the condition that they say, and that a color or a flag is turned into the right number;
+- what a refusal says, and the count that `bind_all` returns;
+- that a slot from another block is refused, which is tested on examples.
 
-patchblock.tests does the same with a second plain version, and compares every byte, every refusal, and which mistake a recording fails with. It covers `bind_all`, slots, long names, large numbers and clashes between nested blocks. wire.tests compares the reader with a plain one on damaged bytes, and shortcut.tests compares the one-multiplication formulas with their steps.
+tests/model.tests builds random scenes with nested blocks and sections, every condition, and holes in every field of every command. After each binding, it compares the commands with a fresh recording's, and the refusals, counts and unfilled names with a plain version's.
 
-The format, and slots that are used on another block, are tested on examples. Inside the recorder and the patcher, indexes and sums are checked at run time. So are a divisor, which must be positive, the order of `clamp`'s limits and `rgb`'s range, where a mistake is a panic.
+patchblock.tests has a second plain version, and compares every byte, every refusal, and which mistake a recording fails with. It mixes fixed values and holes in each command, and covers `bind_all`, slots, long names, large numbers and clashes between nested blocks. wire.tests compares the reader with a plain one on damaged bytes, and test/large.stet tries 100,000 rows and 1,000 levels of nesting.
+
+## What's checked as it runs
+Inside the recorder and the patcher, an index or a sum that the compiler can't show to be safe is checked. So are a divisor, which must be positive, the order of `clamp`'s limits and `rgb`'s range, where a mistake is a panic.
