@@ -39,7 +39,7 @@ pub type Pen = wire.Pen
 pub type Reader = wire.Reader
 
 // Makes a block from the commands that draw records.
-pub fn record<E>(draw: fn(edit Recorder) fails E) -> Block fails Mistake | E {
+pub fn record<E>(draw: fn(edit Recorder) fails Mistake | E) -> Block fails Mistake | E {
   Block(recorder.recorded(draw))
 }
 

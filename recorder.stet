@@ -133,7 +133,7 @@ pub fn Recorder.offset<E>(
   edit self,
   x: any NumberOperand,
   y: any NumberOperand,
-  draw: fn(edit Recorder) fails E,
+  draw: fn(edit Recorder) fails Mistake | E,
 ) fails Mistake | E {
   @enclose(:push_offset, [x.field(), y.field()], recorded(draw))
 }
@@ -145,14 +145,17 @@ pub fn Recorder.clip<E>(
   y: any NumberOperand,
   width: any NumberOperand,
   height: any NumberOperand,
-  draw: fn(edit Recorder) fails E,
+  draw: fn(edit Recorder) fails Mistake | E,
 ) fails Mistake | E {
   @enclose(:push_clip, [x.field(), y.field(), width.field(), height.field()], recorded(draw))
 }
 
 // Puts all that draw records in a section, which is skipped unless the condition holds.
-pub fn Recorder.section<E>(edit self, condition: Condition, draw: fn(edit Recorder) fails E)
-    fails Mistake | E {
+pub fn Recorder.section<E>(
+  edit self,
+  condition: Condition,
+  draw: fn(edit Recorder) fails Mistake | E,
+) fails Mistake | E {
   @add_section(condition, recorded(draw))
 }
 
@@ -289,7 +292,7 @@ fn Recorder.place(self, at: u32) -> Place { Place { at, region: u32(@edges.size)
 fn Recorder.end(self) -> Place { @place(u32(@bytes.size)) }
 
 // Each closure gets a recorder of its own, so one that fails can't leave a push without its pop.
-internal fn recorded<E>(draw: fn(edit Recorder) fails E) -> Recorder fails E {
+internal fn recorded<E>(draw: fn(edit Recorder) fails Mistake | E) -> Recorder fails Mistake | E {
   var recorder = Recorder {}
   draw(edit recorder)
   recorder
