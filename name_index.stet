@@ -144,8 +144,11 @@ fn hash_of_long(name: [u8]) -> u64 {
   hash
 }
 
-// Returns the hash of a sequence, from that of its earlier items and that of its last.
-internal inline fn chained(earlier: u64, last: u64) -> u64 { earlier *% keys[3] +% last }
+// Returns the hash of a sequence, from that of its earlier items and that of its last. A hash
+// that only multiplied and added would be the same for some orders of the items, with any keys.
+internal inline fn chained(earlier: u64, last: u64) -> u64 {
+  mix(earlier ^ keys[2], last ^ keys[3])
+}
 
 inline fn mix(a: u64, b: u64) -> u64 { (a *% b) ^ a.mul_high(b) }
 
