@@ -147,6 +147,17 @@ test "several values are bound together, or not at all" {
   expect block.submit() == fixed_meter(9, 60, blue).submit()
 }
 
+test "a batch that names a parameter twice only writes its last value" {
+  var block = bound_meter()
+  block.bind("x", :number(5))
+  expect block.bind_all([("x", :number(9)), ("x", :number(5))]) == 0
+  expect block.bind_all([("x", :number(7)), ("share", :number(60)), ("x", :number(9))]) == 2
+  expect block.submit() == fixed_meter(9, 60, red).submit()
+
+  // A value that loses still has to fit.
+  expect block.bind_all([("x", :flag(true)), ("x", :number(5))]) fails :wrong_kind("x", _)
+}
+
 test "a slot works on its block and on copies, but not on another" {
   original = bound_meter()
   x = original.slot("x")
