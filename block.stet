@@ -189,6 +189,7 @@ pub fn Block.bind(edit self, name: Str, value: Value) -> ignorable Size fails Re
 pub fn Block.bind_all(edit self, values: [(Str, Value)]) -> ignorable Size fails Refusal {
   claim fails == any (name, value) in values { not (old self).accepts(name, value) }
   claim if fails { identical(self, old self) } else { is_batch(old self, self, values) }
+  claim if succeeds { result == changed_holes(old self, self) }
 
   if values.size > small_batch {
     var lookups = List.filled(values.size, Lookup {})
@@ -210,6 +211,7 @@ fn Block.bind_batch(edit self, values: [(Str, Value)], edit lookups: [Lookup]) -
   require lookups.size == values.size
   claim fails == any (name, value) in values { not (old self).accepts(name, value) }
   claim if fails { identical(self, old self) } else { is_batch(old self, self, values) }
+  claim if succeeds { result == changed_holes(old self, self) }
 
   proof names_of_plans(@layout)
   for at, (name, _) in values {
@@ -646,6 +648,16 @@ spec fn is_batch(before: Block, after: Block, values: [(Str, Value)]) -> Bool {
 spec fn last_value(values: [(Str, Value)], name: [u8]) -> Value? {
   (last_name, value) = try values.last()
   if last_name == name { value } else { last_value(values[..values.size - 1], name) }
+}
+
+// How many holes belong to the parameters that changed.
+spec fn changed_holes(before: Block, after: Block) -> Int {
+  range_list(0, before.layout.size()).sum(index => changed_holes_of(before, after, index))
+}
+
+spec fn changed_holes_of(before: Block, after: Block, index: Int) -> Int {
+  plan = before.layout.plans().get(index) else return 0
+  if kept_parameter(before, after, index) { 0 } else { plan.sites.size }
 }
 
 // Whether the block kept its layout, its other parameters, and every byte outside this one's holes.

@@ -63,14 +63,9 @@ fn Plain.bind_all(edit self, settings: [(Text, Setting)]) -> Int fails Refusal {
     fail :out_of_range(name, known.accepts)
   }
 
-  var rewritten = 0
-  for (name, setting) in settings {
-    if @parameters[name].value == setting { continue }
-    @parameters[name].value = setting
-    rewritten += @items.count(item => item is :hole(used, _) and used == name)
-  }
-
-  rewritten
+  before = copy @parameters
+  for (name, setting) in settings { @parameters[name].value = setting }
+  @items.count(item => item is :hole(name, _) and @parameters[name].value != before[name].value)
 }
 
 fn Check.passes(self, number: Int) -> Bool {
