@@ -22,7 +22,7 @@
 - A name has one kind of value. Names are compared byte for byte, and a prefix brings no separator of its own.
 - A rename is refused if the nested block lacks that name, or if the name is renamed twice.
 - A nested block's value fills the other holes of that name too. The recording is refused if it doesn't fit them, or if another nested block brings a different one.
-- If `bind_all` names a parameter twice, the last value wins.
+- If `bind_all` names a parameter twice, only the last value is written, though the others have to fit too.
 - When a text gets shorter, the rest of the old one is erased from the block.
 - A slot is refused by another block, unless that has the same name in the same position. That's judged by 64-bit hashes of the names.
 - A negative width, height or size is passed to the renderer as it is.

@@ -97,7 +97,7 @@ Binding, by `bind` or `bind_slot`, for every block and every kind of value:
 - Patching a parameter's holes never allocates.
 
 Batches and submitting:
-- `bind_all` fails exactly if `bind` would refuse one of its values, and then changes nothing. Otherwise each parameter that it names has its last value, and no other parameter, and no byte outside their holes, changes.
+- `bind_all` fails exactly if `bind` would refuse one of its values, and then changes nothing. Otherwise each parameter that it names has its last value, and no other parameter, and no byte outside their holes, changes. Its count is the number of holes of the parameters whose values changed.
 - `submit` fails exactly if a parameter with no value has a hole whose surrounding sections all have conditions that are bound and hold. It and `unfilled` name just those parameters. That the reader skips the same sections is only tested.
 
 Recording and nesting:
@@ -117,7 +117,7 @@ The proofs stop at the bytes. That those decode to the commands of a fresh recor
 - that a good recording is accepted, and which mistake a bad one fails with;
 - that a nested block's values come along, and that clashing ones are refused;
 - that `plus`, `is_at_most` and the like build the formula or the condition that they say, and that a color or a flag is turned into the right number;
-- what a refusal says, and the count that `bind_all` returns;
+- what a refusal says;
 - that a slot from another block is refused, which is tested on examples.
 
 tests/model.tests builds random scenes with nested blocks and sections, every condition, and holes in every field of every command. After each binding, it compares the commands with a fresh recording's, and the refusals, counts and unfilled names with a plain version's.

@@ -185,7 +185,8 @@ pub fn Block.bind(edit self, name: Str, value: Value) -> ignorable Size fails Re
   @bind_at(@index_of(name), value)
 }
 
-// Binds several values in order, or if one of them is refused, none.
+// Binds several values, or if one of them is refused, none. A parameter that's named more than once
+// only gets its last value.
 pub fn Block.bind_all(edit self, values: [(Str, Value)]) -> ignorable Size fails Refusal {
   claim fails == any (name, value) in values { not (old self).accepts(name, value) }
   claim if fails { identical(self, old self) } else { is_batch(old self, self, values) }
@@ -237,11 +238,25 @@ fn Block.bind_batch(edit self, values: [(Str, Value)], edit lookups: [Lookup]) -
     @bytes.prefetch(@parameters[index].at)
   }
 
-  var rewritten = 0
-  for at, (_, value) in values {
+  // A small batch is searched for a later value, and a large one keeps a set.
+  var rewritten = 0, seen = Set<u32>()
+  for at, (_, value) in reverse values {
+    invariant is_batch(old self, self, values[at..]) and rewritten == changed_holes(old self, self)
+    invariant values.size <= small_batch or every index: u32 {
+      seen.has(index) == any later in lookups[at..] { later.index == index }
+    }
+
+    index = lookups[at].index
+    has_later_value = if values.size <= small_batch {
+      lookups[at + 1..].any(later => later.index == index)
+    } else {
+      not seen.add(index)
+    }
+
+    prove has_later_value == (last_value(values[at + 1..], values[at].0) is not none)
     spec before = self
-    rewritten += @bind_at(lookups[at].index, value)
-    proof binding_one_more(old self, before, self, values[..at + 1], lookups[at].index)
+    if not has_later_value { rewritten += @bind_at(index, value) }
+    proof binding_an_earlier_one(old self, before, self, values[at..], index)
   }
 
   rewritten
@@ -646,6 +661,8 @@ spec fn is_batch(before: Block, after: Block, values: [(Str, Value)]) -> Bool {
 }
 
 spec fn last_value(values: [(Str, Value)], name: [u8]) -> Value? {
+  claim (result is not none) == any given in values { given.0 == name }
+
   (last_name, value) = try values.last()
   if last_name == name { value } else { last_value(values[..values.size - 1], name) }
 }

@@ -84,21 +84,59 @@ proof fn plan_with_a_shortcut(layout: Layout, index: Size, shortcut: Shortcut, n
   prove layout.rules[layout.rule_of(index)].is_served_at(shortcut, number)
 }
 
-proof fn binding_one_more(
+// A batch is bound from its end. Its first value either loses to a later one, or goes to a
+// parameter that's still as it was.
+proof fn binding_an_earlier_one(
   first: Block,
   before: Block,
   after: Block,
   values: [(Str, Value)],
   index: Int,
 ) {
-  require values.size > 0, is_batch(first, before, values[..values.size - 1])
+  require values.size > 0, is_batch(first, before, values[1..])
+  require 0 <= index < first.layout.size(), first.layout.plans()[index].name == values[0].0
 
-  spec last = values[values.size - 1]
+  spec value = values[0].1
+  spec loses = last_value(values[1..], values[0].0) is not none
+  spec is_new = not loses and not before.has_setting(index, value.as_number(), value.as_text())
+  spec count = if is_new { first.layout.plans()[index].sites.size } else { 0 }
 
-  require kept_others(before, after, index), before.layout.plans()[index].name == last.0
-  require after.has_setting(index, last.1.as_number(), last.1.as_text())
+  require if loses {
+    identical(after, before)
+  } else {
+    is_binding(before, after, index, value, count)
+  }
 
   claim is_batch(first, after, values)
+  claim changed_holes(first, after) == changed_holes(first, before) + count
 
   names_of_plans(first.layout)
+  prove every plan in first.layout.plans() { falls_back_on_the_first(values, plan.name) } by {
+    last_value_from_the_front(values, plan.name)
+  }
+
+  sum_differs_at(
+    range_list(0, first.layout.size()),
+    index,
+    other => changed_holes_of(first, before, other),
+    other => changed_holes_of(first, after, other),
+  )
+}
+
+spec fn falls_back_on_the_first(values: [(Str, Value)], name: [u8]) -> Bool {
+  require values.size > 0
+
+  later = last_value(values[1..], name)
+  if later is none and values[0].0 == name {
+    last_value(values, name) == values[0].1
+  } else {
+    last_value(values, name) == later
+  }
+}
+
+proof fn last_value_from_the_front(values: [(Str, Value)], name: [u8]) {
+  require values.size > 0
+  claim falls_back_on_the_first(values, name)
+
+  if values.size > 1 { last_value_from_the_front(values[..values.size - 1], name) }
 }
