@@ -299,7 +299,25 @@ internal fn recorded<E>(draw: fn(edit Recorder) fails Mistake | E) -> Recorder f
 }
 
 fn Recorder.enclose(edit self, push: Opcode, fields: [Field], take inner: Recorder) {
+  spec start = old @bytes.size
+  spec inner_start = start + record_size(fields.size * word_size)
+  spec count = (old self).plans().size + fields.count(field => field is not :fixed(_))
+
   claim if fails { identical(self, old self) }
+
+  // The inner records and their holes come between the push, with its own holes, and the pop.
+  claim if succeeds {
+    @bytes.size == inner_start + inner.bytes.size + header_size
+      and @bytes[inner_start..][..inner.bytes.size] == inner.bytes
+      and (old @bytes).is_prefix_of(@bytes)
+      and @edges == old @edges + inner.edges
+  }
+
+  claim if succeeds {
+    @plans().size >= count
+      and (old self).plans().is_prefix_of(@plans())
+      and @plans()[count..] == moved_plans(inner.plans(), inner_start, old @edges.size)
+  }
 
   @check_room(record_size(fields.size * word_size) + inner.bytes.size + header_size)
   @add(push, fields)

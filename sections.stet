@@ -126,6 +126,7 @@ inline fn Sections.count_blocker(edit self, start: u32, change: Int) {
 // Says for each region whether an unfilled hole there would be drawn, which it would if all the
 // sections around it are on.
 internal fn Sections.active_regions(self) -> List<Bool> {
+  claim result.size == @of_region.size
   claim every region, is_active in result { is_active == @is_active(@section_of(region)) }
 
   var active: List<Bool> = [true]
