@@ -4,6 +4,7 @@
 - SPEC.md names no commands. The set here is what a score bug, a lower third and a ticker need: rectangles, images, text, digits, offsets and clips. Does the renderer need more, such as fonts or lines?
 - "A simple formula using one" is read as a formula of exactly one parameter. To add two parameters to make a position, draw at one inside an offset by the other.
 - SPEC.md doesn't say what nesting does with values that the inner block already has. They come along, and can still be changed. Should they be frozen, or dropped?
+- Can a block's names come from someone who isn't trusted? It's assumed that they can't, since names are hashed with fixed keys. 40,000 names that were chosen to collide take 0.4 s to record, and that grows with the square of their number. Chosen names could also make a block take another's slot. Comparing a slot's name in full would stop that, and makes bench/election.stet's frames about 30% slower.
 
 ## Rules that must always hold
 1. A patched block draws exactly what I'd get by recording it afresh with those values.
@@ -16,7 +17,7 @@
 ## Other rules
 - A formula's steps apply left to right in 64 bits. `over` rounds down, and `modulo` is never negative.
 - A value has to fit every hole of its parameter, including those in sections that are switched off.
-- A recording is refused if no value could fit a parameter's holes, or if some remainder of a `modulo` would overflow.
+- A recording is refused if no value could fit a parameter's holes, or if some remainder of a `modulo` would overflow. That's so even if the steps before it rule that remainder out, as in `number("x").clamp(0, 5).modulo(1 << 40)`.
 - A section's condition is a hole in the section around it, so it has no default. Until it's bound, the holes inside it aren't reported as unfilled.
 - A parameter can't be unbound. To start again, keep a copy of the block from before it was bound.
 - A name has one kind of value. Names are compared byte for byte, and a prefix brings no separator of its own.

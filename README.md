@@ -68,7 +68,7 @@ bench/election.stet is the load that the package is tuned for: a block of 396 KB
 Three things make a block cheaper:
 - A number with just one hole binds fastest, in about 3 ns by slot. So place a row with one `offset`, and not by giving each command the same `y`.
 - A formula without `modulo`, and without `times` after `over`, usually takes one multiplication.
-- Copies of a nested block share their names and holes, and need about 32 bytes for each parameter.
+- Copies of a nested block share their names and holes, and need about 32 bytes for each parameter. Two different blocks that have the same names lose that if they're nested by turns, and then take about four times the memory.
 
 bench/main.stet times a leaderboard with four records in each row, whose position has four holes.
 
@@ -83,7 +83,7 @@ bench/main.stet times a leaderboard with four records in each row, whose positio
 | Record it afresh with fixed values, to compare | 1.1 µs | 4 ms |
 | Replay it | 0.1 µs | 0.5 ms |
 
-Names are looked up by a hash with fixed keys, so someone who can choose a block's parameter names can make it slow.
+Names are looked up by a hash with fixed keys, so someone who can choose a block's parameter names can make it slow. Slots are told apart by such hashes too, so that person could also make a block take another's slot, which then binds the wrong parameter or panics.
 
 ## What's proved
 Apart from the reader's, these are about calls that return. That recording and binding don't panic is only tested.
@@ -104,6 +104,7 @@ Recording and nesting:
 - A hole is just where a fixed value for that field would be written. A number's hole accepts exactly the values for which no step overflows and the answer fits in an i32.
 - Every hole is inside its block, and no two overlap.
 - A nested copy has the block's own bytes, sections and holes, all moved by the same distance, under the names that the prefix and the renames give.
+- An offset, a clip or a section keeps the bytes and the holes of all that's recorded inside it.
 - In the finished block, holes belong to the same parameter exactly if they have the same name, however its copies share their entries. No hole is lost or made up, and a lookup finds every name.
 - A recorder's method that fails adds nothing.
 
@@ -115,14 +116,15 @@ The claims describe parameters by the plain model in plans.stet, and the lemmas 
 ## What's only tested
 The proofs stop at the bytes. That those decode to the commands of a fresh recording is tested, as are the format itself and the order of each command's fields. So are:
 - that a good recording is accepted, and which mistake a bad one fails with;
-- that a nested block's values come along, and that clashing ones are refused;
+- that `rect`, `offset`, `record` and the like hand their operands, and what their closures draw, to the proved code;
+- that a nested block's values reach the right parameters, that a new block has no other values, and that clashing ones are refused. Taking just those values from the nested block is proved, and so is that setting one never replaces another;
 - that `plus`, `is_at_most` and the like build the formula or the condition that they say, and that a color or a flag is turned into the right number;
 - what a refusal says;
-- that a slot from another block is refused, which is tested on examples.
+- that a slot from a block with other names works just if its own name is in the same position. tests/slots.tests tries that on names that are made of the same pieces.
 
 tests/model.tests builds random scenes with nested blocks and sections, every condition, and holes in every field of every command. After each binding, it compares the commands with a fresh recording's, and the refusals, counts and unfilled names with a plain version's.
 
 patchblock.tests has a second plain version, and compares every byte, every refusal, and which mistake a recording fails with. It mixes fixed values and holes in each command, and covers `bind_all`, slots, long names, large numbers and clashes between nested blocks. wire.tests compares the reader with a plain one on damaged bytes, and test/large.stet tries 100,000 rows and 1,000 levels of nesting.
 
 ## What's checked as it runs
-Inside the recorder and the patcher, an index or a sum that the compiler can't show to be safe is checked. So are a divisor, which must be positive, the order of `clamp`'s limits and `rgb`'s range, where a mistake is a panic.
+Inside the recorder and the patcher, an index or a sum that the compiler can't show to be safe is checked. So are a divisor, which must be positive, a text's room, which can't be negative, the order of `clamp`'s limits and `rgb`'s range, where a mistake is a panic.
