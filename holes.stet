@@ -76,6 +76,7 @@ inline fn overwrite(edit room: [u8], text: [u8]) {
     // Overlapping words cover any of these sizes, with no branch to mispredict.
     for word in 1..4 { room.store_le64(min(8 * word, room.size - 8), 0) }
     for word in 0..4 {
+      // Where two words overlap, the second writes the same bytes again.
       invariant every offset in 0..min(8 * word, text.size) { room[offset] == text[offset] }
 
       start = min(8 * word, text.size - 8)

@@ -264,7 +264,6 @@ proof fn active_hole_is_missing(block: Block, section: u32) {
   require block.sections.is_active(section), block.sections.holes_in(section) > 0
   claim any index in 0..block.parameters.size { block.is_missing(index) }
 
-  counted_sites(block, block.parameters.size, section)
   prove every index in 0..block.parameters.size {
     if count_in(block.sections, unfilled_sites(block.layout, block.parameters, index), section)
         > 0 {
