@@ -1,10 +1,7 @@
 # Notes
 
 ## Open questions
-- SPEC.md names no commands. The set here is what a score bug, a lower third and a ticker need: rectangles, images, text, digits, offsets and clips. Does the renderer need more, such as fonts or lines?
-- "A simple formula using one" is read as a formula of exactly one parameter. To add two parameters to make a position, draw at one inside an offset by the other.
-- SPEC.md doesn't say what nesting does with values that the inner block already has. They come along, and can still be changed. Should they be frozen, or dropped?
-- Can a block's names come from someone who isn't trusted? It's assumed that they can't, since names are hashed with fixed keys. 40,000 names that were chosen to collide take 0.4 s to record, and that grows with the square of their number. Chosen names could also make a block take another's slot. Comparing a slot's name in full would stop that, and makes bench/election.stet's frames about 30% slower.
+None.
 
 ## Rules that must always hold
 1. A patched block draws exactly what I'd get by recording it afresh with those values.
@@ -13,17 +10,24 @@
 4. A value that doesn't fit is refused and changes nothing. A name is never cut short, and a number never wraps around.
 5. A nested block draws what it would by itself, and two copies of it share only the parameters that I gave the same name.
 6. Damaged bytes never crash the reader.
+7. A block that I save and load behaves as the original would, whatever I do next: the same submitted bytes, counts, refusals and unfilled names.
+8. No bytes crash or hang loading. Whatever loads can be bound without a crash, and what it submits always decodes.
+9. The list tells the truth: a value of the right kind is accepted exactly if it's within the listed limits, and binding a listed value back rewrites nothing.
 
 ## Other rules
-- A formula's steps apply left to right in 64 bits. `over` rounds down, and `modulo` is never negative.
+- A formula has one parameter. Its steps apply left to right in 64 bits. `over` rounds down, and `modulo` is never negative.
 - A value has to fit every hole of its parameter, including those in sections that are switched off.
 - A recording is refused if no value could fit a parameter's holes, or if some remainder of a `modulo` would overflow. That's so even if the steps before it rule that remainder out, as in `number("x").clamp(0, 5).modulo(1 << 40)`.
 - A section's condition is a hole in the section around it, so it has no default. Until it's bound, the holes inside it aren't reported as unfilled.
 - A parameter can't be unbound. To start again, keep a copy of the block from before it was bound.
 - A name has one kind of value. Names are compared byte for byte, and a prefix brings no separator of its own.
 - A rename is refused if the nested block lacks that name, or if the name is renamed twice.
-- A nested block's value fills the other holes of that name too. The recording is refused if it doesn't fit them, or if another nested block brings a different one.
+- A nested block's value can still be changed, and fills the other holes of that name too. The recording is refused if it doesn't fit them, or if another nested block brings a different one.
 - If `bind_all` names a parameter twice, only the last value is written, though the others have to fit too.
 - When a text gets shorter, the rest of the old one is erased from the block.
 - A slot is refused by another block, unless that has the same name in the same position. That's judged by 64-bit hashes of the names.
 - A negative width, height or size is passed to the renderer as it is.
+- Later releases have to load what this one saves.
+- Bytes that don't start with the whole signature aren't a saved block, even if they're one that was cut short. The version is read next, so a changed version number is an unknown version whatever the checksum says.
+- Loading refuses a number that's written in more bytes than it needs, since saving that block would give other bytes.
+- Loading accepts a number's limits that are narrower than its saved formulas need. A recording can have such limits, as when a step in the middle would overflow.
