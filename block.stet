@@ -1,6 +1,6 @@
 // A finished recording, whose holes are patched in place.
 
-part proofs/block, proofs/submit
+part listing, proofs/block, proofs/submit
 
 import ./formula { Range, any_int }
 import ./holes { Hole, Kind, text_at, write_text }

@@ -29,6 +29,10 @@ pub type Range = formula.Range
 pub type Refusal = block.Refusal
 pub type Unfilled = block.Unfilled
 
+// Listing.
+pub type Listing = block.Listing
+pub type Limits = block.Limits
+
 // Reading.
 pub type Align = wire.Align
 pub type Area = wire.Area

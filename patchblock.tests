@@ -367,7 +367,24 @@ fn Twins.bind_some(edit self, edit rng: Rng) {
   expect found == expected
 }
 
+fn Twins.expect_same_list(self) {
+  listed = @block.list()
+  expect listed.map(listing => listing.name) == @plain.parameters.keys()
+  for listing in listed {
+    known = @plain.parameters[listing.name]
+    expect @block.listing(listing.name) == listing
+    expect listing.kind == known.kind
+    expect listing.value() == if known.value is some(setting) { setting.value() } else { none }
+    expect known.accepts == match listing.limits {
+      :range(range) => range
+      :max_bytes(high) => Range { low: 0, high }
+      :unlimited => any_int
+    }
+  }
+}
+
 fn Twins.expect_agreement(self) {
+  @expect_same_list()
   (bytes, names) = @plain.write()
   expect @block.records() == bytes
   expect @block.unfilled() == names
