@@ -11,3 +11,41 @@ Its numbers are little-endian.
 | 12 | 8 | The size of the contents, n. |
 | 20 | n | The contents. |
 | 20 + n | 4 | The CRC-32 of all the bytes before it, as gzip and PNG work it out. |
+
+## The contents
+They have no padding, and are made of these:
+
+| Item | How it's written |
+|-|-|
+| unsigned | LEB128, in as few bytes as it takes: seven bits in each byte, lowest first, with the top bit set in all but the last |
+| signed | An unsigned that counts 0, -1, 1, -2 and so on, in 64 bits |
+| boolean | An unsigned, 0 or 1 |
+| range | Two signeds: the least value, and the greatest, which isn't smaller |
+| bytes | An unsigned, and that many bytes |
+| text | Bytes that are UTF-8 |
+| list | An unsigned, and that many entries |
+
+The contents are the records, as bytes, and then a list of parameters.
+
+### Records
+They're as wire.stet describes them, and as they were before anything was bound: each hole is zeros, and each section's opcode is `skip`. A text's room is written out, so that a few bytes can't ask for a large block.
+
+### A parameter
+1. Its full name, a text.
+2. Its kind, an unsigned: 0 for a number, 1 for a color, 2 for a text and 3 for a flag.
+3. Only for a number, the range that it accepts.
+4. A list of its holes. Each is an unsigned offset in the records, and then what the table gives.
+5. A boolean that says whether it has a value, and if so, the value.
+
+| Kind | A hole's offset is that of | After the offset | Value |
+|-|-|-|-|
+| number | a number's field | 0, and a signed factor and a signed addend, which each fit in an i32 | signed |
+| | a number's field | 1, and a list of steps that aren't all `plus` or `times` | |
+| | a section's record | 2, a list of steps, the range of answers that switch it on, and a boolean that negates that | |
+| color | a color's field | nothing | unsigned, 0xRRGGBBAA |
+| text | a text's length | its room in bytes, an unsigned | text |
+| flag | a section's record | a boolean that says whether it's negated | boolean |
+
+Form 0 is a formula that only adds and multiplies. Its field gets the low 32 bits of `value * factor + addend`.
+
+A step is an unsigned code and an operand. 0 is `plus` and 1 is `times`, with a signed. 2 is `over` and 3 is `modulo`, with a signed that's positive. 4 is `clamp`, with a range.

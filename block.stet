@@ -11,6 +11,7 @@ import ./plans {
   patching,
 }
 import ./recorder { Mistake, Recorder }
+import ./saving
 import ./sections {
   Sections, active_region, blocked_by_active_holes, has_same_shape, sections_of_starts,
   starts_around,
@@ -556,6 +557,9 @@ pub fn Block.submit(self) -> [u8] fails Unfilled {
 }
 
 internal fn Block.records(self) -> [u8] { @bytes[spare_size..] }
+
+// Returns bytes that `load` makes the same block from, filled or not. They can't be replayed.
+pub fn Block.save(self) -> List<u8> { saving.save(self) }
 
 // Returns the names of the parameters that keep the block from being submitted.
 pub fn Block.unfilled(self) -> List<Text> {

@@ -4,6 +4,7 @@ import ./formula { Linear, Range, Step, Test, evaluate, exact, low_word }
 import ./shortcut { Shortcut }
 import ./wire { Opcode, word_size }
 
+// A saved block has their positions as codes, so their order has to stay.
 pub type Kind = number | color | text | flag
 
 // An offset in a block's bytes, and one of the regions that sections.stet describes. It can also be
@@ -36,7 +37,10 @@ internal fn Patch.of(steps: [Step]) -> Patch {
   }
 }
 
-internal type Computation { steps: List<Step>, internal readonly shortcut: Shortcut }
+internal type Computation {
+  internal readonly steps: List<Step>,
+  internal readonly shortcut: Shortcut,
+}
   claim every n: Int {
     if @shortcut.has(n) { @shortcut.word_for(n) == low_word(exact(@steps, n)) }
   }
