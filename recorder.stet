@@ -12,10 +12,7 @@ import ./plans {
   joining, moved_plans, word_at, writing_after_the_holes,
 }
 import ./sections { Edge }
-import ./wire { Align, Opcode, alignment, header_size, word_size }
-
-// Sizes and offsets are 32 bits wide.
-const max_block_size = 0xffff_ffff
+import ./wire { Align, Opcode, alignment, header_size, max_block_size, word_size }
 
 // Why a recording was refused.
 pub type Mistake =

@@ -22,6 +22,9 @@ internal const alignment = 8
 internal const header_size = 8
 internal const word_size = 4
 
+// Sizes and offsets are 32 bits wide.
+internal const max_block_size = 0xffff_ffff
+
 // These are in the order of their codes, which start at 1.
 internal type Opcode = rect | image | text | digits | push_offset | push_clip | pop | enter | skip
 
@@ -99,12 +102,12 @@ const image_header = header_of(:image, 32)
 const digits_header = header_of(:digits, 40)
 const offset_header = header_of(:push_offset, 16)
 const clip_header = header_of(:push_clip, 24)
-const pop_header = header_of(:pop, 8)
+internal const pop_header = header_of(:pop, 8)
 
 fn header_of(opcode: Opcode, size: u32) -> u64 { (u64(size) << 32) | opcode.code() }
 
 // A text's bytes start this far into its record.
-const text_start = 32
+internal const text_start = 32
 
 pub Reader is Iterator {
   // Each command has a `return` of its own, so that the compiler can jump from there to the
@@ -186,7 +189,7 @@ fn damage_at(bytes: [u8], at: Size) -> Damaged {
 }
 
 // Returns the size of a record that can have any, if it's a possible one.
-inline fn size_at(bytes: [u8], at: Size, least: Size) -> Size? {
+internal inline fn size_at(bytes: [u8], at: Size, least: Size) -> Size? {
   require at + header_size <= bytes.size
 
   size = Int(bytes.load_le32(at + word_size))
