@@ -153,6 +153,15 @@ internal inline fn Linear.word_for(self, value: Int) -> u32 {
   u32.wrap(value) *% @factor +% @offset
 }
 
+// Says whether the words for these values, read as i32s, go up or down evenly and never wrap
+// around. The slope comes from the first two, since the factor has lost its sign.
+internal fn Linear.is_straight_over(self, values: Range) -> Bool {
+  if values.low == values.high { return true }
+  first = i128(i32.wrap(@word_for(values.low)))
+  slope = i128(i32.wrap(@word_for(values.low + 1))) - first
+  any_i32.low <= first + slope * (i128(values.high) - values.low) <= any_i32.high
+}
+
 // Whether a formula's answer is inside a range, or if it's negated, outside it.
 internal data Test { steps: List<Step> = [], range: Range, is_negated: Bool = false }
 

@@ -57,3 +57,23 @@ test "a value is accepted exactly if its answer fits" (steps: FewSteps, other: I
     if Linear.of(steps) is some(linear) { expect Int(i32.wrap(linear.word_for(value))) == answer }
   }
 }
+
+test "a folded formula is straight over the values that it accepts" (steps: List<Step>) {
+  kept = steps.filter(step => step is :plus(_) | :times(_))
+  for count in 0..=kept.size {
+    linear = Linear.of(kept[..count]) else panic("the steps only add and multiply")
+    accepts = accepted_range(kept[..count], any_i32) else continue
+    expect linear.is_straight_over(accepts)
+  }
+}
+
+test "a folded formula wraps around just outside the values that it accepts" {
+  factor = each(1, -1, 2, -1000, 0x7fff_ffff, 0x8000_0000, 0xffff_ffff, -0xffff_ffff)
+  steps = [Step.times(factor), :plus(-0x8000_0000)]
+  linear = Linear.of(steps) else panic("the steps only add and multiply")
+  accepts = accepted_range(steps, any_i32) else panic("zero is accepted")
+  expect linear.is_straight_over(accepts)
+  expect not linear.is_straight_over(Range { ..accepts, low: accepts.low - 1 })
+  expect not linear.is_straight_over(Range { ..accepts, high: accepts.high + 1 })
+  expect not linear.is_straight_over(any_int)
+}
