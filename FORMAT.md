@@ -49,3 +49,14 @@ They're as wire.stet describes them, and as they were before anything was bound:
 Form 0 is a formula that only adds and multiplies. Its field gets the low 32 bits of `value * factor + addend`.
 
 A step is an unsigned code and an operand. 0 is `plus` and 1 is `times`, with a signed. 2 is `over` and 3 is `modulo`, with a signed that's positive. 4 is `clamp`, with a range.
+
+## What loading checks
+Contents are damaged unless they have just that form, with nothing after it, and:
+- Every record is valid, even in a section that's off, and its padding is zeros. Sections and pushes are closed, and don't cross.
+- Each hole is in a field of its kind, which is zero and has no other hole. An alignment, `min_digits` and a record's size are never holes.
+- Every section has a hole. A text's room, or a fixed text's length, is what its record has space for when it's rounded up to 8.
+- The names all differ. Each parameter has a hole, and lists its earliest one first. The parameters are in the order of those holes.
+- For every number in a parameter's range, no step overflows, and each field's answer fits in an i32. In form 0, that means that the fields, read as i32s, change by the same amount from each value to the next.
+- Each value is one that binding accepts.
+
+So whatever loads is saved again as the same bytes.

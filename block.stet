@@ -102,6 +102,17 @@ internal fn Block.new(take recording: Recorder) -> Block fails Mistake {
   }
 
   (records, layout, presets) = recording.finish()
+  Block.assemble(records, layout, presets)
+}
+
+// Makes a block whose only values are the presets.
+internal fn Block.assemble(take records: List<u8>, take layout: Layout, presets: [Preset]) -> Block
+    fails Mistake {
+  proved require are_laid_out(layout.plans(), records, layout.edges)
+  claim if succeeds {
+    result.layout.plans() == layout.plans() and result.has_records(records)
+  }
+
   var sections = Sections(layout.edges)
   spec blank = sections
   parameters = List.filled_by(layout.size(), index => {

@@ -11,6 +11,9 @@ pub data Range { low: Int, high: Int } where low <= high
 internal const any_int = Range { low: Int.min_value(), high: Int.max_value() }
 internal const any_i32 = Range { low: -0x8000_0000, high: 0x7fff_ffff }
 
+// As a number, a flag is 1 while it's true.
+internal const only_true = Range { low: 1, high: 1 }
+
 pub fn Range.has(self, number: Int) -> Bool { @low <= number <= @high }
 
 internal fn Range.overlap(self, other: Range) -> Range? {

@@ -3,7 +3,8 @@
 // A parameter is an entry in a scope. Each nested copy of a block gets a scope, which is a prefix
 // and a place, and all the copies share one set of entries and rules. A parameter that can't share,
 // because it wasn't nested, was renamed or was mentioned again, is in scope 0, where each has an
-// entry and a rule of its own.
+// entry and a rule of its own. A loaded block's parameters are all in scope 1, and share their
+// rules.
 
 part proofs/layout
 
@@ -52,6 +53,12 @@ spec fn is_a_rule(kind: Kind, accepts: Range, holes: [Hole]) -> Bool {
     and every hole in holes { hole.patch.suits(kind, accepts) }
 }
 
+internal fn Rule.new(kind: Kind, accepts: Range, take holes: List<Hole>) -> Rule {
+  proved require is_a_rule(kind, accepts, holes)
+
+  Rule { kind, accepts, holes }
+}
+
 internal inline fn Rule.allows(self, kind: Kind, number: Int) -> Bool {
   kind == @kind and @accepts.has(number)
 }
@@ -90,6 +97,7 @@ data Entry { stem: Text, place: Place, rule: u32 }
 data Origin { scope: u32, entry: u32 }
 
 const own_scope: u32 = 0
+const loaded_scope: u32 = 1
 
 // What a recorder notes about the place that it has reached.
 internal data Mention { place: Place, subject: Subject }
@@ -186,6 +194,32 @@ internal fn lay_out(take mentions: List<Mention>, take edges: List<Edge>) -> (La
   }
 
   (layout, presets)
+}
+
+// A whole parameter of a saved block, with the place of its first hole.
+internal data Declaration { name: Text, place: Place, rule: Rule }
+
+// Returns none if two have the same name. Equal rules are kept once, so that binding has as little
+// memory to reach as it does in the copies of a nested block.
+internal fn Layout.of(take declarations: List<Declaration>, take edges: List<Edge>) -> Layout? {
+  var rules = List<Rule>(), entries = List<Entry>(), known = Map<Rule, u32>()
+  for declaration in take declarations {
+    Declaration { name, place, rule } = take declaration
+    index = known.get_or_insert(rule, u32(rules.size))
+    if index == rules.size { rules.push(rule) }
+    entries.push(Entry { stem: name, place, rule: index })
+  }
+
+  scopes = List.filled(2, Scope { prefix: "", place: Place {} })
+  var layout = Layout { edges, rules, scopes, index: NameIndex(entries.size), entries }
+  for entry in 0..u32(layout.entries.size) {
+    name = layout.entries[entry].stem
+    hash = hash_of(name)
+    if layout.find_hashed(name, hash) is not none { return none }
+    _ = layout.add_parameter(hash, Origin { scope: loaded_scope, entry })
+  }
+
+  layout
 }
 
 // Gives holes to the parameter of this name, which may be a new one, and returns its index.

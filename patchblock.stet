@@ -4,8 +4,10 @@
 pub module
 
 import ./block
+import ./envelope
 import ./formula
 import ./holes
+import ./loading
 import ./operands
 import ./recorder
 import ./wire
@@ -29,9 +31,10 @@ pub type Range = formula.Range
 pub type Refusal = block.Refusal
 pub type Unfilled = block.Unfilled
 
-// Listing.
+// Listing and loading.
 pub type Listing = block.Listing
 pub type Limits = block.Limits
+pub type Unloadable = envelope.Unloadable
 
 // Reading.
 pub type Align = wire.Align
@@ -47,6 +50,9 @@ pub fn record<E>(draw: fn(edit Recorder) fails Mistake | E) -> Block fails Mista
   Block(recorder.recorded(draw))
 }
 
+// Makes a block from the bytes that `Block.save` gave.
+pub fn load(bytes: [u8]) -> Block fails Unloadable { loading.load(bytes) }
+
 // A hole for a number. Its methods add steps, as in `number("share").times(400).over(100)`.
 pub fn number(name: Str) -> Formula { Formula { name } }
 
@@ -58,7 +64,7 @@ pub fn text(name: Str, max_bytes: Size) -> TextHole { TextHole { name, max_bytes
 
 // A condition that holds while a flag is true.
 pub fn flag(name: Str) -> Condition {
-  Condition { name, kind: :flag, test: formula.Test { range: Range { low: 1, high: 1 } } }
+  Condition { name, kind: :flag, test: formula.Test { range: formula.only_true } }
 }
 
 // Returns an opaque color from 0xRRGGBB.
