@@ -367,6 +367,25 @@ fn Twins.bind_some(edit self, edit rng: Rng) {
   expect found == expected
 }
 
+// A loaded block has to agree with the plain one as its original does, and take its slots.
+fn Twins.reloaded(self) -> Twins {
+  saved = @block.save()
+  twins = Twins { block: load(saved), plain: @plain }
+  twins.expect_agreement()
+  expect twins.block.save() == saved
+  for name, _ in @plain.parameters { expect twins.block.slot(name) == @block.slot(name) }
+  twins
+}
+
+// Only the present values are saved, so binding just those, last to first, saves the same bytes.
+fn Twins.expect_no_history(self, take fresh: Block) {
+  for listing in reverse @block.list() {
+    if listing.value() is some(value) { fresh.bind(listing.name, value) }
+  }
+
+  expect fresh.save() == @block.save()
+}
+
 fn Twins.expect_same_list(self) {
   listed = @block.list()
   expect listed.map(listing => listing.name) == @plain.parameters.keys()
@@ -395,7 +414,7 @@ fn Twins.expect_agreement(self) {
   }
 }
 
-test "a block has a plain one's bytes, mistakes and refusals" (seed: u64) {
+fn expect_agreement_throughout(seed: u64, reloads: Bool) {
   var rng = random.new(seed), earlier = List<Twins>()
   for _ in 0..6 {
     var draft = Draft {}
@@ -410,15 +429,26 @@ test "a block has a plain one's bytes, mistakes and refusals" (seed: u64) {
 
     var twins = Twins { block: made, plain: draft.finish() }
     twins.expect_agreement()
+    if reloads { twins = twins.reloaded() }
     earlier.push(twins)
     for step in 0..min(4 * twins.plain.parameters.size, 40) {
       twins.bind_some(edit rng)
       twins.expect_agreement()
+      if reloads and rng.below(4) == 0 { twins = twins.reloaded() }
       if step == 3 or step == 20 { earlier.push(twins) }
     }
 
+    twins.expect_no_history(made)
     earlier.retain(kept => kept.plain.items.count(item => item is not :words(_)) < 40)
   }
+}
+
+test "a block has a plain one's bytes, mistakes and refusals" (seed: u64) {
+  expect_agreement_throughout(seed, false)
+}
+
+test "so has a block that keeps being saved and loaded" (seed: u64) {
+  expect_agreement_throughout(seed, true)
 }
 
 // The comparison would say little if most recordings were refused.

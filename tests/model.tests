@@ -321,8 +321,9 @@ test "a patched block agrees with a fresh recording, after every binding" (seed:
       settings[name] = setting
     }
 
-    // Now and then, the block is nested with the values that it has so far.
+    // Now and then, the block is nested, or saved and loaded, with the values that it has so far.
     if rng.below(8) == 0 { block = patchblock.record((edit r) => r.nest(block)) }
+    if rng.below(16) == 0 { block = patchblock.load(block.save()) }
     expect_agreement(block, flat, settings)
   }
 }
