@@ -1,5 +1,5 @@
 # The saved format
-This is version 1, which `save` writes. Later releases have to go on loading it.
+This is version 1, which `save` writes. Later releases have to go on loading it. tests/version1.block is a sample.
 
 ## The envelope
 Its numbers are little-endian.
