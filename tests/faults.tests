@@ -1,0 +1,187 @@
+// Loads bytes that were damaged on the way, and ones that a faulty tool gave a correct checksum.
+
+import crc
+import leb128
+import patchblock { Block, Listing, Value, decode, load, record }
+import ./cards { filled_card, red }
+import ./sample { saved_sample }
+
+fn contents_of(saved: [u8]) -> List<u8> { saved[20..saved.size - 4] }
+
+fn sealed(contents: [u8], version: u32 = 1) -> List<u8> {
+  var bytes = concat(["PATCHBLK", version.le_bytes(), u64(contents.size).le_bytes(), contents])
+  bytes.put_le32(crc.crc32(0, bytes))
+  bytes
+}
+
+fn card_with(sound: [u8], faulty: [u8]) -> List<u8> {
+  contents = contents_of(filled_card().save())
+  expect contents.contains(sound)
+  sealed(contents.replace(sound, faulty))
+}
+
+fn is_refused(bytes: [u8]) -> Bool {
+  _ = load(bytes) catch _ { return true }
+  false
+}
+
+test "a card that's cut, added to or changed is refused" {
+  var saved = filled_card().save()
+  expect load(saved + [0]) fails :damaged
+  for at in 0..saved.size {
+    expect is_refused(saved[..at])
+    for change in 1..=u8(255) {
+      saved[at] ^= change
+      expect is_refused(saved)
+      saved[at] ^= change
+    }
+  }
+}
+
+test "submitted bytes aren't a saved block, and the next version is unknown" {
+  card = filled_card()
+  expect load(card.submit()) fails :not_a_saved_block
+  expect sealed(contents_of(card.save()), 1) == card.save()
+  expect load(sealed(contents_of(card.save()), 2)) fails :unknown_version(2)
+}
+
+test "a value or a name that isn't UTF-8 is damage" {
+  expect load(card_with(each("Zoë", "role"), [0x5a, 0x6f, 0xc3, 0x28])) fails :damaged
+}
+
+test "a count of billions is damage" {
+  billions: List<u8> = [0xff, 0xff, 0xff, 0xff, 0x0f]
+  expect load(card_with([0xe8, 1], billions)) fails :damaged  // Bytes of records.
+  expect load(card_with([5, 4, 'n'], billions + [4, 'n'])) fails :damaged  // Parameters.
+  expect load(card_with([3, 'k'], billions + ['k'])) fails :damaged  // Bytes of a name.
+  expect load(card_with([1, 72], billions + [72])) fails :damaged  // Holes.
+  expect load(card_with([1, 2, 20], billions + [2, 20])) fails :damaged  // Steps.
+  expect load(card_with([1, 20, 0], concat([[1], billions, [0]]))) fails :damaged  // Bytes of room.
+}
+
+test "parameters have different names" {
+  expect load(card_with("role", "rule")).has("rule")
+  expect load(card_with("role", "name")) fails :damaged
+}
+
+// An image whose x and y are zero, with these parameters.
+fn image_with(parameters: [List<u8>]) -> List<u8> {
+  var contents: List<u8> = [32]
+  contents.put_le32s([2, 32, 0, 0, 1, 1, 1, 0], word => u32(word))
+  sealed(concat([contents, [u8(parameters.size)], parameters.join([])]))
+}
+
+fn number_with(name: u8, low: Int, high: Int, holes: [List<u8>], value: Int = 0) -> List<u8> {
+  var bytes: List<u8> = [1, name, 0]
+  leb128.put_zigzag(edit bytes, low)
+  leb128.put_zigzag(edit bytes, high)
+  bytes.extend(concat([[u8(holes.size)], holes.join([]), [1]]))
+  leb128.put_zigzag(edit bytes, value)
+  bytes
+}
+
+const x_hole: List<u8> = [8, 0, 2, 0]
+const y_hole: List<u8> = [12, 0, 2, 0]
+
+test "limits that would let a number wrap around are damage" {
+  // These are times 2, and times 2 over 1.
+  hole: List<u8> = if each(true, false) { [8, 0, 4, 0] } else { [8, 1, 2, 1, 4, 2, 2] }
+  (low, high) = (-(1 << 30), (1 << 30) - 1)
+  expect not is_refused(image_with([number_with('a', low, high, [hole])]))
+  expect load(image_with([number_with('a', low - 1, high, [hole])])) fails :damaged
+  expect load(image_with([number_with('a', low, high + 1, [hole])])) fails :damaged
+}
+
+test "limits that would let a condition overflow are damage" {
+  // An empty section, which is on while twice the number is 0.
+  start: List<u8> = [8, 9, 0, 0, 0, 8, 0, 0, 0, 1]
+  hole: List<u8> = [0, 2, 1, 1, 4, 0, 0, 0]
+  expect not is_refused(sealed(start + number_with('a', 0, (1 << 62) - 1, [hole])))
+  expect load(sealed(start + number_with('a', 0, 1 << 62, [hole]))) fails :damaged
+}
+
+test "a value that binding would refuse is damage" {
+  expect not is_refused(image_with([number_with('a', 0, 5, [x_hole], 5)]))
+  expect load(image_with([number_with('a', 0, 5, [x_hole], 6)])) fails :damaged
+  expect not is_refused(card_with(concat([[4], "Zoë"]), concat([[12], "Confidential"])))
+  expect load(card_with(concat([[4], "Zoë"]), concat([[13], "Confidential!"]))) fails :damaged
+}
+
+test "each parameter has holes of its own, and they're in order" {
+  (x, y) = (number_with('x', 0, 1, [x_hole]), number_with('y', 0, 1, [y_hole]))
+  expect not is_refused(image_with([x, y]))
+  expect load(image_with([y, x])) fails :damaged
+  expect load(image_with([number_with('a', 0, 1, [])])) fails :damaged
+  expect load(image_with([number_with('a', 0, 1, [y_hole, x_hole])])) fails :damaged
+  expect load(image_with([number_with('a', 0, 1, [x_hole, y_hole, y_hole])])) fails :damaged
+  expect load(image_with([number_with('a', 0, 1, [x_hole, y_hole]), y])) fails :damaged
+}
+
+fn bind_extreme(edit block: Block, listing: Listing, is_high: Bool) {
+  text = if listing.limits is :max_bytes(size) and is_high { "x".repeat(size) } else { "" }
+  value: Value = match listing.limits {
+    :range(range) => :number(if is_high { range.high } else { range.low })
+    :max_bytes(_) => :text(text)
+    :unlimited => if listing.kind is :flag { :flag(is_high) } else { :color(red) }
+  }
+
+  block.bind(listing.name, value)
+}
+
+// Returns whether the contents loaded.
+fn expect_refused_or_sound(contents: [u8]) -> ignorable Bool {
+  bytes = sealed(contents)
+  var block = load(bytes) catch reason {
+    expect reason == :damaged
+    return false
+  }
+
+  expect block.save() == bytes
+  expect record((edit r) => r.nest(block)).save() == bytes
+  if block.unfilled().is_empty() { _ = decode(block.submit()) }
+  for listing in block.list() {
+    if listing.value() is some(value) { expect block.bind(listing.name, value) == 0 }
+  }
+
+  for is_high in [true, false] {
+    for listing in block.list() { bind_extreme(edit block, listing, is_high) }
+    _ = decode(block.submit())
+  }
+
+  true
+}
+
+test "contents with one wrong byte are refused, or give a sound block" {
+  var contents = contents_of(each(filled_card().save(), copy saved_sample)), loaded = 0
+  for at in 0..contents.size {
+    for change in [u8(1), 2, 3, 4, 8, 16, 32, 64, 128, 255] {
+      contents[at] ^= change
+      loaded += Int(expect_refused_or_sound(contents))
+      contents[at] ^= change
+    }
+  }
+
+  // Many changes are to a fixed field, a name or a value, and just give another block.
+  expect loaded > 500
+}
+
+type Slip = set(u8) | insert(u8) | remove | number(Int)
+
+test "so are contents with several slips" (slips: List<(u16, Slip)>) {
+  // A slip is kept if the contents still load, so that later ones start from other blocks.
+  var sound = contents_of(saved_sample)
+  for (distance, slip) in slips {
+    var contents = copy sound
+    at = contents.size - 1 - distance % contents.size
+    var written = List<u8>()
+    match slip {
+      :set(byte) => written.push(byte)
+      :insert(byte) => written.extend([byte, contents[at]])
+      :remove => {}
+      :number(number) => leb128.put_zigzag(edit written, number)
+    }
+
+    contents.replace_range(at, at + 1, written)
+    if expect_refused_or_sound(contents) { sound = contents }
+  }
+}
