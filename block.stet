@@ -480,9 +480,12 @@ fn update_sections(
   for done, hole in layout.rules[parameter.rule_index()].holes {
     invariant is_update(old sections, sections, layout.plans()[index].sites[..done], parameter)
 
+    // A marker that's still unfilled keeps its switch from being passed up. In the other order, all
+    // the sections around it could be unblocked and then blocked again, which is slow if they're
+    // deep.
     region = first_region + hole.place.region
-    if not parameter.is_bound() { sections.fill_hole(region) }
     if hole.patch is :marker(test) { sections.switch(region, test.passes(parameter.number)) }
+    if not parameter.is_bound() { sections.fill_hole(region) }
   }
 
   parameter.rule = i32(parameter.rule_index())

@@ -1,11 +1,21 @@
 // Tries a block that's far wider, and one that's far deeper, than the generated tests reach.
-import patchblock { Block, decode, flag, number, record }
+import crc
+import cursor { put_length_prefixed }
+import leb128
+import patchblock { Block, decode, flag, load, number, record }
 
 const rows = 100_000
 const depth = 1000
+const saved_depth = 300_000
 
 fn row() -> Block {
   record((edit r) => r.section(flag("on"), (edit s) => s.image(number("x"), 0, 0, 0, number("id"))))
+}
+
+fn check_saving(block: Block) {
+  loaded = load(block.save())
+  if loaded.submit() != block.submit() { panic("a loaded block submits the same bytes") }
+  if loaded.list() != block.list() { panic("a loaded block has the same parameters") }
 }
 
 fn check_wide() {
@@ -26,6 +36,8 @@ fn check_wide() {
       panic("a row is wrong")
     }
   }
+
+  check_saving(block)
 }
 
 fn check_deep() {
@@ -40,9 +52,41 @@ fn check_deep() {
   if not decode(block.submit()).is_empty() { panic("everything is skipped") }
   block.bind_all([("on", :flag(true)), ("x", :number(1)), ("id", :number(2))])
   if decode(block.submit()) is not [:image(_, 2)] { panic("the innermost image is drawn") }
+  check_saving(block)
+}
+
+// Sections inside one another, each on a flag that's true. Recording so many would take too long,
+// but another tool could write them.
+fn saved_sections() -> List<u8> {
+  var contents = List<u8>()
+  leb128.put(edit contents, 8 * saved_depth)
+  for level in 0..saved_depth {
+    contents.put_le32s([9, 8 * (saved_depth - level)], word => u32(word))
+  }
+
+  leb128.put(edit contents, saved_depth)
+  for level in 0..saved_depth {
+    put_length_prefixed(edit contents, "on{level}")
+    for item in [3, 1, 8 * level, 0, 1, 1] { leb128.put(edit contents, u64(item)) }
+  }
+
+  var bytes = concat(["PATCHBLK", u32(1).le_bytes(), u64(contents.size).le_bytes(), contents])
+  bytes.put_le32(crc.crc32(0, bytes))
+  bytes
+}
+
+// This takes a fraction of a second, or minutes if the time grows with the square of the depth.
+fn check_deep_loading() {
+  saved = saved_sections()
+  start = Clock.monotonic()
+  loaded = load(saved)
+  if Clock.monotonic() - start > 20s { panic("deep sections don't hang loading") }
+  if not decode(loaded.submit()).is_empty() { panic("the sections have no commands") }
+  if loaded.save() != saved { panic("a loaded block is saved as the same bytes") }
 }
 
 fn main() {
   check_wide()
   check_deep()
+  check_deep_loading()
 }
