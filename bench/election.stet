@@ -1,6 +1,7 @@
 // Times an election night's graphics, which is the load that the package is tuned for. Its
-// arguments are how many times to record and fill the block, and how many frames to run. It prints
-// checksums, and logs its times.
+// arguments are how many times to record and fill the block, and how many frames to run. It's
+// saved, loaded and listed as many times as it's recorded, and the loaded one runs the frames
+// again. It prints checksums, and logs its times.
 import patchblock { Area, Block, Color, Pen, Slot, color, flag, number, record, rgb, text }
 import random { Rng }
 
@@ -199,6 +200,7 @@ fn pen_sum(pen: Pen) -> Int {
 }
 
 fn run_frames(edit block: Block, frames: Int, seats: [SeatNames], people: [Text]) {
+  start = Clock.monotonic()
   frame_slot = block.slot("frame")
   var (positions, shares) = moving_values(block, seats)
   var rng = random.new(2027), rewritten = 0, checksum = 0
@@ -217,6 +219,28 @@ fn run_frames(edit block: Block, frames: Int, seats: [SeatNames], people: [Text]
   }
 
   Console.print("{frames} frames rewrote {rewritten} holes, and drew {checksum}")
+  Log.line("the frames took {(Clock.monotonic() - start).ms()} ms")
+}
+
+fn saved_and_loaded(block: Block, times: Int) -> Block {
+  start = Clock.monotonic()
+  var saved = block.save()
+  for _ in 1..times { saved = block.save() }
+
+  loading = Clock.monotonic()
+  var loaded = patchblock.load(saved)
+  for _ in 1..times { loaded = patchblock.load(saved) }
+
+  listing = Clock.monotonic()
+  var listed = 0
+  for _ in 0..times { listed += loaded.list().size }
+
+  end = Clock.monotonic()
+  Console.print("it's saved as {saved.size} bytes, and its lists had {listed} parameters")
+  Log.line("saving took {(loading - start).ms()} ms")
+  Log.line("loading took {(listing - loading).ms()} ms")
+  Log.line("listing took {(end - listing).ms()} ms")
+  loaded
 }
 
 fn main() -> u8 {
@@ -237,10 +261,10 @@ fn main() -> u8 {
   for _ in 1..recordings { drawn += render(filled_graphics(seats, people).submit()) }
   var block = filled_graphics(seats, people)
   Console.print("a block of {block.submit().size} bytes, whose recordings drew {drawn}")
+  Log.line("recording and filling took {(Clock.monotonic() - start).ms()} ms")
 
-  recorded = Clock.monotonic()
-  Log.line("recording and filling took {(recorded - start).ms()} ms")
+  var loaded = saved_and_loaded(block, recordings)
   run_frames(edit block, frames, seats, people)
-  Log.line("the frames took {(Clock.monotonic() - recorded).ms()} ms")
+  run_frames(edit loaded, frames, seats, people)
   0
 }
