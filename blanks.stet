@@ -42,6 +42,7 @@ internal fn Blanks.new(records: [u8]) -> Blanks fails Unloadable {
     header = records.le64(at) else fail :damaged
     size = size_at(records, at, header_size) else fail :damaged
     opcode = u32.wrap(header)
+    if opcode == Opcode.enter.code() { fail :damaged }
     if opcode == Opcode.skip.code() {
       blanks.add(at, :marker)
       blanks.edges.push(:start)

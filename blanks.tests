@@ -38,6 +38,10 @@ test "a section is switched off, and what's inside it is still checked" {
   expect not is_accepted([9, each(0, 12, 24), 9, 8])
 }
 
+test "a section that's switched on isn't taken for the command inside it" {
+  expect not is_accepted([8, 40, 3, 32, 1, 2, 3, 4, 0, 0])
+}
+
 test "sections and pushes are wholly inside one another" {
   expect is_accepted([9, 32, 5, 16, 1, 2, 7, 8])
   expect is_accepted([5, 16, 1, 2, 9, 8, 7, 8])
