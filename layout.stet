@@ -202,8 +202,18 @@ internal data Declaration { name: Text, place: Place, rule: Rule }
 // Returns none if two have the same name. Equal rules are kept once, so that binding has as little
 // memory to reach as it does in the copies of a nested block.
 internal fn Layout.of(take declarations: List<Declaration>, take edges: List<Edge>) -> Layout? {
+  spec declared = (old declarations).map(declaration => declaration.plan())
+
+  claim if result is some(layout) { layout.plans() == declared and layout.edges == edges }
+
   var rules = List<Rule>(), entries = List<Entry>(), known = Map<Rule, u32>()
-  for declaration in take declarations {
+  for done, declaration in take declarations {
+    invariant every rule, index in known { index < rules.size and rules[index] == rule }
+    invariant entries.size == done and every at, entry in entries {
+      entry.rule < rules.size
+        and rules[entry.rule].plan(entry.stem, entry.place.at, entry.place.region) == declared[at]
+    }
+
     Declaration { name, place, rule } = take declaration
     index = known.get_or_insert(rule, u32(rules.size))
     if index == rules.size { rules.push(rule) }
@@ -212,7 +222,15 @@ internal fn Layout.of(take declarations: List<Declaration>, take edges: List<Edg
 
   scopes = List.filled(2, Scope { prefix: "", place: Place {} })
   var layout = Layout { edges, rules, scopes, index: NameIndex(entries.size), entries }
+  spec unnamed = layout
   for entry in 0..u32(layout.entries.size) {
+    invariant layout.entries == unnamed.entries
+      and layout.rules == unnamed.rules
+      and layout.scopes == unnamed.scopes
+      and layout.edges == unnamed.edges
+    invariant every origin in layout.origins { origin.scope == loaded_scope }
+    invariant layout.plans() == declared[..entry]
+
     name = layout.entries[entry].stem
     hash = hash_of(name)
     if layout.find_hashed(name, hash) is not none { return none }
@@ -521,6 +539,8 @@ spec fn Layout.plan_from(self, origin: Origin) -> Plan {
 spec fn Rule.plan(self, name: [u8], at: Int, region: Int) -> Plan {
   Plan.of(name, @kind, @accepts, @holes, at, region)
 }
+
+internal spec fn Declaration.plan(self) -> Plan { @rule.plan(@name, @place.at, @place.region) }
 
 // What a recording plans, before the parameters that have the same name are merged.
 internal spec fn plans_of(mentions: [Mention]) -> [Plan] {

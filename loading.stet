@@ -12,6 +12,7 @@ import ./formula {
 }
 import ./holes { Hole, Kind, Patch, Place }
 import ./layout { Declaration, Layout, Preset, Rule }
+import ./plans { Plan, Site, are_laid_out }
 
 internal fn load(bytes: [u8]) -> Block fails Unloadable {
   var input = cursor.new(unseal(bytes))
@@ -22,6 +23,8 @@ fn read_block(edit input: Cursor) -> Block {
   var blanks = Blanks(input.bytes(read_u32(edit input)))
   var declarations = List<Declaration>(), presets = List<Preset>()
   for index in 0..read_u32(edit input) {
+    invariant have_taken_blanks(declarations.map(known => known.plan()), blanks)
+
     declaration = read_declaration(edit input, edit blanks)
     if declarations.last() is some(last) { check(last.place.at < declaration.place.at) }
     if read_bool(edit input) {
@@ -37,11 +40,21 @@ fn read_block(edit input: Cursor) -> Block {
 }
 
 fn read_declaration(edit input: Cursor, edit blanks: Blanks) -> Declaration {
+  claim if succeeds { took_blanks(result.plan().sites, old blanks, blanks) }
+
   name = read_text(edit input)
   kind = Kind.all.get(read_u32(edit input)) else fail Unloadable.damaged
   var accepts = if kind is :number { read_range(edit input) } else { any_int }
   var holes = List<Hole>(), first = Place {}
   for _ in 0..read_u32(edit input) {
+    invariant holes.is_empty() or holes[0].place == Place {}
+    invariant every hole in holes { hole.patch.suits(kind, accepts) }
+    invariant took_blanks(
+      Plan.of(name, kind, accepts, holes, first.at, first.region).sites,
+      old blanks,
+      blanks,
+    )
+
     at = read_u32(edit input)
     patch = read_patch(edit input, kind, accepts)
     place = blanks.occupy(at, kind, patch)
@@ -55,6 +68,8 @@ fn read_declaration(edit input: Cursor, edit blanks: Blanks) -> Declaration {
 }
 
 fn read_patch(edit input: Cursor, kind: Kind, accepts: Range) -> Patch {
+  claim if succeeds { (result is :text(_)) == (kind is :text) }
+
   match kind {
     :number => read_formula(edit input, accepts)
     :color => Patch.of([])
@@ -159,4 +174,28 @@ fn read_unsigned(edit input: Cursor) -> u64 {
 
 fn check(is_sound: Bool) {
   if not is_sound { fail Unloadable.damaged }
+}
+
+// Whether these holes could be a recording's, and no vacant blank overlaps one.
+spec fn have_taken_blanks(plans: [Plan], blanks: Blanks) -> Bool {
+  are_laid_out(plans, blanks.records, blanks.edges) and every plan in plans {
+    every site in plan.sites { blanks.are_apart_from(site) }
+  }
+}
+
+// Whether these holes were given blanks that were vacant before, and no longer are.
+spec fn took_blanks(sites: [Site], before: Blanks, after: Blanks) -> Bool {
+  after.records == before.records
+    and after.edges == before.edges
+    and (every site in sites {
+      site.is_in(after.records)
+        and site.is_among(after.edges)
+        and after.are_apart_from(site)
+        and every other in sites { other == site or other.is_apart_from(site) }
+    })
+    and every other: Site {
+      if before.are_apart_from(other) {
+        after.are_apart_from(other) and every site in sites { other.is_apart_from(site) }
+      }
+    }
 }

@@ -88,6 +88,10 @@ internal spec fn Site.is_before(self, at: Int, region: Int) -> Bool {
   @end() <= at and @last_region() <= region
 }
 
+internal spec fn Site.is_apart_from(self, other: Site) -> Bool {
+  @is_before(other.at, other.region) or other.is_before(@at, @region)
+}
+
 // Whether no two holes overlap, and no section has two markers.
 internal spec fn are_apart(plans: [Plan]) -> Bool {
   opaque

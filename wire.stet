@@ -118,9 +118,13 @@ pub Reader is Iterator {
     claim never allocates
     claim terminates
     claim if succeeds and result is not none { @at > old @at }
+    claim if succeeds and result is some(:text(_, text)) and not is_marker_at(@bytes, old @at) {
+      @bytes.le32(old @at + text_start - word_size) is some(length) and length == text.size
+    }
 
     bytes = @bytes
     while @at <= bytes.size - header_size {
+      invariant @at == old @at or is_marker_at(bytes, old @at)
       decreases bytes.size - @at
 
       at = @at
@@ -266,4 +270,9 @@ inline fn signed_word(fields: [u8], index: Size) -> i32 {
   require (index + 1) * word_size <= fields.size
 
   i32.wrap(word(fields, index))
+}
+
+internal spec fn is_marker_at(bytes: [u8], at: Size) -> Bool {
+  bytes.le64(at) is some(header)
+    and (u32.wrap(header) == Opcode.enter.code() or u32.wrap(header) == Opcode.skip.code())
 }
