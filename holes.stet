@@ -1,6 +1,6 @@
 // The places in a block that parameters fill, and how each is written.
 
-import ./formula { Linear, Range, Step, Test, evaluate, exact, low_word }
+import ./formula { Linear, Range, Step, Test, any_int, evaluate, exact, low_word }
 import ./shortcut { Shortcut }
 import ./wire { Opcode, word_size }
 
@@ -111,7 +111,11 @@ internal spec fn Patch.size(self) -> Int {
 
 // Whether a parameter of this kind, with these values, can have this hole.
 internal spec fn Patch.suits(self, kind: Kind, accepts: Range) -> Bool {
-  if self is :text(room) { kind is :text and accepts.high <= room } else { kind is not :text }
+  if self is :text(room) {
+    return kind is :text and accepts.low == 0 and accepts.high <= room
+  }
+
+  kind is :number or (kind is not :text and accepts == any_int)
 }
 
 // Whether this is a number's hole, whose word is always the answer of these steps.

@@ -33,14 +33,29 @@ pub fn Listing.value(self) -> Value? {
 
 // Lists each parameter once, in the order of their first holes.
 pub fn Block.list(self) -> List<Listing> {
+  claim result.size == @layout.plans().size
+  claim every index, listing in result { @is_listed_as(index, listing) }
+
   List.filled_by(@parameters.size, index => @listing_at(index))
 }
 
 // Returns what `list` has for the parameter of this name.
-pub fn Block.listing(self, name: Str) -> Listing fails Refusal { @listing_at(@index_of(name)) }
+pub fn Block.listing(self, name: Str) -> Listing fails Refusal {
+  claim succeeds == any plan in @layout.plans() { plan.name == name }
+  claim every index, plan in @layout.plans() {
+    if succeeds and plan.name == name { @is_listed_as(index, result) }
+  }
+
+  proof names_of_plans(@layout)
+  @listing_at(@index_of(name))
+}
 
 internal fn Block.listing_at(self, index: Size) -> Listing {
+  claim @is_listed_as(index, result)
+
   rule = @rule_of(index)
+  proof plan_of_parameter(@layout, index)
+  proof if @parameters[index].is_bound() { holes_of_a_value(self, index) }
   limits: Limits = match rule.kind {
     :number => :range(rule.accepts)
     :text => :max_bytes(rule.accepts.high)
@@ -58,5 +73,34 @@ fn Block.setting_at(self, index: Size) -> Setting? {
     :color => :color(Color { rgba: u32(parameter.number) })
     :text => :text(text_at(@bytes, parameter.at).utf8() else panic("only a Str is ever bound"))
     :flag => :flag([false, true][parameter.number])
+  }
+}
+
+// The claims above are written in terms of these definitions.
+
+// Whether the listing has this parameter's name and value, and allows just what binding accepts.
+spec fn Block.is_listed_as(self, index: Int, listing: Listing) -> Bool {
+  0 <= index < @parameters.size
+    and listing.name == @layout.plans()[index].name
+    and (listing.limits is :range(_)) == (listing.kind is :number)
+    and (listing.limits is :max_bytes(_)) == (listing.kind is :text)
+    and (every kind: Kind {
+      every n: Int {
+        not any_int.covers(n)
+          or @allows(index, kind, n) == (kind == listing.kind and listing.limits.cover(n))
+      }
+    })
+    and match listing.value() {
+      some(value) =>
+        @accepts_at(index, value) and @has_setting(index, value.as_number(), value.as_text())
+      none => not @parameters[index].is_bound()
+    }
+}
+
+spec fn Limits.cover(self, number: Int) -> Bool {
+  match self {
+    :range(range) => range.covers(number)
+    :max_bytes(most) => 0 <= number <= most
+    :unlimited => true
   }
 }

@@ -49,6 +49,7 @@ fn read_declaration(edit input: Cursor, edit blanks: Blanks) -> Declaration {
   for _ in 0..read_u32(edit input) {
     invariant holes.is_empty() or holes[0].place == Place {}
     invariant every hole in holes { hole.patch.suits(kind, accepts) }
+    invariant kind is :number | :text or accepts == any_int
     invariant took_blanks(
       Plan.of(name, kind, accepts, holes, first.at, first.region).sites,
       old blanks,

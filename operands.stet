@@ -30,7 +30,7 @@ fn Formula.then(take self, step: Step) -> Formula {
 
 // Says when a section is switched on.
 pub type Condition { internal name: Text, internal kind: Kind, internal test: Test }
-  where kind is :number | :flag
+  where kind is :number or (kind is :flag and test.steps.is_empty())
 
 pub fn Formula.is_at_least(take self, low: Int) -> Condition {
   @is_within(Range { low, high: any_int.high })
