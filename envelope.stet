@@ -27,6 +27,8 @@ Unloadable is Shown {
 }
 
 internal fn seal(contents: [u8]) -> List<u8> {
+  claim is_sealed(result) and result[contents_at..result.size - checksum_size] == contents
+
   var bytes = copy signature.bytes
   bytes.put_le32(version)
   bytes.put_le64(u64(contents.size))
@@ -37,6 +39,9 @@ internal fn seal(contents: [u8]) -> List<u8> {
 
 // Returns the contents that were sealed.
 internal fn unseal(bytes: [u8]) -> [u8] fails Unloadable {
+  claim succeeds == is_sealed(bytes)
+  claim if succeeds { result == bytes[contents_at..bytes.size - checksum_size] }
+
   if not bytes.starts_with(signature) { fail :not_a_saved_block }
 
   // Another version might keep its size and its checksum in another way.
@@ -48,4 +53,28 @@ internal fn unseal(bytes: [u8]) -> [u8] fails Unloadable {
   if bytes.le64(size_at) != u64(contents.size) { fail :damaged }
   if bytes.le32(end) != crc.crc32(0, bytes[..end]) { fail :damaged }
   contents
+}
+
+internal spec fn is_sealed(bytes: [u8]) -> Bool {
+  end = bytes.size - checksum_size
+  contents_at <= end
+    and bytes[..version_at] == signature
+    and bytes.le32(version_at) == version
+    and bytes.le64(size_at) is some(size)
+    and size == end - contents_at
+    and bytes.le32(end) == crc.crc32_of(0, bytes[..end])
+}
+
+internal proof fn a_change_breaks_the_seal(sealed: [u8], changed: [u8], at: Size) {
+  require is_sealed(sealed), at < sealed.size, changed.size == sealed.size
+  require changed == sealed.with_item_at(at, changed[at]), changed[at] != sealed[at]
+  claim not is_sealed(changed)
+
+  end = sealed.size - checksum_size
+  if at < end {
+    crc.crc32_shows_change(0, sealed[..end], at, changed[at])
+    prove changed[..end] == sealed[..end].with_item_at(at, changed[at])
+  } else {
+    prove changed[..end] == sealed[..end]
+  }
 }

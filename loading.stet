@@ -6,7 +6,7 @@ import cursor { Cursor }
 import leb128
 import ./blanks { Blanks }
 import ./block { Block }
-import ./envelope { Unloadable, unseal }
+import ./envelope { Unloadable, is_sealed, unseal }
 import ./formula {
   Linear, Positive, Range, Step, Test, accepted_range, any_i32, any_int, only_true,
 }
@@ -15,6 +15,8 @@ import ./layout { Declaration, Layout, Preset, Rule }
 import ./plans { Plan, Site, are_laid_out }
 
 internal fn load(bytes: [u8]) -> Block fails Unloadable {
+  claim if succeeds { is_sealed(bytes) }
+
   var input = cursor.new(unseal(bytes))
   read_block(edit input) catch _ { fail :damaged }
 }

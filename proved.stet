@@ -1,6 +1,7 @@
 // Rules about several calls, made as a user would make them.
 
-import ./patchblock { Block, Value }
+import ./envelope { a_change_breaks_the_seal }
+import ./patchblock { Block, Value, load, replay }
 
 pub fn limits_say_what_is_accepted(take block: Block, name: Str, value: Value) -> Bool {
   claim result
@@ -24,4 +25,42 @@ pub fn binding_a_listed_value_rewrites_nothing(take block: Block, index: Size) -
   listing = listed.get(index) else return true
   value = listing.value() else return true
   block.bind(listing.name, value) == 0
+}
+
+fn is_refused(bytes: [u8]) -> Bool {
+  _ = load(bytes) catch _ { return true }
+  false
+}
+
+pub fn cut_bytes_are_refused(block: Block, size: Size) -> Bool {
+  claim result
+
+  saved = block.save()
+  size >= saved.size or is_refused(saved[..size])
+}
+
+pub fn added_bytes_are_refused(block: Block, added: [u8]) -> Bool {
+  claim result
+
+  added.is_empty() or is_refused(block.save() + added)
+}
+
+pub fn a_changed_byte_is_refused(block: Block, at: Size, byte: u8) -> Bool {
+  claim result
+
+  var bytes = block.save()
+  if at >= bytes.size or bytes[at] == byte { return true }
+  spec saved = bytes
+  bytes[at] = byte
+  proof a_change_breaks_the_seal(saved, bytes, at)
+  is_refused(bytes)
+}
+
+pub fn saved_bytes_give_no_command(block: Block) -> Bool {
+  claim result
+
+  saved = block.save()
+  var reader = replay(saved)
+  _ = reader.next() catch _ { return true }
+  false
 }

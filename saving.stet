@@ -3,12 +3,14 @@
 import cursor { put_length_prefixed }
 import leb128 { put, put_zigzag }
 import ./block { Block, Value }
-import ./envelope { seal }
+import ./envelope { is_sealed, seal }
 import ./formula { Range, Step }
 import ./holes { Kind, Patch, write_text }
 import ./wire { Opcode }
 
 internal fn save(block: Block) -> List<u8> {
+  claim is_sealed(result)
+
   var out = List<u8>()
   put_length_prefixed(edit out, blank_records(block))
   put(edit out, u64(block.layout.size()))
