@@ -159,10 +159,21 @@ internal inline fn Linear.word_for(self, value: Int) -> u32 {
 // Says whether the words for these values, read as i32s, go up or down evenly and never wrap
 // around. The slope comes from the first two, since the factor has lost its sign.
 internal fn Linear.is_straight_over(self, values: Range) -> Bool {
+  claim never panics
+  claim if result {
+    every n in values.low..=values.high { @is_on_line(values.low, n) }
+  }
+
   if values.low == values.high { return true }
   first = i128(i32.wrap(@word_for(values.low)))
   slope = i128(i32.wrap(@word_for(values.low + 1))) - first
-  any_i32.low <= first + slope * (i128(values.high) - values.low) <= any_i32.high
+  last = first + slope * (i128(values.high) - values.low)
+  if not (any_i32.low <= last <= any_i32.high) { return false }
+  prove every n in values.low..=values.high { @is_on_line(values.low, n) } by {
+    between_the_ends(self, values, n)
+  }
+
+  true
 }
 
 // Whether a formula's answer is inside a range, or if it's negated, outside it.
@@ -207,4 +218,35 @@ internal spec fn low_word(number: Int) -> Int { number.floor_mod(1 << 32) }
 
 internal proof fn low_word_of_product(a: Int, b: Int) {
   claim low_word(low_word(a) * low_word(b)) == low_word(a * b)
+}
+
+// The i32 that a renderer reads for this value.
+spec fn Linear.field_for(self, value: Int) -> Int {
+  word = low_word(value * @factor + @offset)
+  if word > any_i32.high { word - (1 << 32) } else { word }
+}
+
+// What that would be without wrapping, going by a value and the next one.
+spec fn Linear.extrapolated(self, start: Int, value: Int) -> Int {
+  @field_for(start) + (@field_for(start + 1) - @field_for(start)) * (value - start)
+}
+
+internal spec fn Linear.is_on_line(self, start: Int, value: Int) -> Bool {
+  opaque
+  @field_for(value) == @extrapolated(start, value)
+}
+
+proof fn between_the_ends(linear: Linear, values: Range, n: Int) {
+  require values.covers(n), any_i32.covers(linear.extrapolated(values.low, values.high))
+  claim linear.is_on_line(values.low, n)
+
+  first = linear.field_for(values.low)
+  slope = linear.field_for(values.low + 1) - first
+  distance = n - values.low
+  prove any_i32.covers(first + slope * distance)
+  prove low_word(slope) == linear.factor
+  low_word_of_product(slope, distance)
+  low_word_of_product(linear.factor, distance)
+  prove low_word(slope * distance) == low_word(linear.factor * distance)
+  prove low_word(first + slope * distance) == low_word(n * linear.factor + linear.offset)
 }

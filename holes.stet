@@ -1,6 +1,6 @@
 // The places in a block that parameters fill, and how each is written.
 
-import ./formula { Linear, Range, Step, Test, any_int, evaluate, exact, low_word }
+import ./formula { Linear, Range, Step, Test, any_i32, any_int, evaluate, exact, fits, low_word }
 import ./shortcut { Shortcut }
 import ./wire { Opcode, word_size }
 
@@ -116,6 +116,19 @@ internal spec fn Patch.suits(self, kind: Kind, accepts: Range) -> Bool {
   }
 
   kind is :number or (kind is not :text and accepts == any_int)
+}
+
+// Whether no value from low to high would overflow a step, or wrap around in the field.
+internal spec fn Patch.fits_all(self, low: Int, high: Int) -> Bool {
+  opaque
+  every n in low..=high {
+    match self {
+      :linear(linear) => linear.is_on_line(low, n)
+      :computed(computation) => fits(computation.steps, n, any_i32)
+      :marker(test) => fits(test.steps, n, any_int)
+      :text(_) => false
+    }
+  }
 }
 
 // Whether this is a number's hole, whose word is always the answer of these steps.

@@ -8,7 +8,7 @@ import ./blanks { Blanks }
 import ./block { Block }
 import ./envelope { Unloadable, is_sealed, unseal }
 import ./formula {
-  Linear, Positive, Range, Step, Test, accepted_range, any_i32, any_int, only_true,
+  Linear, Positive, Range, Step, Test, accepted_range, any_i32, any_int, fits, only_true,
 }
 import ./holes { Hole, Kind, Patch, Place }
 import ./layout { Declaration, Layout, Preset, Rule }
@@ -16,16 +16,24 @@ import ./plans { Plan, Site, are_laid_out }
 
 internal fn load(bytes: [u8]) -> Block fails Unloadable {
   claim if succeeds { is_sealed(bytes) }
+  claim if succeeds {
+    every plan in result.layout.plans() { plan.has_safe_limits() }
+  }
 
   var input = cursor.new(unseal(bytes))
   read_block(edit input) catch _ { fail :damaged }
 }
 
 fn read_block(edit input: Cursor) -> Block {
+  claim if succeeds {
+    every plan in result.layout.plans() { plan.has_safe_limits() }
+  }
+
   var blanks = Blanks(input.bytes(read_u32(edit input)))
   var declarations = List<Declaration>(), presets = List<Preset>()
   for index in 0..read_u32(edit input) {
     invariant have_taken_blanks(declarations.map(known => known.plan()), blanks)
+    invariant every known in declarations { known.plan().has_safe_limits() }
 
     declaration = read_declaration(edit input, edit blanks)
     if declarations.last() is some(last) { check(last.place.at < declaration.place.at) }
@@ -42,7 +50,9 @@ fn read_block(edit input: Cursor) -> Block {
 }
 
 fn read_declaration(edit input: Cursor, edit blanks: Blanks) -> Declaration {
+  claim never panics
   claim if succeeds { took_blanks(result.plan().sites, old blanks, blanks) }
+  claim if succeeds { result.plan().has_safe_limits() }
 
   name = read_text(edit input)
   kind = Kind.all.get(read_u32(edit input)) else fail Unloadable.damaged
@@ -51,6 +61,8 @@ fn read_declaration(edit input: Cursor, edit blanks: Blanks) -> Declaration {
   for _ in 0..read_u32(edit input) {
     invariant holes.is_empty() or holes[0].place == Place {}
     invariant every hole in holes { hole.patch.suits(kind, accepts) }
+    invariant kind is not :number
+      or every hole in holes { hole.patch.fits_all(accepts.low, accepts.high) }
     invariant kind is :number | :text or accepts == any_int
     invariant took_blanks(
       Plan.of(name, kind, accepts, holes, first.at, first.region).sites,
@@ -72,6 +84,7 @@ fn read_declaration(edit input: Cursor, edit blanks: Blanks) -> Declaration {
 
 fn read_patch(edit input: Cursor, kind: Kind, accepts: Range) -> Patch {
   claim if succeeds { (result is :text(_)) == (kind is :text) }
+  claim if succeeds and kind is :number { result.fits_all(accepts.low, accepts.high) }
 
   match kind {
     :number => read_formula(edit input, accepts)
@@ -83,6 +96,10 @@ fn read_patch(edit input: Cursor, kind: Kind, accepts: Range) -> Patch {
 
 // Binding only compares a number with its limits, so all that's within them has to fit.
 fn read_formula(edit input: Cursor, accepts: Range) -> Patch {
+  claim if succeeds {
+    result.fits_all(accepts.low, accepts.high) and result is not :text(_)
+  }
+
   match read_unsigned(edit input) {
     0 => {
       linear = Linear { factor: read_word(edit input), offset: read_word(edit input) }
@@ -104,6 +121,10 @@ fn read_formula(edit input: Cursor, accepts: Range) -> Patch {
 }
 
 fn read_steps(edit input: Cursor, accepts: Range, target: Range) -> List<Step> {
+  claim if succeeds {
+    every n in accepts.low..=accepts.high { fits(result, n, target) }
+  }
+
   var steps = List<Step>()
   for _ in 0..read_size(edit input) {
     steps.push(match read_unsigned(edit input) {

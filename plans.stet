@@ -37,6 +37,10 @@ internal spec fn Plan.allows(self, kind: Kind, number: Int) -> Bool {
   kind == @kind and @low <= number <= @high
 }
 
+internal spec fn Plan.has_safe_limits(self) -> Bool {
+  @kind is not :number or every site in @sites { site.patch.fits_all(@low, @high) }
+}
+
 internal spec fn Site.moved(self, at: Int, region: Int) -> Site {
   Site { ..self, at: @at + at, region: @region + region }
 }
