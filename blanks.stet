@@ -99,9 +99,6 @@ fn Blanks.add_command(edit self, start: Size, size: Size) fails Unloadable {
   }
 
   for index, field in fields.bytes {
-    invariant @records == old @records and @edges == old @edges
-    invariant @are_before(start + header_size + index * word_size)
-
     offset = header_size + index * word_size
     if field != '-' and record.le32(offset) == 0 {
       @add(start + offset, if field == 'c' { :color } else { :number })

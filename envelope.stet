@@ -71,10 +71,5 @@ internal proof fn a_change_breaks_the_seal(sealed: [u8], changed: [u8], at: Size
   claim not is_sealed(changed)
 
   end = sealed.size - checksum_size
-  if at < end {
-    crc.crc32_shows_change(0, sealed[..end], at, changed[at])
-    prove changed[..end] == sealed[..end].with_item_at(at, changed[at])
-  } else {
-    prove changed[..end] == sealed[..end]
-  }
+  if at < end { crc.crc32_shows_change(0, sealed[..end], at, changed[at]) }
 }

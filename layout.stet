@@ -222,14 +222,8 @@ internal fn Layout.of(take declarations: List<Declaration>, take edges: List<Edg
 
   scopes = List.filled(2, Scope { prefix: "", place: Place {} })
   var layout = Layout { edges, rules, scopes, index: NameIndex(entries.size), entries }
-  spec unnamed = layout
   for entry in 0..u32(layout.entries.size) {
-    invariant layout.entries == unnamed.entries
-      and layout.rules == unnamed.rules
-      and layout.scopes == unnamed.scopes
-      and layout.edges == unnamed.edges
     invariant every origin in layout.origins { origin.scope == loaded_scope }
-    invariant layout.plans() == declared[..entry]
 
     name = layout.entries[entry].stem
     hash = hash_of(name)
@@ -325,6 +319,8 @@ fn Layout.merge(edit self, index: u32, place: Place, kind: Kind, accepts: Range,
   proof only_own_plan_changed(unshared, self, index)
   proof {
     (was, now) = (unshared.rules[entry.rule], @rules[entry.rule])
+
+    // The rule merged the holes at their distance from its first, so both sides are moved back.
     added =
       Plan.of(entry.stem, kind, accepts, holes, place.at - first.at, place.region - first.region)
     moving_a_merge(was.plan(entry.stem, 0, 0), added, first.at, first.region)

@@ -54,7 +54,6 @@ internal fn Block.listing_at(self, index: Size) -> Listing {
   claim @is_listed_as(index, result)
 
   rule = @rule_of(index)
-  proof plan_of_parameter(@layout, index)
   proof if @parameters[index].is_bound() { holes_of_a_value(self, index) }
   limits: Limits = match rule.kind {
     :number => :range(rule.accepts)

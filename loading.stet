@@ -33,7 +33,6 @@ fn read_block(edit input: Cursor) -> Block {
   var declarations = List<Declaration>(), presets = List<Preset>()
   for index in 0..read_u32(edit input) {
     invariant have_taken_blanks(declarations.map(known => known.plan()), blanks)
-    invariant every known in declarations { known.plan().has_safe_limits() }
 
     declaration = read_declaration(edit input, edit blanks)
     if declarations.last() is some(last) { check(last.place.at < declaration.place.at) }
@@ -60,9 +59,6 @@ fn read_declaration(edit input: Cursor, edit blanks: Blanks) -> Declaration {
   var holes = List<Hole>(), first = Place {}
   for _ in 0..read_u32(edit input) {
     invariant holes.is_empty() or holes[0].place == Place {}
-    invariant every hole in holes { hole.patch.suits(kind, accepts) }
-    invariant kind is not :number
-      or every hole in holes { hole.patch.fits_all(accepts.low, accepts.high) }
     invariant kind is :number | :text or accepts == any_int
     invariant took_blanks(
       Plan.of(name, kind, accepts, holes, first.at, first.region).sites,
