@@ -58,17 +58,60 @@ A `Recorder` has the commands `rect`, `image`, `text` and `digits`. `offset`, `c
 | `replay(bytes)`, `decode(bytes)` | Give the commands, one at a time or as a list. |
 | `spell_digits(value, min_digits)` | Gives the text that a `digits` command stands for. |
 
-The bytes are records aligned to 8, described at the top of wire.stet. A block must be smaller than 4 GiB. There's no checksum, so damage that leaves valid records isn't noticed.
+The submitted bytes are records aligned to 8, described at the top of wire.stet. A block must be smaller than 4 GiB. There's no checksum, so damage that leaves valid records isn't noticed.
+
+## Saving, loading and listing
+One program can design a graphic, and another can play it out. Files are your job.
+
+```stet
+import io
+import tv/patchblock { Block, Unloadable, color, load, number, record }
+
+fn design() {
+  bar = record((edit r) => r.rect(0, 0, number("share").times(3), 8, color("kit")))
+  io.save("bar.block", bar.save())
+}
+
+// Loads the latest design, and gives it the values that are on air.
+fn take_over(on_air: Block) -> Block {
+  var revised = load(io.read("bar.block")) catch Unloadable(reason) {
+    Log.line("keeping the old design: {reason}")
+    return on_air
+  }
+
+  for wanted in revised.list() {
+    Console.print("{wanted.name} is a {wanted.kind}: {wanted.limits}")
+    if on_air.has(wanted.name) and on_air.listing(wanted.name).value() is some(value) {
+      revised.bind(wanted.name, value)  // This fails if the value no longer fits.
+    }
+  }
+
+  revised
+}
+```
+
+| Call | What it does |
+|-|-|
+| `block.save()` | Returns the bytes of any block, filled or not. They depend only on the recording and the present values, and `replay` refuses them. |
+| `load(bytes)` | Returns a block that behaves as the saved one did, and takes its slots. It fails with an `Unloadable`: `:not_a_saved_block`, `:unknown_version(n)` or `:damaged`. |
+| `block.list()` | Returns a `Listing` for each parameter, in the order of their first holes. |
+| `block.listing(name)` | Returns one of them, or fails with `:unknown(name)`. |
+
+A `Listing` has the full `name`, the `kind` and the `limits`. Those are `:range(r)` for a number, from `r.low` to `r.high`, `:max_bytes(n)` for a text, and `:unlimited` for a color or a flag. Its `value()` is the one that was bound, or none.
+
+FORMAT.md describes the saved bytes. They have a checksum, and their contents are checked as well, in case a faulty tool wrote them. Later releases will load what this one saves.
 
 ## Speed
 These are from one core of a shared x86-64 machine.
 
-bench/election.stet is the load that the package is tuned for: a block of 396 KB and 9,754 parameters, with 26 pages of 25 rows. Recording it and filling it by name takes 0.55 ms. A frame takes 1.3 µs, to bind 101 numbers by slot and a batch of seven values by name, and to replay 480 commands, which is most of that time. The whole program needs 2 MB.
+bench/election.stet is the load that the package is tuned for: a block of 396 KB and 9,754 parameters, with 26 pages of 25 rows. Recording it and filling it by name takes 0.55 ms. A frame takes 1.3 µs, to bind 101 numbers by slot and a batch of seven values by name, and to replay 480 commands, which is most of that time. A program that does just that needs 2 MB.
+
+Filled, that board is saved as 906 KB in 0.6 ms, loaded in 1.8 ms, and listed in 0.2 ms. The loaded one's frames take about as long as the original's. Loading's time and memory grow in step with the bytes. On the costliest contents that were tried, it took 20 ms for each MB, and 18 times their size in memory.
 
 Three things make a block cheaper:
 - A number with just one hole binds fastest, in about 3 ns by slot. So place a row with one `offset`, and not by giving each command the same `y`.
 - A formula without `modulo`, and without `times` after `over`, usually takes one multiplication.
-- Copies of a nested block share their names and holes, and need about 32 bytes for each parameter. Two different blocks that have the same names lose that if they're nested by turns, and then take about four times the memory.
+- Copies of a nested block share their names and holes, and need about 32 bytes for each parameter. Two different blocks that have the same names lose that if they're nested by turns, and then take about four times the memory. A loaded block has each name in full.
 
 bench/main.stet times a leaderboard with four records in each row, whose position has four holes.
 
@@ -83,12 +126,12 @@ bench/main.stet times a leaderboard with four records in each row, whose positio
 | Record it afresh with fixed values, to compare | 1.1 µs | 4 ms |
 | Replay it | 0.1 µs | 0.5 ms |
 
-Names are looked up by a hash with fixed keys, so someone who can choose a block's parameter names can make it slow. Slots are told apart by such hashes too, so that person could also make a block take another's slot, which then binds the wrong parameter or panics.
+Names are looked up by a hash with fixed keys, so someone who can choose a block's parameter names can make it slow. Slots are told apart by such hashes too, so that person could also make a block take another's slot, which then binds the wrong parameter or panics. That goes for the names in a loaded block too.
 
 ## What's proved
-Apart from the reader's, these are about calls that return. That recording and binding don't panic is only tested.
+Unless they say otherwise, these are about calls that return. That recording, binding, listing and saving don't panic is only tested.
 
-Binding, by `bind` or `bind_slot`, for every block and every kind of value:
+Binding, by `bind` or `bind_slot`, for every block, recorded or loaded, and every kind of value:
 - Afterward, each of the parameter's holes holds the new value: the answer of its formula's steps, the color, the text, or the marker that its condition calls for. That's so whichever shortcut worked the answer out, and it stays so while other parameters are bound.
 - No byte outside those holes changes, and nor does any other parameter. The count that's returned is the number of those holes.
 - Binding the value that a parameter already has changes nothing at all, and returns 0.
@@ -108,10 +151,21 @@ Recording and nesting:
 - In the finished block, holes belong to the same parameter exactly if they have the same name, however its copies share their entries. No hole is lost or made up, and a lookup finds every name.
 - A recorder's method that fails adds nothing.
 
+Listing:
+- `list` has each parameter once, with its full name and the value that it has, or none if it's unfilled. `listing` says the same of one, and fails exactly if the name is unknown.
+- `bind` accepts a value exactly if it has the listed kind and is within the listed limits.
+- Binding a listed value back is accepted, and rewrites nothing.
+
+Saving and loading:
+- Saved bytes are refused if they're cut at any length, if any bytes are added at the end, or if any one byte is changed.
+- The reader fails on saved bytes before it gives a command.
+- In whatever loads, the names all differ, every hole is inside the block, and no two overlap. No number within its limits overflows a saved step, or wraps around in a field.
+- No bytes cause a panic in checking the checksum and the records, or in reading a parameter's name, limits and holes. For the rest of loading, that's only tested.
+
 Reading:
 - No bytes can make the reader panic or loop forever, and `replay` doesn't allocate.
 
-The claims describe parameters by the plain model in plans.stet, and the lemmas are in proofs/.
+The claims describe parameters by the plain model in plans.stet, and most lemmas are in proofs/. The rules about several calls are in proved.stet.
 
 ## What's only tested
 The proofs stop at the bytes. That those decode to the commands of a fresh recording is tested, as are the format itself and the order of each command's fields. So are:
@@ -119,12 +173,17 @@ The proofs stop at the bytes. That those decode to the commands of a fresh recor
 - that `rect`, `offset`, `record` and the like hand their operands, and what their closures draw, to the proved code;
 - that a nested block's values reach the right parameters, that a new block has no other values, and that clashing ones are refused. Taking just those values from the nested block is proved, and so is that setting one never replaces another;
 - that `plus`, `is_at_most` and the like build the formula or the condition that they say, and that a color or a flag is turned into the right number;
-- what a refusal says;
+- what a refusal says, and which reason loading gives;
+- that the list is in the order of the first holes;
+- that saved bytes load, that the block then behaves as the original and is saved as the same bytes, and that those don't depend on earlier values;
+- that loading never hangs, and that whatever loads can be bound without a panic, and submits bytes that decode. Its memory was only measured by hand;
 - that a slot from a block with other names works just if its own name is in the same position. tests/slots.tests tries that on names that are made of the same pieces.
 
 tests/model.tests builds random scenes with nested blocks and sections, every condition, and holes in every field of every command. After each binding, it compares the commands with a fresh recording's, and the refusals, counts and unfilled names with a plain version's.
 
-patchblock.tests has a second plain version, and compares every byte, every refusal, and which mistake a recording fails with. It mixes fixed values and holes in each command, and covers `bind_all`, slots, long names, large numbers and clashes between nested blocks. wire.tests compares the reader with a plain one on damaged bytes, and test/large.stet tries 100,000 rows and 1,000 levels of nesting.
+patchblock.tests has a second plain version, and compares every byte, every refusal, and which mistake a recording fails with. It mixes fixed values and holes in each command, and covers `bind_all`, slots, long names, large numbers and clashes between nested blocks. Both save and load their blocks along the way. wire.tests compares the reader with a plain one on damaged bytes, and test/large.stet tries 100,000 rows and 1,000 levels of nesting, and loads 300,000 levels of sections.
+
+tests/faults.tests loads wrong contents that have correct checksums, and tests/sample.tests loads a block that version 1 saved.
 
 ## What's checked as it runs
-Inside the recorder and the patcher, an index or a sum that the compiler can't show to be safe is checked. So are a divisor, which must be positive, a text's room, which can't be negative, the order of `clamp`'s limits and `rgb`'s range, where a mistake is a panic.
+Inside the recorder, the loader and the patcher, an index or a sum that the compiler can't show to be safe is checked. So are a divisor, which must be positive, a text's room, which can't be negative, the order of `clamp`'s limits and `rgb`'s range, where a mistake is a panic.
