@@ -13,13 +13,16 @@ None.
 7. A block that I save and load behaves as the original would, whatever I do next: the same submitted bytes, counts, refusals and unfilled names.
 8. No bytes crash or hang loading. Whatever loads can be bound without a crash, and what it submits always decodes.
 9. The list tells the truth: a value of the right kind is accepted exactly if it's within the listed limits, and binding a listed value back rewrites nothing.
+10. Clearing one parameter leaves every other parameter's value as it was.
+11. Once I've bound a cleared parameter again, the block draws what it would if I had bound that value without clearing.
 
 ## Other rules
 - A formula has one parameter. Its steps apply left to right in 64 bits. `over` rounds down, and `modulo` is never negative.
 - A value has to fit every hole of its parameter, including those in sections that are switched off.
 - A recording is refused if no value could fit a parameter's holes, or if some remainder of a `modulo` would overflow. That's so even if the steps before it rule that remainder out, as in `number("x").clamp(0, 5).modulo(1 << 40)`.
-- A section's condition is a hole in the section around it, so it has no default. Until it's bound, the holes inside it aren't reported as unfilled.
-- A parameter can't be unbound. To start again, keep a copy of the block from before it was bound.
+- A section's condition is a hole in the section around it, so it has no default. While it has no value, the holes inside it aren't reported as unfilled.
+- A cleared parameter is as if it had never been bound. Its old value is erased from the submitted bytes, even in a section that's off, and isn't saved or nested.
+- Clearing counts all of a parameter's holes, including those in sections that are off. Copies of the block, and blocks that it was nested in or made from, keep their values.
 - A name has one kind of value. Names are compared byte for byte, and a prefix brings no separator of its own.
 - A rename is refused if the nested block lacks that name, or if the name is renamed twice.
 - A nested block's value can still be changed, and fills the other holes of that name too. The recording is refused if it doesn't fit them, or if another nested block brings a different one.
