@@ -1,6 +1,6 @@
 // A finished recording, whose holes are patched in place.
 
-part listing, proofs/block, proofs/submit
+part clearing, listing, proofs/block, proofs/submit
 
 import ./formula { Range, any_int }
 import ./holes { Hole, Kind, text_at, write_text }
@@ -58,6 +58,7 @@ pub type Block {
   shortcuts: List<Shortcut>,  // There's one for each rule.
   names_hash: u64,            // This is the layout's, kept where it's quicker to reach.
   sections: Sections,
+  markers: List<Marker?>,  // There's a place for each edge, which is filled if it's a start.
 }
   claim @bytes.size >= spare_size and @bytes.load_le32(0) == 0
 
@@ -89,11 +90,14 @@ pub type Block {
 pub type Slot { index: Size, names_hash: u64, name_hash: u64 }
 
 // `number` is its value as a number, which for a text is the length. `at` is where its first hole
-// is. `rule` is an index into the layout's rules, with its bits flipped until there's a value.
+// is. `rule` is an index into the layout's rules, with its bits flipped while there's no value.
 data Parameter { number: Int = 0, at: u32, rule: i32 }
 
 inline fn Parameter.is_bound(self) -> Bool { @rule >= 0 }
 inline fn Parameter.rule_index(self) -> Size { max(@rule, ~@rule) }
+
+// Which hole of which parameter switches a section.
+data Marker { parameter: u32, hole: u32 }
 
 internal fn Block.new(take recording: Recorder) -> Block fails Mistake {
   // The block has the recording's holes, and apart from those, its bytes.
@@ -114,6 +118,7 @@ internal fn Block.assemble(take records: List<u8>, take layout: Layout, presets:
   }
 
   var sections = Sections(layout.edges)
+  var markers = List<Marker?>.filled(layout.edges.size, none)
   spec blank = sections
   parameters = List.filled_by(layout.size(), index => {
     (first, rule) = (layout.place_of(index), layout.rule_of(index))
@@ -121,7 +126,11 @@ internal fn Block.assemble(take records: List<u8>, take layout: Layout, presets:
     for done, hole in layout.rules[rule].holes {
       invariant has_added(blank, sections, layout, index, layout.plans()[index].sites[..done])
 
-      sections.add_hole(first.region + hole.place.region)
+      region = first.region + hole.place.region
+      sections.add_hole(region)
+      if hole.patch is :marker(_) {
+        markers[region] = Marker { parameter: u32(index), hole: u32(done) }
+      }
     }
 
     Parameter { at: spare_size + first.at, rule: ~i32(rule) }
@@ -137,6 +146,7 @@ internal fn Block.assemble(take records: List<u8>, take layout: Layout, presets:
     shortcuts: layout.rules.map(rule => rule.shortcut()),
     names_hash: layout.names_hash,
     sections,
+    markers,
     layout: Frozen.of(layout),
   }
 
@@ -305,8 +315,12 @@ pub inline fn Block.bind_slot(edit self, slot: Slot, value: Value) -> ignorable 
     fails == not (old self).accepts_at(slot.index, value)
   }
 
-  if slot.names_hash != @names_hash and not @has_name_of(slot) { fail :foreign_slot }
+  if not @takes(slot) { fail :foreign_slot }
   @bind_at(slot.index, value)
+}
+
+inline fn Block.takes(self, slot: Slot) -> Bool {
+  slot.names_hash == @names_hash or @has_name_of(slot)
 }
 
 fn Block.has_name_of(self, slot: Slot) -> Bool {

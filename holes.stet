@@ -70,6 +70,15 @@ internal inline fn write_text(edit bytes: [u8], at: u32, text: [u8]) {
   overwrite(edit bytes[start..start + touched], text)
 }
 
+// Makes the hole at this offset as it was recorded: zeros, or a marker that skips its section.
+internal inline fn Patch.erase(self, edit bytes: [u8], at: u32) {
+  match self {
+    :linear(_) | :computed(_) => bytes.store_le32(at, 0)
+    :text(_) => write_text(edit bytes, at, [])
+    :marker(_) => bytes.store_le32(at, Opcode.skip.code())
+  }
+}
+
 // Puts the text at the start of the room, and zeros in the rest.
 inline fn overwrite(edit room: [u8], text: [u8]) {
   proved require text.size <= room.size

@@ -5,8 +5,7 @@ import leb128 { put, put_zigzag }
 import ./block { Block, Value }
 import ./envelope { is_sealed, seal }
 import ./formula { Range, Step }
-import ./holes { Kind, Patch, write_text }
-import ./wire { Opcode }
+import ./holes { Kind, Patch }
 
 internal fn save(block: Block) -> List<u8> {
   claim is_sealed(result)
@@ -24,12 +23,7 @@ fn blank_records(block: Block) -> List<u8> {
   var records = copy block.records()
   for index in 0..layout.size() {
     for hole in layout.rules[layout.rule_of(index)].holes {
-      at = layout.place_of(index).at + hole.place.at
-      match hole.patch {
-        :linear(_) | :computed(_) => records.store_le32(at, 0)
-        :text(_) => write_text(edit records, at, [])
-        :marker(_) => records.store_le32(at, Opcode.skip.code())
-      }
+      hole.patch.erase(edit records, layout.place_of(index).at + hole.place.at)
     }
   }
 

@@ -11,8 +11,8 @@ internal type Edge = start | end
 const top_level: u32 = 0
 
 // A section's blockers are the unfilled holes directly in it, and the sections directly in it that
-// are switched on and have blockers of their own.
-type Section { parent: u32, is_on: Bool = false, blockers: u32 = 0 }
+// are switched on and have blockers of their own. `start` is the region just before it.
+type Section { parent: u32, start: u32, is_on: Bool = false, blockers: u32 = 0 }
 
 // A section always comes after its parent.
 internal type Sections {
@@ -32,7 +32,7 @@ internal fn Sections.new(edges: [Edge]) -> Sections {
   var tree = List<Section>(), of_region = List<u32>(), current = top_level
   tree.reserve_exact(edges.size / 2 + 1)
   of_region.reserve_exact(edges.size + 1)
-  tree.push(Section { parent: top_level, is_on: true })
+  tree.push(Section { parent: top_level, start: 0, is_on: true })
   of_region.push(top_level)
   for done, edge in edges {
     invariant every index, section in tree {
@@ -41,7 +41,7 @@ internal fn Sections.new(edges: [Edge]) -> Sections {
 
     invariant is_tree_of(edges[..done], tree, of_region) and current == of_region[done]
 
-    if edge is :start { tree.push(Section { parent: current }) }
+    if edge is :start { tree.push(Section { parent: current, start: u32(done) }) }
     current = if edge is :start { u32(tree.size - 1) } else { tree[current].parent }
     of_region.push(current)
   }
@@ -51,7 +51,8 @@ internal fn Sections.new(edges: [Edge]) -> Sections {
 
 internal fn Sections.is_blocked(self) -> Bool { @tree[top_level].blockers > 0 }
 
-// A hole can't be emptied again, so once this is true, nothing needs to call `switch`.
+// While this is true, binding needn't call `switch`. Whatever empties a hole has to catch up on the
+// sections around it first.
 internal inline fn Sections.is_complete(self) -> Bool { @unfilled_holes == 0 }
 
 // Holes are all added before any section is switched on, so there's no change to pass up.
@@ -77,6 +78,18 @@ internal inline fn Sections.fill_hole(edit self, region: u32) {
 
   @unfilled_holes -= 1
   @count_blocker(@of_region[region], -1)
+}
+
+internal fn Sections.empty_hole(edit self, region: u32) {
+  @unfilled_holes += 1
+  @count_blocker(@of_region[region], 1)
+}
+
+// Returns the region just before this region's section, unless that has blockers or is the top
+// level.
+internal fn Sections.start_if_unblocked(self, region: u32) -> u32? {
+  index = @of_region[region]
+  if index == top_level or @tree[index].blockers > 0 { none } else { @tree[index].start }
 }
 
 // Switches the section that starts where this region ends.

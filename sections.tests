@@ -73,3 +73,33 @@ test "a condition can't overflow either" {
   hopeless = number("n").clamp(2, 3).times(Int.max_value()).is_at_least(0)
   expect record((edit r) => r.section(hopeless, (edit _) => {})) fails Mistake.overflowing("n")
 }
+
+test "a cleared hole matters by the switches that were made while every hole was filled" {
+  var block = card()
+  block.bind_all([("outer", :flag(each(true, false))), ("inner", :flag(each(true, false)))])
+  block.bind("id", :number(3))
+  (outer, inner) = (each(true, false), each(true, false))
+  block.bind_all([("outer", :flag(outer)), ("inner", :flag(inner))])
+  block.clear("id")
+  if outer and inner {
+    expect block.submit() fails Unfilled { names: ["id"] }
+  } else {
+    expect drawn(block) == if outer { [1, 2, 4] } else { [1, 4] }
+  }
+
+  block.bind("inner", :flag(true))
+  expect block.unfilled().is_empty() == not outer
+  block.bind("outer", :flag(true))
+  expect block.submit() fails Unfilled { names: ["id"] }
+}
+
+test "a cleared condition is missing, and hides the holes in its section" {
+  var block = card()
+  block.bind_all([("outer", :flag(true)), ("inner", :flag(true))])
+  block.clear("inner")
+  expect block.submit() fails Unfilled { names: ["inner"] }
+  block.clear("outer")
+  expect block.submit() fails Unfilled { names: ["outer"] }
+  block.bind("outer", :flag(false))
+  expect drawn(block) == [1, 4]
+}
