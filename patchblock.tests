@@ -68,6 +68,12 @@ fn Plain.bind_all(edit self, settings: [(Text, Setting)]) -> Int fails Refusal {
   @items.count(item => item is :hole(name, _) and @parameters[name].value != before[name].value)
 }
 
+fn Plain.clear(edit self, name: Str) -> Int fails Refusal {
+  edit known = @parameters.get(name) else fail :unknown(name)
+  if known.value.take() is none { return 0 }
+  @items.count(item => item is :hole(used, _) and used == name)
+}
+
 fn Check.passes(self, number: Int) -> Bool {
   match self {
     :is_set => number == 1
@@ -367,6 +373,18 @@ fn Twins.bind_some(edit self, edit rng: Rng) {
   expect found == expected
 }
 
+fn Twins.clear_one(edit self, edit rng: Rng) {
+  (name, _) = random_setting(edit rng, @plain)
+  expected = "{@plain.clear(name)}" catch refusal { "{refusal}" }
+  found = {
+    "{if rng.below(2) == 0 { @block.clear(name) } else { @block.clear_slot(@block.slot(name)) }}"
+  } catch refusal {
+    "{refusal}"
+  }
+
+  expect found == expected
+}
+
 // A loaded block has to agree with the plain one as its original does, and take its slots.
 fn Twins.reloaded(self) -> Twins {
   saved = @block.save()
@@ -377,10 +395,14 @@ fn Twins.reloaded(self) -> Twins {
   twins
 }
 
-// Only the present values are saved, so binding just those, last to first, saves the same bytes.
+// Only the present values are saved, so setting just those, last to first, saves the same bytes.
 fn Twins.expect_no_history(self, take fresh: Block) {
   for listing in reverse @block.list() {
-    if listing.value() is some(value) { fresh.bind(listing.name, value) }
+    if listing.value() is some(value) {
+      fresh.bind(listing.name, value)
+    } else {
+      fresh.clear(listing.name)
+    }
   }
 
   expect fresh.save() == @block.save()
@@ -414,7 +436,7 @@ fn Twins.expect_agreement(self) {
   }
 }
 
-fn expect_agreement_throughout(seed: u64, reloads: Bool) {
+fn expect_agreement_throughout(seed: u64, reloads: Bool, clears: Bool = false) {
   var rng = random.new(seed), earlier = List<Twins>()
   for _ in 0..6 {
     var draft = Draft {}
@@ -432,7 +454,12 @@ fn expect_agreement_throughout(seed: u64, reloads: Bool) {
     if reloads { twins = twins.reloaded() }
     earlier.push(twins)
     for step in 0..min(4 * twins.plain.parameters.size, 40) {
-      twins.bind_some(edit rng)
+      if clears and rng.below(4) == 0 {
+        twins.clear_one(edit rng)
+      } else {
+        twins.bind_some(edit rng)
+      }
+
       twins.expect_agreement()
       if reloads and rng.below(4) == 0 { twins = twins.reloaded() }
       if step == 3 or step == 20 { earlier.push(twins) }
@@ -449,6 +476,10 @@ test "a block has a plain one's bytes, mistakes and refusals" (seed: u64) {
 
 test "so has a block that keeps being saved and loaded" (seed: u64) {
   expect_agreement_throughout(seed, true)
+}
+
+test "so has a block whose parameters are cleared too" (seed: u64, reloads: Bool) {
+  expect_agreement_throughout(seed, reloads, clears: true)
 }
 
 // The comparison would say little if most recordings were refused.

@@ -148,6 +148,11 @@ fn expect_refused_or_sound(contents: [u8]) -> ignorable Bool {
     _ = decode(block.submit())
   }
 
+  for listing in reverse block.list() {
+    expect block.clear(listing.name) > 0
+    if block.unfilled().is_empty() { _ = decode(block.submit()) }
+  }
+
   true
 }
 

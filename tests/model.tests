@@ -327,3 +327,44 @@ test "a patched block agrees with a fresh recording, after every binding" (seed:
     expect_agreement(block, flat, settings)
   }
 }
+
+fn fitting_setting(edit rng: Rng, flat: [Node], name: Str) -> Setting {
+  loop {
+    setting = random_setting(edit rng, name)
+    if fits(flat, name, setting) { return setting }
+  }
+}
+
+// Each showing fills the block, and switches its sections while it's complete. Then a few values
+// are cleared, and others change while those are missing.
+test "a block that's cleared and used again agrees with a fresh recording" (seed: u64) {
+  var rng = random.new(seed)
+  scene = random_scene(edit rng, 4)
+  flat = flattened(scene, Map())
+  holes = uses(flat)
+  var block = patchblock.record((edit r) => record_with_holes(edit r, scene))
+  var settings = Map<Text, Setting>()
+
+  for _ in 0..4 {
+    for name in holes {
+      settings[name] = fitting_setting(edit rng, flat, name)
+      block.bind(name, value_of(settings[name]))
+    }
+
+    expect_agreement(block, flat, settings)
+    for step in 0..min(4 * holes.size, 8) {
+      name = holes[rng.below(holes.size)]
+      count = holes.count(used => used == name)
+      if step >= 3 and rng.below(2) == 0 {
+        expect block.clear(name) == if settings.swap_remove(name) is none { 0 } else { count }
+      } else {
+        setting = fitting_setting(edit rng, flat, name)
+        expect block.bind(name, value_of(setting))
+          == if settings.get(name) == setting { 0 } else { count }
+        settings[name] = setting
+      }
+
+      expect_agreement(block, flat, settings)
+    }
+  }
+}
