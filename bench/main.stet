@@ -70,6 +70,10 @@ fn main() -> u8 {
     board.submit().size
   })
 
+  time("clear a text, bind it again", calls, frame => {
+    board.clear_slot(name) + board.bind_slot(name, :text(drivers[frame % 3]))
+  })
+
   time("resize every row at once", passes, frame => board.bind_slot(width, :number(frame)))
   time("move each row by itself", passes, frame => {
     every_y.sum(slot => board.bind_slot(slot, :number(frame)))

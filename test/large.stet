@@ -18,6 +18,23 @@ fn check_saving(block: Block) {
   if loaded.list() != block.list() { panic("a loaded block has the same parameters") }
 }
 
+// This takes a fraction of a second, or minutes if each clearing visits the whole block.
+fn check_wide_clearing(edit block: Block) {
+  start = Clock.monotonic()
+  for index in 0..rows { block.bind("{index}.id", :number(index)) }
+  for index in 0..rows {
+    is_on = index % 2 == 1
+    block.bind("{index}.on", :flag(is_on))
+    if block.clear("{index}.id") != 1 { panic("a row's id has one hole") }
+    if not is_on { _ = block.submit() }
+    block.bind("{index}.id", :number(index))
+  }
+
+  if Clock.monotonic() - start > 20s { panic("clearing a row doesn't visit the others") }
+  if block.clear("x") != rows { panic("x is cleared in every row") }
+  if block.unfilled() != ["x"] { panic("only x is missing") }
+}
+
 fn check_wide() {
   one = row()
   var block = record((edit r) => {
@@ -38,6 +55,7 @@ fn check_wide() {
   }
 
   check_saving(block)
+  check_wide_clearing(edit block)
 }
 
 fn check_deep() {
@@ -53,6 +71,12 @@ fn check_deep() {
   block.bind_all([("on", :flag(true)), ("x", :number(1)), ("id", :number(2))])
   if decode(block.submit()) is not [:image(_, 2)] { panic("the innermost image is drawn") }
   check_saving(block)
+
+  block.bind("on", :flag(false))
+  block.clear("id")
+  if not block.unfilled().is_empty() { panic("the cleared hole is hidden") }
+  if block.clear("on") != depth + 1 { panic("each level's marker is cleared") }
+  if block.unfilled() != ["on"] { panic("only the outermost marker is drawn") }
 }
 
 // Sections inside one another, each on a flag that's true. Recording so many would take too long,
@@ -85,8 +109,25 @@ fn check_deep_loading() {
   if loaded.save() != saved { panic("a loaded block is saved as the same bytes") }
 }
 
+// So does this, whether it starts with the outermost section or the innermost.
+fn check_deep_clearing() {
+  loaded = load(saved_sections())
+  var inward = copy loaded, outward = copy loaded
+  start = Clock.monotonic()
+  for level in 0..saved_depth {
+    inward.clear("on{level}")
+    outward.clear("on{saved_depth - 1 - level}")
+  }
+
+  if Clock.monotonic() - start > 20s { panic("deep sections don't hang clearing") }
+  if inward.unfilled() != ["on0"] or outward.unfilled() != ["on0"] {
+    panic("only the outermost marker is drawn")
+  }
+}
+
 fn main() {
   check_wide()
   check_deep()
   check_deep_loading()
+  check_deep_clearing()
 }
