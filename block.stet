@@ -1,20 +1,20 @@
 // A finished recording, whose holes are patched in place.
 
-part clearing, listing, proofs/block, proofs/submit
+part clearing, listing, proofs/block, proofs/clearing, proofs/submit
 
 import ./formula { Range, any_int }
 import ./holes { Hole, Kind, text_at, write_text }
 import ./layout { Layout, Preset, Rule, names_of_plans, plan_of_parameter }
 import ./name_index { hash_of }
 import ./plans {
-  Plan, Site, are_laid_out, gathered, keeping_the_holes, markers_are_unique, own_holes_are_apart,
-  patching,
+  Plan, Site, are_apart, are_laid_out, gathered, keeping_the_holes, markers_are_unique,
+  own_holes_are_apart, patching,
 }
 import ./recorder { Mistake, Recorder }
 import ./saving
 import ./sections {
-  Sections, active_region, blocked_by_active_holes, has_same_shape, sections_of_starts,
-  starts_around,
+  Sections, active_region, blocked_by_active_holes, has_same_shape, has_same_switches,
+  hole_behind_blockers, sections_of_starts, start_of_a_region, starts_around, starts_of_a_region,
 }
 import ./shortcut { Shortcut }
 import ./wire { Color, Opcode, alignment, word_size }
@@ -74,8 +74,9 @@ pub type Block {
     }
   }
 
-  // The sections know which holes are unfilled, and while any is, which markers are on.
+  // The sections know which holes are unfilled, and which of the markers around those are on.
   claim is_tracked(@sections, @layout, @parameters)
+  claim are_markers_of(@layout, @markers)
 
   // What's kept to make binding quicker agrees with the layout.
   claim @names_hash == @layout.names_hash
@@ -121,10 +122,13 @@ internal fn Block.assemble(take records: List<u8>, take layout: Layout, presets:
   var markers = List<Marker?>.filled(layout.edges.size, none)
   spec blank = sections
   parameters = List.filled_by(layout.size(), index => {
+    invariant are_markers_of(layout, markers)
+
     (first, rule) = (layout.place_of(index), layout.rule_of(index))
     proof plan_of_parameter(layout, index)
     for done, hole in layout.rules[rule].holes {
       invariant has_added(blank, sections, layout, index, layout.plans()[index].sites[..done])
+      invariant are_markers_of(layout, markers)
 
       region = first.region + hole.place.region
       sections.add_hole(region)
@@ -406,7 +410,8 @@ inline fn Block.patch_by_shortcut(edit self, index: Size, number: Int) -> Size? 
   if at + word_size > @bytes.size { panic("a hole is inside its block") }
   @bytes.store_le32(at, shortcut.word_for(number) * changes)
   parameter.number = number
-  proof patching_a_block(old self, @bytes, index, number, [])
+  proof writing_in_the_holes(old self, @bytes, index)
+  proof filling_the_holes(old self, @bytes, index, number, [])
   proof tracking_needs_no_update(old self, index, @parameters[index])
   changes
 }
@@ -430,7 +435,8 @@ fn Block.patch_words(edit self, index: Size, kind: Kind, number: Int) -> Size? {
   proof own_holes_are_apart(@layout.plans(), index)
   has_marker =
     write_words(edit @bytes, parameter.at, rule.holes, number, proof_only(@layout.plans()[index]))
-  proof patching_a_block(old self, @bytes, index, number, [])
+  proof writing_in_the_holes(old self, @bytes, index)
+  proof filling_the_holes(old self, @bytes, index, number, [])
   count = rule.holes.size
   if not parameter.is_bound() or (has_marker and not @sections.is_complete()) {
     proof markers_of_a_block(old self, index)
@@ -465,7 +471,8 @@ fn Block.patch_text(edit self, index: Size, text: [u8]) -> Size? {
   parameter.number = text.size
   proof own_holes_are_apart(@layout.plans(), index)
   write_texts(edit @bytes, parameter.at, rule.holes, text, proof_only(@layout.plans()[index]))
-  proof patching_a_block(old self, @bytes, index, text.size, text)
+  proof writing_in_the_holes(old self, @bytes, index)
+  proof filling_the_holes(old self, @bytes, index, text.size, text)
   count = rule.holes.size
   if not parameter.is_bound() {
     update_sections(edit @sections, edit parameter, @layout, index)

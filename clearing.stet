@@ -4,37 +4,98 @@ part of block
 
 // Makes a parameter unfilled again, and returns how many holes it has, or 0 if it had no value.
 pub fn Block.clear(edit self, name: Str) -> ignorable Size fails Refusal {
+  claim succeeds == any plan in @layout.plans() { plan.name == name }
+  claim if fails { identical(self, old self) }
+  claim every index, plan in @layout.plans() {
+    if succeeds and plan.name == name { is_clearing(old self, self, index, result) }
+  }
+
+  proof names_of_plans(@layout)
   @clear_at(@index_of(name))
 }
 
 // Does what `clear` does, without looking up a name.
 pub fn Block.clear_slot(edit self, slot: Slot) -> ignorable Size fails Refusal {
+  claim if fails {
+    identical(self, old self)
+  } else {
+    is_clearing(old self, self, slot.index, result)
+  }
+
+  claim if slot.names_hash == old @names_hash { succeeds }
+
   if not @takes(slot) { fail :foreign_slot }
   @clear_at(slot.index)
 }
 
 fn Block.clear_at(edit self, index: Size) -> Size {
+  claim is_clearing(old self, self, index, result)
+
   parameter = @parameters[index]
   if not parameter.is_bound() { return 0 }
 
-  // The holes are erased, because a section that's off is submitted with all of its bytes.
   holes = @layout.rules[parameter.rule].holes
-  for hole in holes { hole.patch.erase(edit @bytes, parameter.at + hole.place.at) }
+  proof plan_of_parameter(@layout, index)
+  proof own_holes_are_apart(@layout.plans(), index)
+  erase_holes(edit @bytes, parameter.at, holes, proof_only(@layout.plans()[index]))
+  proof writing_in_the_holes(old self, @bytes, index)
 
   // Every hole is counted before a section is switched off, so that no switch is passed up far.
-  first_region = @layout.place_of(index).region
-  for hole in holes {
-    region = first_region + hole.place.region
-    catch_up(edit @sections, region, @markers, @layout, @parameters)
-    @sections.empty_hole(region)
-  }
-
-  for hole in holes {
-    if hole.patch is :marker(_) { @sections.switch(first_region + hole.place.region, false) }
-  }
+  proof markers_of_a_block(old self, index)
+  proof unfold is_tracked(@sections, @layout, @parameters)
+  empty_holes(edit @sections, @markers, @layout, @parameters, index)
+  spec emptied = @sections
+  switch_off(edit @sections, @layout, index)
 
   @parameters[index] = Parameter { at: parameter.at, rule: ~parameter.rule }
+  proof tracking_a_clearing(old self, emptied, @sections, index, @parameters[index])
   holes.size
+}
+
+// A section that's off is submitted with all of its bytes, so an old value mustn't stay there.
+fn erase_holes(edit bytes: [u8], first: u32, holes: [Hole], plan: ProofOnly<Plan>) {
+  proved require has_holes(plan, first, holes) and has_separate_holes(plan)
+  proved require bytes.size >= spare_size
+  proved require every site in plan.sites { site.is_in(bytes[spare_size..]) }
+  claim wrote_only_holes(old bytes, bytes, plan)
+  claim every site in plan.sites { site.is_erased(bytes[spare_size..]) }
+
+  for done, hole in holes {
+    invariant wrote_only_holes(old bytes, bytes, plan)
+    invariant every site in plan.sites { site.is_in(bytes[spare_size..]) }
+    invariant every site in plan.sites[..done] { site.is_erased(bytes[spare_size..]) }
+
+    hole.patch.erase(edit bytes, first + hole.place.at)
+  }
+}
+
+// Tells the sections that a parameter's holes are unfilled.
+fn empty_holes(
+  edit sections: Sections,
+  markers: [Marker?],
+  layout: Layout,
+  parameters: [Parameter],
+  index: Size,
+) {
+  proved require index < layout.size() and are_parameters_of(layout, parameters)
+  proved require are_markers_of(layout, markers) and are_apart(layout.plans())
+  proved require every site in layout.plans()[index].sites { site.is_among(layout.edges) }
+  proved require knows_switches(sections, layout, parameters)
+  claim knows_switches(sections, layout, parameters)
+  claim has_emptied(old sections, sections, layout.plans()[index].sites)
+
+  proof plan_of_parameter(layout, index)
+  first_region = layout.place_of(index).region
+  for done, hole in layout.rules[layout.rule_of(index)].holes {
+    invariant knows_switches(sections, layout, parameters)
+    invariant has_emptied(old sections, sections, layout.plans()[index].sites[..done])
+
+    region = first_region + hole.place.region
+    catch_up(edit sections, region, markers, layout, parameters)
+    spec caught_up = sections
+    sections.empty_hole(region)
+    proof emptying_a_hole(caught_up, sections, layout, parameters, region)
+  }
 }
 
 // Makes the switches around a region agree with their conditions, since binding doesn't keep them
@@ -46,17 +107,72 @@ fn catch_up(
   layout: Layout,
   parameters: [Parameter],
 ) {
+  proved require region <= layout.edges.size and are_parameters_of(layout, parameters)
+  proved require are_markers_of(layout, markers) and are_apart(layout.plans())
+  proved require knows_switches(sections, layout, parameters)
+  claim knows_switches(sections, layout, parameters) and has_emptied(old sections, sections, [])
+  claim agrees_around(sections, layout, parameters, region)
+
   var inside = region
   while sections.start_if_unblocked(inside) is some(start) {
+    invariant inside <= layout.edges.size
+    invariant knows_switches(sections, layout, parameters)
+      and has_emptied(old sections, sections, [])
+    invariant every around in starts_around(layout.edges, region) {
+      starts_around(layout.edges, inside).has(around)
+        or agrees(sections, layout, parameters, around)
+    }
+
+    proof start_of_a_region(sections, layout.edges, inside)
     marker = markers[start] else panic("every section has a marker")
+    proof switch_of_a_marker(layout, parameters, marker, start)
+    spec before = sections
     sections.switch(start, marker.is_on(layout, parameters))
+    proof catching_up(before, sections, layout, parameters, start)
     inside = start
   }
+
+  proof blockers_agree(sections, layout, parameters, inside)
 }
 
 fn Marker.is_on(self, layout: Layout, parameters: [Parameter]) -> Bool {
+  proved require are_parameters_of(layout, parameters) and @is_in(layout)
+  claim result
+    == (parameters[@parameter].is_bound()
+      and @site(layout).is_on_for(parameters[@parameter].number))
+
+  proof plan_of_parameter(layout, @parameter)
   parameter = parameters[@parameter]
   parameter.is_bound()
     and layout.rules[parameter.rule].holes[@hole].patch is :marker(test)
     and test.passes(parameter.number)
+}
+
+// Switches off the sections whose conditions use this parameter.
+fn switch_off(edit sections: Sections, layout: Layout, index: Size) {
+  proved require index < layout.size() and has_own_sections(sections, layout.plans()[index].sites)
+  claim has_switched_off(old sections, sections, layout.plans()[index].sites)
+
+  proof plan_of_parameter(layout, index)
+  first_region = layout.place_of(index).region
+  for done, hole in layout.rules[layout.rule_of(index)].holes {
+    invariant has_switched_off(old sections, sections, layout.plans()[index].sites[..done])
+
+    if hole.patch is :marker(_) { sections.switch(first_region + hole.place.region, false) }
+  }
+}
+
+// The claims above are written in terms of this definition.
+
+// Whether the parameter now has no value, and no other changed. If it had one, all of its holes
+// were erased and counted, and otherwise nothing at all changed.
+spec fn is_clearing(before: Block, after: Block, index: Int, count: Int) -> Bool {
+  kept_others(before, after, index)
+    and not after.parameters[index].is_bound()
+    and if before.parameters[index].is_bound() {
+      sites = before.layout.plans()[index].sites
+      count == sites.size and every site in sites { site.is_erased(after.bytes[spare_size..]) }
+    } else {
+      count == 0 and identical(after, before)
+    }
 }

@@ -7,7 +7,7 @@ part proofs/plans
 import ./formula { Range }
 import ./holes { Hole, Kind, Patch }
 import ./sections { Edge }
-import ./wire { word_size }
+import ./wire { Opcode, word_size }
 
 // A hole, by its offset and its region in the whole recording.
 internal spec data Site { at: Int, region: Int, patch: Patch }
@@ -158,6 +158,11 @@ internal spec fn Site.holds(self, bytes: [u8], number: Int, text: [u8]) -> Bool 
   word_at(bytes, @at) == @patch.word(number)
     and (@patch is not :text(_)
       or (text.size == number and appears_at(bytes, text, @at + word_size)))
+}
+
+// Whether the hole is as it was recorded: zeros, or a marker that skips its section.
+internal spec fn Site.is_erased(self, bytes: [u8]) -> Bool {
+  @is_in(bytes) and word_at(bytes, @at) == if @patch is :marker(_) { Opcode.skip.code() } else { 0 }
 }
 
 // The text in a parameter's first hole. For any other kind, it's empty.

@@ -81,6 +81,12 @@ internal inline fn Sections.fill_hole(edit self, region: u32) {
 }
 
 internal fn Sections.empty_hole(edit self, region: u32) {
+  claim has_same_shape(old self, self) and has_same_switches(old self, self)
+  claim @unfilled_holes == old @unfilled_holes + 1
+  claim every section: u32 {
+    @holes_in(section) == (old self).holes_in(section) + Int(section == @section_of(region))
+  }
+
   @unfilled_holes += 1
   @count_blocker(@of_region[region], 1)
 }
@@ -88,6 +94,11 @@ internal fn Sections.empty_hole(edit self, region: u32) {
 // Returns the region just before this region's section, unless that has blockers or is the top
 // level.
 internal fn Sections.start_if_unblocked(self, region: u32) -> u32? {
+  spec section = @section_of(region)
+
+  claim (result is none) == (section == top_level or @has_blockers(section))
+  claim if result is some(start) { start == @start_of(section) }
+
   index = @of_region[region]
   if index == top_level or @tree[index].blockers > 0 { none } else { @tree[index].start }
 }
@@ -180,6 +191,14 @@ internal spec fn Sections.section_of(self, region: Int) -> Int {
 
 internal spec fn Sections.is_on(self, section: Int) -> Bool {
   0 <= section < @tree.size and @tree[section].is_on
+}
+
+internal spec fn Sections.start_of(self, section: Int) -> Int {
+  if 0 <= section < @tree.size { @tree[section].start } else { 0 }
+}
+
+internal spec fn Sections.has_blockers(self, section: Int) -> Bool {
+  0 <= section < @tree.size and @tree[section].blockers > 0
 }
 
 internal spec fn Sections.are_all_off(self) -> Bool {

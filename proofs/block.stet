@@ -23,24 +23,19 @@ spec fn has_separate_holes(plan: Plan) -> Bool {
   }
 }
 
-// Writing a value to one parameter's holes, and nowhere else, keeps every other's as they were.
-proof fn patching_a_block(before: Block, bytes: [u8], index: Size, number: Int, text: [u8]) {
+// Writing to one parameter's holes, and nowhere else, keeps every other's as they were.
+proof fn writing_in_the_holes(before: Block, bytes: [u8], index: Size) {
   require index < before.layout.size()
 
   spec plans = before.layout.plans()
 
   require wrote_only_holes(before.bytes, bytes, plans[index])
-  require plans[index].allows(plans[index].kind, number),
-    plans[index].kind is :text or text.is_empty()
   require every site in plans[index].sites {
-    site.holds(bytes[spare_size..], number, text)
-      and (site.patch is not :text(_) or site.is_in(bytes[spare_size..]))
+    site.patch is not :text(_) or site.is_in(bytes[spare_size..])
   }
 
   claim are_laid_out(plans, bytes[spare_size..], before.layout.edges)
   claim bytes[..spare_size] == before.bytes[..spare_size]
-  claim plans[index].is_filled(bytes[spare_size..], number)
-    and plans[index].text_in(bytes[spare_size..]) == text
   claim every other, parameter in before.parameters {
     if other != index {
       plans[other].text_in(bytes[spare_size..]) == before.text_of(other)
@@ -58,6 +53,20 @@ proof fn patching_a_block(before: Block, bytes: [u8], index: Size, number: Int, 
   }
 
   patching(plans, before.bytes[spare_size..], bytes[spare_size..], before.layout.edges, index)
+}
+
+// A parameter whose holes all hold a value is filled with it.
+proof fn filling_the_holes(before: Block, bytes: [u8], index: Size, number: Int, text: [u8]) {
+  require index < before.layout.size(), bytes.size == before.bytes.size
+
+  spec plan = before.layout.plans()[index]
+
+  require plan.allows(plan.kind, number), plan.kind is :text or text.is_empty()
+  require every site in plan.sites { site.holds(bytes[spare_size..], number, text) }
+
+  claim plan.is_filled(bytes[spare_size..], number) and plan.text_in(bytes[spare_size..]) == text
+
+  plan_of_parameter(before.layout, index)
 }
 
 // The holes of a parameter that has a value all hold it.

@@ -7,10 +7,15 @@ spec fn is_tree_of(edges: [Edge], tree: [Section], of_region: [u32]) -> Bool {
   of_region.size == edges.size + 1
     and of_region[0] == top_level
     and (every section in of_region { section < tree.size })
+    and (every index in 1..tree.size {
+      start = Int(tree[index].start)
+      start < edges.size and edges[start] is :start and of_region[start + 1] == index
+    })
     and every at, edge in edges {
       (before, after) = (of_region[at], of_region[at + 1])
       match edge {
         :start => tree[after].parent == before
+          and tree[after].start == at
           and every earlier in 0..at + 1 { of_region[earlier] < after }
         :end => after == tree[before].parent
       }
@@ -20,7 +25,9 @@ spec fn is_tree_of(edges: [Edge], tree: [Section], of_region: [u32]) -> Bool {
 internal spec fn has_same_shape(before: Sections, after: Sections) -> Bool {
   after.of_region == before.of_region
     and after.tree.size == before.tree.size
-    and every index, section in before.tree { after.tree[index].parent == section.parent }
+    and every index, section in before.tree {
+      after.tree[index].parent == section.parent and after.tree[index].start == section.start
+    }
 }
 
 internal spec fn has_same_switches(before: Sections, after: Sections) -> Bool {
@@ -119,5 +126,56 @@ internal proof fn sections_of_starts(sections: Sections, edges: [Edge]) {
           or sections.section_of(other + 1) != sections.section_of(at + 1)
       }
     }
+  }
+}
+
+// What `starts_around` gives for each region of this section.
+internal spec fn Sections.starts_of(self, section: Int) -> [Int] {
+  decreases max(section, 0)
+
+  if section <= top_level or section >= @tree.size or @tree[section].parent >= section { return [] }
+  @starts_of(@tree[section].parent) + [Int(@tree[section].start)]
+}
+
+internal proof fn starts_of_a_region(sections: Sections, edges: [Edge], region: Int) {
+  require sections.follows(edges), 0 <= region <= edges.size
+  claim starts_around(edges, region) == sections.starts_of(sections.section_of(region))
+
+  if region > 0 { starts_of_a_region(sections, edges, region - 1) }
+}
+
+// The region just before a section is in its parent.
+internal proof fn start_of_a_region(sections: Sections, edges: [Edge], region: Int) {
+  require sections.follows(edges), 0 <= region <= edges.size
+  require sections.section_of(region) != top_level
+
+  spec start = sections.start_of(sections.section_of(region))
+  claim 0 <= start < edges.size and edges[start] is :start
+  claim sections.section_of(start + 1) == sections.section_of(region)
+  claim starts_around(edges, region) == starts_around(edges, start) + [start]
+
+  starts_of_a_region(sections, edges, region)
+  starts_of_a_region(sections, edges, start)
+}
+
+// A section that has blockers has an unfilled hole somewhere inside it.
+internal proof fn hole_behind_blockers(sections: Sections, edges: [Edge], region: Int) {
+  require sections.follows(edges), 0 <= region <= edges.size
+  require sections.has_blockers(sections.section_of(region))
+  decreases sections.tree.size - sections.section_of(region)
+  claim any inner in 0..=edges.size {
+    sections.holes_in(sections.section_of(inner)) > 0
+      and every start in starts_around(edges, region) { starts_around(edges, inner).has(start) }
+  }
+
+  section = sections.section_of(region)
+  if sections.tree[1..].find_where(child => child.blocks(section)) is some(at) {
+    inner = sections.start_of(at + 1) + 1
+    starts_of_a_region(sections, edges, region)
+    starts_of_a_region(sections, edges, inner)
+    prove starts_around(edges, inner) == starts_around(edges, region) + [inner - 1]
+    hole_behind_blockers(sections, edges, inner)
+  } else {
+    prove sections.holes_in(section) > 0
   }
 }

@@ -34,18 +34,34 @@ spec fn count_in(sections: Sections, sites: [Site], section: Int?) -> Int {
 
 spec fn is_tracked(sections: Sections, layout: Layout, parameters: [Parameter]) -> Bool {
   opaque
-  sections.follows(layout.edges)
+  knows_switches(sections, layout, parameters)
     and sections.unfilled_holes
       == unfilled_count(sections, layout, parameters, parameters.size, none)
     and (every section: u32 {
       sections.holes_in(section)
         == unfilled_count(sections, layout, parameters, parameters.size, section)
     })
-    and (sections.unfilled_holes == 0 or every start, edge in layout.edges {
-      edge is :end
-        or sections.is_on(sections.section_of(start + 1))
-          == is_switched_on(layout, parameters, start)
-    })
+}
+
+// Whether every section that's around an unfilled hole is switched as its condition says.
+spec fn knows_switches(sections: Sections, layout: Layout, parameters: [Parameter]) -> Bool {
+  sections.follows(layout.edges) and every region in 0..=layout.edges.size {
+    sections.holes_in(sections.section_of(region)) <= 0
+      or agrees_around(sections, layout, parameters, region)
+  }
+}
+
+spec fn agrees_around(
+  sections: Sections,
+  layout: Layout,
+  parameters: [Parameter],
+  region: Int,
+) -> Bool {
+  every start in starts_around(layout.edges, region) { agrees(sections, layout, parameters, start) }
+}
+
+spec fn agrees(sections: Sections, layout: Layout, parameters: [Parameter], start: Int) -> Bool {
+  sections.is_on(sections.section_of(start + 1)) == is_switched_on(layout, parameters, start)
 }
 
 // A new block.
@@ -127,7 +143,7 @@ proof fn markers_of_a_block(block: Block, index: Size) {
   markers_are_unique(block.layout.plans(), index)
 }
 
-proof fn counting_after_a_binding(
+proof fn counting_after_a_change(
   block: Block,
   sections: Sections,
   index: Size,
@@ -135,42 +151,33 @@ proof fn counting_after_a_binding(
   count: Int,
   section: Int?,
 ) {
-  require index < block.parameters.size,
-    parameter.is_bound(),
-    has_same_shape(block.sections, sections),
-    count >= 0
+  require index < block.parameters.size, has_same_shape(block.sections, sections), count >= 0
 
-  spec filled = if index < count {
-    unfilled_sites(block.layout, block.parameters, index)
-  } else {
-    []
-  }
+  spec parameters = block.parameters.with_item_at(index, parameter)
+  spec change = count_in(block.sections, unfilled_sites(block.layout, parameters, index), section)
+    - count_in(block.sections, unfilled_sites(block.layout, block.parameters, index), section)
 
   decreases count
 
-  claim unfilled_count(
-    sections,
-    block.layout,
-    block.parameters.with_item_at(index, parameter),
-    count,
-    section,
-  )
+  claim unfilled_count(sections, block.layout, parameters, count, section)
     == unfilled_count(block.sections, block.layout, block.parameters, count, section)
-      - count_in(block.sections, filled, section)
+      + if index < count { change } else { 0 }
 
   if count > 0 {
-    counting_after_a_binding(block, sections, index, parameter, count - 1, section)
+    counting_after_a_change(block, sections, index, parameter, count - 1, section)
   }
 }
 
 // Only a parameter's own markers depend on its value.
-proof fn switching_after_a_binding(block: Block, index: Size, parameter: Parameter, start: Int) {
-  require index < block.parameters.size, parameter.is_bound()
+proof fn switching_after_a_change(block: Block, index: Size, parameter: Parameter, start: Int) {
+  require index < block.parameters.size
 
   spec sites = block.layout.plans()[index].sites
   spec is_on = is_switched_on(block.layout, block.parameters.with_item_at(index, parameter), start)
   claim every site in sites {
-    if site.is_marker_at(start) { is_on == site.is_on_for(parameter.number) }
+    if site.is_marker_at(start) {
+      is_on == (parameter.is_bound() and site.is_on_for(parameter.number))
+    }
   }
 
   claim (any site in sites { site.is_marker_at(start) })
@@ -186,6 +193,29 @@ proof fn tracking_needs_no_update(block: Block, index: Size, parameter: Paramete
 
   spec parameters = block.parameters.with_item_at(index, parameter)
   claim is_tracked(block.sections, block.layout, parameters)
+
+  unfold is_tracked(block.sections, block.layout, block.parameters)
+  counting_after_a_change(block, block.sections, index, parameter, parameters.size, none)
+  prove every section: u32 {
+    block.sections.holes_in(section)
+      == unfilled_count(block.sections, block.layout, parameters, parameters.size, section)
+  } by {
+    counting_after_a_change(block, block.sections, index, parameter, parameters.size, section)
+  }
+
+  if block.sections.unfilled_holes == 0 {
+    prove every section: u32 { block.sections.holes_in(section) == 0 } by {
+      counted_sites(block, parameters.size, none)
+      counted_sites(block, parameters.size, section)
+    }
+  } else {
+    prove every start in 0..block.layout.edges.size {
+      is_switched_on(block.layout, parameters, start)
+        == is_switched_on(block.layout, block.parameters, start)
+    } by {
+      switching_after_a_change(block, index, parameter, start)
+    }
+  }
 }
 
 proof fn tracking_an_update(block: Block, sections: Sections, index: Size, parameter: Parameter) {
@@ -201,23 +231,24 @@ proof fn tracking_an_update(block: Block, sections: Sections, index: Size, param
   spec parameters = block.parameters.with_item_at(index, parameter)
   claim is_tracked(sections, block.layout, parameters)
 
-  counting_after_a_binding(block, sections, index, parameter, parameters.size, none)
+  counting_after_a_change(block, sections, index, parameter, parameters.size, none)
   prove every section: u32 {
     sections.holes_in(section)
       == unfilled_count(sections, block.layout, parameters, parameters.size, section)
   } by {
-    counting_after_a_binding(block, sections, index, parameter, parameters.size, section)
+    counting_after_a_change(block, sections, index, parameter, parameters.size, section)
   }
 
   sections_of_starts(block.sections, block.layout.edges)
   prove every start, edge in block.layout.edges {
-    sections.unfilled_holes == 0
-      or edge is :end
-      or sections.is_on(sections.section_of(start + 1))
-        == is_switched_on(block.layout, parameters, start)
+    if edge is :start and agrees(block.sections, block.layout, block.parameters, start) {
+      agrees(sections, block.layout, parameters, start)
+    }
   } by {
-    switching_after_a_binding(block, index, parameter, start)
+    switching_after_a_change(block, index, parameter, start)
   }
+
+  prove knows_switches(sections, block.layout, parameters)
 }
 
 // Submitting.
@@ -240,9 +271,11 @@ proof fn drawn_sites(block: Block, index: Size) {
     block.is_drawn(site.region) == block.sections.is_active(block.sections.section_of(site.region))
   } by {
     active_region(block.sections, block.layout.edges, site.region)
+    counted_sites(block, block.parameters.size, block.sections.section_of(site.region))
+    prove block.sections.holes_in(block.sections.section_of(site.region)) > 0
   }
 
-  counted_sites(block, block.parameters.size, none)
+  unfold is_tracked(block.sections, block.layout, block.parameters)
 }
 
 proof fn missing_parameter_blocks(block: Block, index: Size) {
