@@ -1,5 +1,6 @@
 // Rules about several calls, made as a user would make them.
 
+import ./block { binding_forgets_a_clearing }
 import ./envelope { a_change_breaks_the_seal }
 import ./patchblock { Block, Value, load, replay }
 
@@ -25,6 +26,31 @@ pub fn binding_a_listed_value_rewrites_nothing(take block: Block, index: Size) -
   listing = listed.get(index) else return true
   value = listing.value() else return true
   block.bind(listing.name, value) == 0
+}
+
+pub fn clearing_keeps_other_values(take block: Block, name: Str, other: Str) -> Bool {
+  claim result
+
+  before = block.listing(other) catch _ { return true }
+  _ = block.clear(name) catch _ { return not block.has(name) }
+  after = block.listing(other) catch _ { return false }
+  if other == name { after.value() is none } else { after.value() == before.value() }
+}
+
+fn submitted(block: Block) -> [u8]? {
+  block.submit() catch _ { none }
+}
+
+pub fn binding_undoes_clearing(block: Block, name: Str, value: Value) -> Bool {
+  claim result
+
+  var direct = copy block, reused = copy block
+  _ = direct.bind(name, value) catch _ { return true }
+  _ = reused.clear(name) catch _ { return false }
+  spec cleared = reused
+  _ = reused.bind(name, value) catch _ { return false }
+  proof binding_forgets_a_clearing(block, direct, cleared, reused, name, value)
+  submitted(reused) == submitted(direct)
 }
 
 fn is_refused(bytes: [u8]) -> Bool {
