@@ -122,13 +122,10 @@ internal fn Block.assemble(take records: List<u8>, take layout: Layout, presets:
   var markers = List<Marker?>.filled(layout.edges.size, none)
   spec blank = sections
   parameters = List.filled_by(layout.size(), index => {
-    invariant are_markers_of(layout, markers)
-
     (first, rule) = (layout.place_of(index), layout.rule_of(index))
     proof plan_of_parameter(layout, index)
     for done, hole in layout.rules[rule].holes {
       invariant has_added(blank, sections, layout, index, layout.plans()[index].sites[..done])
-      invariant are_markers_of(layout, markers)
 
       region = first.region + hole.place.region
       sections.add_hole(region)

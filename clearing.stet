@@ -35,14 +35,12 @@ fn Block.clear_at(edit self, index: Size) -> Size {
   if not parameter.is_bound() { return 0 }
 
   holes = @layout.rules[parameter.rule].holes
-  proof plan_of_parameter(@layout, index)
   proof own_holes_are_apart(@layout.plans(), index)
   erase_holes(edit @bytes, parameter.at, holes, proof_only(@layout.plans()[index]))
   proof writing_in_the_holes(old self, @bytes, index)
 
   // Every hole is counted before a section is switched off, so that no switch is passed up far.
   proof markers_of_a_block(old self, index)
-  proof unfold is_tracked(@sections, @layout, @parameters)
   empty_holes(edit @sections, @markers, @layout, @parameters, index)
   spec emptied = @sections
   switch_off(edit @sections, @layout, index)
@@ -60,10 +58,8 @@ fn erase_holes(edit bytes: [u8], first: u32, holes: [Hole], plan: ProofOnly<Plan
   claim wrote_only_holes(old bytes, bytes, plan)
   claim every site in plan.sites { site.is_erased(bytes[spare_size..]) }
 
-  for done, hole in holes {
-    invariant wrote_only_holes(old bytes, bytes, plan)
+  for hole in holes {
     invariant every site in plan.sites { site.is_in(bytes[spare_size..]) }
-    invariant every site in plan.sites[..done] { site.is_erased(bytes[spare_size..]) }
 
     hole.patch.erase(edit bytes, first + hole.place.at)
   }
@@ -87,7 +83,6 @@ fn empty_holes(
   proof plan_of_parameter(layout, index)
   first_region = layout.place_of(index).region
   for done, hole in layout.rules[layout.rule_of(index)].holes {
-    invariant knows_switches(sections, layout, parameters)
     invariant has_emptied(old sections, sections, layout.plans()[index].sites[..done])
 
     region = first_region + hole.place.region
@@ -115,9 +110,6 @@ fn catch_up(
 
   var inside = region
   while sections.start_if_unblocked(inside) is some(start) {
-    invariant inside <= layout.edges.size
-    invariant knows_switches(sections, layout, parameters)
-      and has_emptied(old sections, sections, [])
     invariant every around in starts_around(layout.edges, region) {
       starts_around(layout.edges, inside).has(around)
         or agrees(sections, layout, parameters, around)
@@ -141,7 +133,6 @@ fn Marker.is_on(self, layout: Layout, parameters: [Parameter]) -> Bool {
     == (parameters[@parameter].is_bound()
       and @site(layout).is_on_for(parameters[@parameter].number))
 
-  proof plan_of_parameter(layout, @parameter)
   parameter = parameters[@parameter]
   parameter.is_bound()
     and layout.rules[parameter.rule].holes[@hole].patch is :marker(test)

@@ -65,8 +65,6 @@ proof fn filling_the_holes(before: Block, bytes: [u8], index: Size, number: Int,
   require every site in plan.sites { site.holds(bytes[spare_size..], number, text) }
 
   claim plan.is_filled(bytes[spare_size..], number) and plan.text_in(bytes[spare_size..]) == text
-
-  plan_of_parameter(before.layout, index)
 }
 
 // The holes of a parameter that has a value all hold it.

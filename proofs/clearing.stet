@@ -29,7 +29,6 @@ proof fn switch_of_a_marker(layout: Layout, parameters: [Parameter], marker: Mar
   claim is_switched_on(layout, parameters, start)
     == (parameter.is_bound() and marker.site(layout).is_on_for(parameter.number))
 
-  names_of_plans(layout)
   markers_are_unique(layout.plans(), marker.parameter)
 }
 
@@ -72,8 +71,6 @@ proof fn catching_up(
   }
 
   claim knows_switches(after, layout, parameters)
-
-  sections_of_starts(before, layout.edges)
 }
 
 proof fn blockers_agree(sections: Sections, layout: Layout, parameters: [Parameter], region: Int) {
@@ -106,8 +103,6 @@ proof fn emptying_a_hole(
     if before.section_of(other) == before.section_of(region) {
       starts_around(layout.edges, other) == starts_around(layout.edges, region)
     }
-  } by {
-    starts_of_a_region(before, layout.edges, other)
   }
 }
 

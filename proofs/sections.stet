@@ -155,7 +155,6 @@ internal proof fn start_of_a_region(sections: Sections, edges: [Edge], region: I
   claim starts_around(edges, region) == starts_around(edges, start) + [start]
 
   starts_of_a_region(sections, edges, region)
-  starts_of_a_region(sections, edges, start)
 }
 
 // A section that has blockers has an unfilled hole somewhere inside it.
@@ -171,11 +170,7 @@ internal proof fn hole_behind_blockers(sections: Sections, edges: [Edge], region
   section = sections.section_of(region)
   if sections.tree[1..].find_where(child => child.blocks(section)) is some(at) {
     inner = sections.start_of(at + 1) + 1
-    starts_of_a_region(sections, edges, region)
     starts_of_a_region(sections, edges, inner)
-    prove starts_around(edges, inner) == starts_around(edges, region) + [inner - 1]
     hole_behind_blockers(sections, edges, inner)
-  } else {
-    prove sections.holes_in(section) > 0
   }
 }

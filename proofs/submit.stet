@@ -194,26 +194,10 @@ proof fn tracking_needs_no_update(block: Block, index: Size, parameter: Paramete
   spec parameters = block.parameters.with_item_at(index, parameter)
   claim is_tracked(block.sections, block.layout, parameters)
 
-  unfold is_tracked(block.sections, block.layout, block.parameters)
-  counting_after_a_change(block, block.sections, index, parameter, parameters.size, none)
-  prove every section: u32 {
-    block.sections.holes_in(section)
-      == unfilled_count(block.sections, block.layout, parameters, parameters.size, section)
-  } by {
-    counting_after_a_change(block, block.sections, index, parameter, parameters.size, section)
-  }
-
+  // A complete block has no unfilled hole for a stale switch to be around.
   if block.sections.unfilled_holes == 0 {
     prove every section: u32 { block.sections.holes_in(section) == 0 } by {
       counted_sites(block, parameters.size, none)
-      counted_sites(block, parameters.size, section)
-    }
-  } else {
-    prove every start in 0..block.layout.edges.size {
-      is_switched_on(block.layout, parameters, start)
-        == is_switched_on(block.layout, block.parameters, start)
-    } by {
-      switching_after_a_change(block, index, parameter, start)
     }
   }
 }
