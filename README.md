@@ -60,6 +60,31 @@ A `Recorder` has the commands `rect`, `image`, `text` and `digits`. `offset`, `c
 
 The submitted bytes are records aligned to 8, described at the top of wire.stet. A block must be smaller than 4 GiB. There's no checksum, so damage that leaves valid records isn't noticed.
 
+## Clearing
+To use a graphic again, clear the values that have to be typed afresh, and keep the rest.
+
+```stet
+import tv/patchblock { color, record, rgb, text }
+
+fn main() {
+  var caption = record((edit r) => r.text(0, 30, 24, color("ink"), text("guest", 16)))
+  caption.bind_all([("guest", :text("Zoë")), ("ink", :color(rgb(0xffffff)))])
+
+  caption.clear("guest")
+  Console.print("yet to be typed: {caption.unfilled().join(", ")}")  // That's just the guest.
+
+  caption.bind("guest", :text("Al"))
+  for command in patchblock.replay(caption.submit()) { Console.print("{command}") }
+}
+```
+
+| Call | What it does |
+|-|-|
+| `block.clear(name)` | Makes the parameter unfilled again, and returns how many holes it has, or 0 if it had no value. It fails with `:unknown(name)`. |
+| `block.clear_slot(slot)` | Clears without a lookup. It refuses another block's slot, as `bind_slot` does. |
+
+A cleared parameter keeps its limits, its place in the list and its slot. Binding it again counts all of its holes, even with the value that it had before.
+
 ## Saving, loading and listing
 One program can design a graphic, and another can play it out. Files are your job.
 
@@ -121,6 +146,7 @@ bench/main.stet times a leaderboard with four records in each row, whose positio
 | Bind one row's position, by slot | 9 ns | 9 ns |
 | The same, by name | 20 ns | 20 ns |
 | Switch a section and submit | 7 ns | 7 ns |
+| Clear one row's name and bind it again, by slot | 24 ns | 24 ns |
 | Bind one width that every row shares | 22 ns | 0.13 ms |
 | Bind every row's position | 0.2 µs | 1 ms |
 | Record it afresh with fixed values, to compare | 1.1 µs | 4 ms |
@@ -129,7 +155,7 @@ bench/main.stet times a leaderboard with four records in each row, whose positio
 Names are looked up by a hash with fixed keys, so someone who can choose a block's parameter names can make it slow. Slots are told apart by such hashes too, so that person could also make a block take another's slot, which then binds the wrong parameter or panics. That goes for the names in a loaded block too.
 
 ## What's proved
-Unless they say otherwise, these are about calls that return. That recording, binding, listing and saving don't panic is only tested.
+Unless they say otherwise, these are about calls that return. That recording, binding, clearing, listing and saving don't panic is only tested.
 
 Binding, by `bind` or `bind_slot`, for every block, recorded or loaded, and every kind of value:
 - Afterward, each of the parameter's holes holds the new value: the answer of its formula's steps, the color, the text, or the marker that its condition calls for. That's so whichever shortcut worked the answer out, and it stays so while other parameters are bound.
@@ -138,6 +164,12 @@ Binding, by `bind` or `bind_slot`, for every block, recorded or loaded, and ever
 - A text stays inside its own room, and the rest of the room is zeros.
 - `bind` refuses a value exactly if the name is unknown, the kind is wrong, or it doesn't fit one of the holes. So does `bind_slot`, with a slot from that block. A value that's refused changes nothing.
 - Patching a parameter's holes never allocates.
+
+Clearing, by `clear` or `clear_slot`, for every block and every kind of value:
+- Afterward the parameter has no value. If it had one, its holes are zeros or skip their sections, and the count that's returned is the number of them. If it had none, nothing at all changes, and the count is 0.
+- No byte outside those holes changes, and nor does any other parameter's value, or any name, kind or limits.
+- Clearing and then binding a value gives the same submitted bytes as just binding it, or else neither block can be submitted.
+- `clear` fails exactly if the name is unknown, and `clear_slot` never refuses a slot from that block. A call that fails changes nothing.
 
 Batches and submitting:
 - `bind_all` fails exactly if `bind` would refuse one of its values, and then changes nothing. Otherwise each parameter that it names has its last value, and no other parameter, and no byte outside their holes, changes. Its count is the number of holes of the parameters whose values changed.
@@ -176,14 +208,14 @@ The proofs stop at the bytes. That those decode to the commands of a fresh recor
 - what a refusal says, and which reason loading gives;
 - that the list is in the order of the first holes;
 - that saved bytes load, that the block then behaves as the original and is saved as the same bytes, and that those don't depend on earlier values;
-- that loading never hangs, and that whatever loads can be bound without a panic, and submits bytes that decode. Its memory was only measured by hand;
+- that loading never hangs, and that whatever loads can be bound and cleared without a panic, and submits bytes that decode. Its memory was only measured by hand;
 - that a slot from a block with other names works just if its own name is in the same position. tests/slots.tests tries that on names that are made of the same pieces.
 
-tests/model.tests builds random scenes with nested blocks and sections, every condition, and holes in every field of every command. After each binding, it compares the commands with a fresh recording's, and the refusals, counts and unfilled names with a plain version's.
+tests/model.tests builds random scenes with nested blocks and sections, every condition, and holes in every field of every command. After each binding or clearing, it compares the commands with a fresh recording's, and the refusals, counts and unfilled names with a plain version's.
 
-patchblock.tests has a second plain version, and compares every byte, every refusal, and which mistake a recording fails with. It mixes fixed values and holes in each command, and covers `bind_all`, slots, long names, large numbers and clashes between nested blocks. Both save and load their blocks along the way. wire.tests compares the reader with a plain one on damaged bytes, and test/large.stet tries 100,000 rows and 1,000 levels of nesting, and loads 300,000 levels of sections.
+patchblock.tests has a second plain version, and compares every byte, every refusal, and which mistake a recording fails with. It mixes fixed values and holes in each command, and covers `bind_all`, clearing, slots, long names, large numbers and clashes between nested blocks. Both save and load their blocks along the way. wire.tests compares the reader with a plain one on damaged bytes, and test/large.stet tries 100,000 rows and 1,000 levels of nesting, and loads and clears 300,000 levels of sections.
 
 tests/faults.tests loads wrong contents that have correct checksums, and tests/sample.tests loads a block that version 1 saved.
 
 ## What's checked as it runs
-Inside the recorder, the loader and the patcher, an index or a sum that the compiler can't show to be safe is checked. So are a divisor, which must be positive, a text's room, which can't be negative, the order of `clamp`'s limits and `rgb`'s range, where a mistake is a panic.
+Inside the recorder, the loader and the patcher, an index or a sum that the compiler can't show to be safe is checked. So are a divisor, which must be positive, a text's room, which can't be negative, the order of `clamp`'s limits and `rgb`'s range, where a mistake is a panic. Clearing checks that each section that it passes has a condition.
