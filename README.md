@@ -155,32 +155,36 @@ bench/main.stet times a leaderboard with four records in each row, whose positio
 Names are looked up by a hash with fixed keys, so someone who can choose a block's parameter names can make it slow. Slots are told apart by such hashes too, so that person could also make a block take another's slot, which then binds the wrong parameter or panics. That goes for the names in a loaded block too.
 
 ## What's proved
-Unless they say otherwise, these are about calls that return. That recording, binding, clearing, listing and saving don't panic is only tested.
+These rules are about a block's bytes, and hold for recorded and loaded blocks alike. They leave out three things, which are only tested:
+- that the bytes decode to the commands that a fresh recording would give;
+- that loading gives a block the formulas, limits and values that were saved;
+- that calls finish without a panic, except where a rule below says so.
 
-Binding, by `bind` or `bind_slot`, for every block, recorded or loaded, and every kind of value:
-- Afterward, each of the parameter's holes holds the new value: the answer of its formula's steps, the color, the text, or the marker that its condition calls for. That's so whichever shortcut worked the answer out, and it stays so while other parameters are bound.
+Binding, by `bind` or `bind_slot`:
+- Afterward, each of the parameter's holes holds the new value: its formula's answer, the color, the text, or the marker that switches its section on or off. It stays so while other parameters are bound.
 - No byte outside those holes changes, and nor does any other parameter. The count that's returned is the number of those holes.
 - Binding the value that a parameter already has changes nothing at all, and returns 0.
 - A text stays inside its own room, and the rest of the room is zeros.
-- `bind` refuses a value exactly if the name is unknown, the kind is wrong, or it doesn't fit one of the holes. So does `bind_slot`, with a slot from that block. A value that's refused changes nothing.
-- Patching a parameter's holes never allocates.
+- `bind` refuses a value exactly if the name is unknown, the kind is wrong, or the value is outside the parameter's limits. So does `bind_slot`, with a slot from that block. A value that's refused changes nothing.
+- Writing a value into its holes never allocates. The proof doesn't cover the rest of the call, such as finding the parameter or refusing the value.
 
-Clearing, by `clear` or `clear_slot`, for every block and every kind of value:
-- Afterward the parameter has no value. If it had one, its holes are zeros or skip their sections, and the count that's returned is the number of them. If it had none, nothing at all changes, and the count is 0.
+Clearing, by `clear` or `clear_slot`:
+- Afterward the parameter has no value. If it had one, its holes are erased and its sections are switched off, and the count that's returned is the number of its holes. If it had none, nothing at all changes, and the count is 0.
 - No byte outside those holes changes, and nor does any other parameter's value, or any name, kind or limits.
-- Clearing and then binding a value gives the same submitted bytes as just binding it, or else neither block can be submitted.
+- Whether or not you clear a parameter just before you bind it, `submit` gives the same bytes, or fails both ways.
 - `clear` fails exactly if the name is unknown, and `clear_slot` never refuses a slot from that block. A call that fails changes nothing.
 
 Batches and submitting:
-- `bind_all` fails exactly if `bind` would refuse one of its values, and then changes nothing. Otherwise each parameter that it names has its last value, and no other parameter, and no byte outside their holes, changes. Its count is the number of holes of the parameters whose values changed.
-- `submit` fails exactly if a parameter with no value has a hole whose surrounding sections all have conditions that are bound and hold. It and `unfilled` name just those parameters. That the reader skips the same sections is only tested.
+- `bind_all` fails exactly if `bind` would refuse one of its values, and then changes nothing. Otherwise each parameter that it names has the last value given for it, and nothing else changes. Its count is the number of holes of the parameters whose values changed.
+- `submit` fails exactly if an unfilled hole would be drawn, which means that every section around it is on. A section is on if its condition is bound and holds. The failure and `unfilled` name just the parameters that have such a hole. That the reader skips the same sections is only tested.
 
 Recording and nesting:
-- A hole is just where a fixed value for that field would be written. A number's hole accepts exactly the values for which no step overflows and the answer fits in an i32.
+- A hole is just where a fixed value for that field would be written.
+- A number's field takes exactly the values for which no step overflows and the answer fits in an i32. A parameter's limits are the values that all of its holes take, though a loaded block can bring narrower ones.
 - Every hole is inside its block, and no two overlap.
 - A nested copy has the block's own bytes, sections and holes, all moved by the same distance, under the names that the prefix and the renames give.
 - An offset, a clip or a section keeps the bytes and the holes of all that's recorded inside it.
-- In the finished block, holes belong to the same parameter exactly if they have the same name, however its copies share their entries. No hole is lost or made up, and a lookup finds every name.
+- In the finished block, holes belong to the same parameter exactly if they have the same name. No hole is lost or made up, and every parameter can be found by its name.
 - A recorder's method that fails adds nothing.
 
 Listing:
@@ -191,7 +195,7 @@ Listing:
 Saving and loading:
 - Saved bytes are refused if they're cut at any length, if any bytes are added at the end, or if any one byte is changed.
 - The reader fails on saved bytes before it gives a command.
-- In whatever loads, the names all differ, every hole is inside the block, and no two overlap. No number within its limits overflows a saved step, or wraps around in a field.
+- In whatever loads, the names all differ, every hole is inside the block, and no two overlap. A number that's within its parameter's limits never overflows a formula, or wraps around in a field.
 - No bytes cause a panic in checking the checksum and the records, or in reading a parameter's name, limits and holes. For the rest of loading, that's only tested.
 
 Reading:
