@@ -18,10 +18,11 @@ import ./wire { Align, Opcode, alignment, header_size, max_block_size, word_size
 pub type Mistake =
   | out_of_range(Int)  // A fixed number doesn't fit in an i32.
   | too_large
-  | overflowing(Text)     // No range of values keeps this parameter's formulas from overflowing.
-  | mixed_kinds(Text)     // This name is used for two kinds of parameter.
-  | bad_rename(Text)      // The nested block has no such parameter, or it's renamed twice.
+  | overflowing(Text)  // No range of values keeps this parameter's formulas from overflowing.
+  | mixed_kinds(Text)  // This name is used for two kinds of parameter.
+  | bad_rename(Text)  // The nested block has no such parameter, or it's renamed twice.
   | clashing_value(Text)  // A nested block's value differs from another's, or doesn't fit a hole.
+  | clashing_prefixes(Text)  // Two nested parameters get this name from different prefixes.
 
 Mistake is Shown {
   fn text(self) -> Text {
@@ -32,6 +33,8 @@ Mistake is Shown {
       :mixed_kinds(name) => "{name} is used for two kinds of value"
       :bad_rename(name) => "{name} isn't in the nested block, or is renamed twice"
       :clashing_value(name) => "a nested block's value for {name} doesn't suit its other holes"
+      :clashing_prefixes(name) =>
+        "two different prefixes make the name {name}, so add a separator or rename one parameter"
     }
   }
 }
