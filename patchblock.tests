@@ -14,7 +14,12 @@ type Shape = word(List<Step>) | label(Size) | marker(List<Step>, Check, Bool)
 type Item = words(List<Int>) | hole(Text, Shape) | end
 data Parameter { kind: Kind, accepts: Range, value: Setting? = none }
 data Plain { items: List<Item> = [], parameters: Map<Text, Parameter> = Map() }
-data Draft { items: List<Item> = [], mentions: List<(Text, Parameter)> = [] }
+
+data Draft {
+  items: List<Item> = [],
+  mentions: List<(Text, Parameter)> = [],
+  prefixes: Map<Text, Set<Text>> = Map(),  // For each full name, the prefixes that made it.
+}
 
 fn Setting.value(self) -> Value {
   match self {
@@ -51,6 +56,10 @@ fn Draft.finish(self) -> Plain fails Mistake {
   }
 
   plain
+}
+
+fn Draft.clashing_names(self) -> List<Text> {
+  @prefixes.keys().filter(name => @prefixes[name].count(prefix => not prefix.is_empty()) > 1)
 }
 
 fn Plain.bind_all(edit self, settings: [(Text, Setting)]) -> Int fails Refusal {
@@ -310,6 +319,9 @@ fn nest(edit rng: Rng, edit r: Recorder, edit draft: Draft, inner: Twins) fails 
   for name, known in inner.plain.parameters {
     if rng.below(6) == 0 { renames[name] = random_name(edit rng, known.kind) }
     draft.mentions.push((renames.get(name) else prefix + name, known))
+    if not renames.has(name) {
+      draft.prefixes.get_or_insert(prefix + name, Set()).add(prefix)
+    }
   }
 
   for item in inner.plain.items {
@@ -441,6 +453,12 @@ fn expect_agreement_throughout(seed: u64, reloads: Bool, clears: Bool = false) {
   for _ in 0..6 {
     var draft = Draft {}
     made = random_block(edit rng, edit draft, earlier) catch e {
+      // If a recording has another mistake as well, it may fail with either.
+      if e is :clashing_prefixes(name) {
+        expect draft.clashing_names().has(name)
+        continue
+      }
+
       _ = draft.finish() catch expected {
         expect e == expected
         continue
@@ -449,6 +467,7 @@ fn expect_agreement_throughout(seed: u64, reloads: Bool, clears: Bool = false) {
       panic("a good recording was refused")
     }
 
+    expect draft.clashing_names().is_empty()
     var twins = Twins { block: made, plain: draft.finish() }
     twins.expect_agreement()
     if reloads { twins = twins.reloaded() }
