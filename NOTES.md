@@ -8,7 +8,7 @@ None.
 2. Changing one parameter rewrites its own holes and nothing else. Binding the value that it already has rewrites nothing.
 3. I can't submit a block while a hole that would be drawn is unfilled, and a hole in a section that's switched off never stops me.
 4. A value that doesn't fit is refused and changes nothing. A name is never cut short, and a number never wraps around.
-5. A nested block draws what it would by itself, and two copies of it share only the parameters that I gave the same name.
+5. A nested block draws what it would by itself, and two copies of it share only the parameters that I gave the same name. Two copies that I nest under different prefixes, neither empty, never share a parameter unless I renamed it so.
 6. Damaged bytes never crash the reader.
 7. A block that I save and load behaves as the original would, whatever I do next: the same submitted bytes, counts, refusals and unfilled names.
 8. No bytes crash or hang loading. Whatever loads can be bound without a crash, and what it submits always decodes.
@@ -23,7 +23,8 @@ None.
 - A section's condition is a hole in the section around it, so it has no default. While it has no value, the holes inside it aren't reported as unfilled.
 - A cleared parameter is as if it had never been bound. Its old value is erased from the submitted bytes, even in a section that's off, and isn't saved or nested.
 - Clearing counts all of a parameter's holes, including those in sections that are off. Copies of the block, and blocks that it was nested in or made from, keep their values.
-- A name has one kind of value. Names are compared byte for byte, and a prefix brings no separator of its own.
+- A name has one kind of value. Names are compared byte for byte.
+- A recording whose prefixes clash, and that has another mistake too, may fail with either.
 - A rename is refused if the nested block lacks that name, or if the name is renamed twice.
 - A nested block's value can still be changed, and fills the other holes of that name too. The recording is refused if it doesn't fit them, or if another nested block brings a different one.
 - If `bind_all` names a parameter twice, only the last value is written, though the others have to fit too.

@@ -48,6 +48,11 @@ A `Recorder` has the commands `rect`, `image`, `text` and `digits`. `offset`, `c
 
 `r.nest(block, "home.", [("size", "font_size")])` copies a block in, with any values that it has. Here its `size` becomes `font_size`, and its other names get the prefix. Holes with the same name are one parameter.
 
+A prefix brings no separator, so end it with one of your own. Otherwise two copies can get the same name by accident, as `seat1` with `11.votes` and `seat11` with `1.votes` do. If two nested parameters get the same full name from two different prefixes, and neither prefix is empty, `record` fails with `:clashing_prefixes(name)`.
+- That covers all that one recording nests, also inside offsets, clips and sections, whatever else has the name.
+- Only the prefixes given in that recording count. A recorded or loaded block's names are taken whole.
+- To share a parameter on purpose, use the same prefix, an empty prefix or a rename, or record a hole of that name directly.
+
 ## Binding and replaying
 | Call | What it does |
 |-|-|
@@ -206,6 +211,7 @@ The claims describe parameters by the plain model in plans.stet, and most lemmas
 ## What's only tested
 The proofs stop at the bytes. That those decode to the commands of a fresh recording is tested, as are the format itself and the order of each command's fields. So are:
 - that a good recording is accepted, and which mistake a bad one fails with;
+- that a recording is refused if two different prefixes make the same name. tests/prefixes.tests tries that on random recordings whose names often meet;
 - that `rect`, `offset`, `record` and the like hand their operands, and what their closures draw, to the proved code;
 - that a nested block's values reach the right parameters, that a new block has no other values, and that clashing ones are refused. Taking just those values from the nested block is proved, and so is that setting one never replaces another;
 - that `plus`, `is_at_most` and the like build the formula or the condition that they say, and that a color or a flag is turned into the right number;

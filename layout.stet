@@ -170,7 +170,7 @@ internal fn lay_out(take mentions: List<Mention>, take edges: List<Edge>) -> (La
   var layout = Layout { edges, scopes, index: NameIndex(max_names) }
   layout.origins.reserve_exact(max_names)
 
-  var presets = List<Preset>(), nesting = Nesting {}
+  var presets = List<Preset>(), nesting = Nesting { prefix_sizes: List.filled(max_names, 0) }
   for done, mention in take mentions {
     invariant layout.plans() == gathered(plans_of((old mentions)[..done]))
       and layout.edges == old edges
@@ -371,6 +371,10 @@ data Nesting {
   shared: Map<u64, Shared> = Map(),  // By the hash of the layout's names.
   new_indexes: List<u32> = [],       // Where the latest nest's parameters went.
   names: List<u8> = [],              // Its parameters' new names, end to end.
+
+  // For each parameter, the size of the prefix that made its name, or 0 if none has. Two prefixes
+  // of one name are the same if their sizes are.
+  prefix_sizes: List<Size>,
 }
 
 data Shared { layout: Frozen<Layout>, first_entry: u32 }
@@ -445,14 +449,18 @@ fn Layout.add_nest(edit self, nest: Nest, place: Place, edit nesting: Nesting) f
     }
 
     hash = hash_of(name)
-    nesting.new_indexes.push(
-      if @find_hashed(name, hash) is some(index) {
-        @add_from(inner, inner_index, @name_of(index), place)
-      } else {
-        proof new_name_is_added(@plans(), plan)
-        @add_parameter(hash, Origin { scope, entry })
-      }
-    )
+    index = if @find_hashed(name, hash) is some(known) {
+      @add_from(inner, inner_index, @name_of(known), place)
+    } else {
+      proof new_name_is_added(@plans(), plan)
+      @add_parameter(hash, Origin { scope, entry })
+    }
+
+    nesting.new_indexes.push(index)
+    if not nest.prefix.is_empty() {
+      earlier = replace(edit nesting.prefix_sizes[index], nest.prefix.size)
+      if earlier != 0 and earlier != nest.prefix.size { fail :clashing_prefixes(@name_of(index)) }
+    }
   }
 }
 

@@ -199,7 +199,8 @@ fn Recorder.add_section(edit self, condition: Condition, take inner: Recorder) f
 
 // Adds a copy of a block, with any values that it has. Its parameters get the prefix, apart from
 // those in renames, which pairs a name in the block with the whole name that it's to have here.
-// Parameters that end up with the same name become one.
+// Parameters that end up with the same name become one. But if two different prefixes make that
+// name, and neither is empty, `record` fails.
 pub fn Recorder.nest(edit self, block: Block, prefix: Str = "", renames: [(Str, Str)] = [])
     fails Mistake {
   spec inner_plans = block.layout.plans()
