@@ -3,6 +3,7 @@ import crc
 import cursor { put_length_prefixed }
 import leb128
 import patchblock { Block, decode, load }
+import random { Rng }
 
 // A saved block in the making. Its parameters are the flags "on" and "off", which are true and
 // false, and the number "x", which is 5.
@@ -88,4 +89,108 @@ fn check_hidden_holes_in_deep_sections() {
   }
 }
 
-fn main() { check_hidden_holes_in_deep_sections() }
+// Random shapes: a few towers of sections, with small parts at some of their levels.
+
+// What a section is switched by. `long` is a formula of x with as many steps as the size.
+type Switch = on | off | x | long
+
+// The order that a parameter's holes are saved in, after its earliest.
+type Order = forward | backward | shuffled
+
+data Shape {
+  towers: Int,
+  base: Switch,
+  levels: Switch,
+  part: Switch?,  // A part is a rectangle, which may have a section of its own.
+  has_parts_throughout: Bool,
+  order: Order,
+}
+
+const size = 15_000
+
+fn random_shape(edit rng: Rng) -> Shape {
+  Shape {
+    towers: [1, 3, 10][rng.below(3)],
+    base: Switch.all[rng.below(4)],
+    levels: Switch.all[rng.below(3)],
+    part: [Switch.on, :off, :x].get(rng.below(4)),
+    has_parts_throughout: rng.below(2) == 0,
+    order: Order.all[rng.below(3)],
+  }
+}
+
+fn Design.open_on(edit self, switch: Switch) {
+  if switch is :on | :off { return @open(switch.name) }
+
+  // Each step is `over(1)`, and the section is on for answers from 0 to 9.
+  steps = if switch is :long { size } else { 0 }
+  var form: List<u8> = [2]
+  leb128.put(edit form, u64(steps))
+  for _ in 0..steps { form.extend([2, 2]) }
+  @open("x", form + [0, 18, 0])
+}
+
+fn Design.add_part(edit self, switch: Switch?) {
+  if switch is some(own) { @open_on(own) }
+  @add_rect()
+  if switch is not none { @close() }
+}
+
+fn Shape.design(self, edit rng: Rng) -> Design {
+  var design = Design {}
+  height = size / @towers
+  for _ in 0..@towers {
+    design.open_on(@base)
+    for _ in 0..height { design.open_on(@levels) }
+    for _ in 0..height {
+      design.add_part(@part)
+      if @has_parts_throughout { design.close() }
+    }
+
+    while not design.open_sections.is_empty() { design.close() }
+  }
+
+  for name in design.holes.keys() {
+    match @order {
+      :forward => {}
+      :backward => design.holes[name][1..].reverse()
+      :shuffled => rng.shuffle(edit design.holes[name][1..])
+    }
+  }
+
+  design
+}
+
+// A busy machine can hold up any one call, so this has three tries.
+fn clears_within(block: Block, name: Str, limit: Duration) -> Bool {
+  for _ in 0..3 {
+    var cleared = copy block
+    start = Clock.monotonic()
+    if cleared.clear(name) == 0 { panic("{name} had a value") }
+    if Clock.monotonic() - start <= limit { return true }
+  }
+
+  false
+}
+
+// Clearing takes a small part of loading's time, or many times more if it grows with the square.
+fn check_random_shapes() {
+  var rng = random.new(2027)
+  for _ in 0..200 {
+    shape = random_shape(edit rng)
+    saved = shape.design(edit rng).save()
+    start = Clock.monotonic()
+    block = load(saved)
+    loading = Clock.monotonic() - start
+    for listing in block.list() {
+      if not clears_within(block, listing.name, loading * 2 + 10ms) {
+        panic("clearing {listing.name} is slower than loading, in {shape}")
+      }
+    }
+  }
+}
+
+fn main() {
+  check_random_shapes()
+  check_hidden_holes_in_deep_sections()
+}
