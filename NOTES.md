@@ -15,6 +15,7 @@ None.
 9. The list tells the truth: a value of the right kind is accepted exactly if it's within the listed limits, and binding a listed value back rewrites nothing.
 10. Clearing one parameter leaves every other parameter's value as it was.
 11. Once I've bound a cleared parameter again, the block draws what it would if I had bound that value without clearing.
+12. However deep a block is, one clearing never takes time out of proportion to its size.
 
 ## Other rules
 - A formula has one parameter. Its steps apply left to right in 64 bits. `over` rounds down, and `modulo` is never negative.

@@ -17,6 +17,7 @@ import ./sections {
   hole_behind_blockers, sections_of_starts, start_of_a_region, starts_around, starts_of_a_region,
 }
 import ./shortcut { Shortcut }
+import ./visits { Visits }
 import ./wire { Color, Opcode, alignment, word_size }
 
 pub type Value = number(Int) | color(Color) | text(Str) | flag(Bool)
@@ -59,6 +60,7 @@ pub type Block {
   names_hash: u64,            // This is the layout's, kept where it's quicker to reach.
   sections: Sections,
   markers: List<Marker?>,  // There's a place for each edge, which is filled if it's a start.
+  visits: Visits,          // This only means something during a clearing.
 }
   claim @bytes.size >= spare_size and @bytes.load_le32(0) == 0
 
@@ -148,6 +150,7 @@ internal fn Block.assemble(take records: List<u8>, take layout: Layout, presets:
     names_hash: layout.names_hash,
     sections,
     markers,
+    visits: Visits(layout.edges.size),
     layout: Frozen.of(layout),
   }
 

@@ -41,7 +41,7 @@ fn Block.clear_at(edit self, index: Size) -> Size {
 
   // Every hole is counted before a section is switched off, so that no switch is passed up far.
   proof markers_of_a_block(old self, index)
-  empty_holes(edit @sections, @markers, @layout, @parameters, index)
+  empty_holes(edit @sections, edit @visits, @markers, @layout, @parameters, index)
   spec emptied = @sections
   switch_off(edit @sections, @layout, index)
 
@@ -68,6 +68,7 @@ fn erase_holes(edit bytes: [u8], first: u32, holes: [Hole], plan: ProofOnly<Plan
 // Tells the sections that a parameter's holes are unfilled.
 fn empty_holes(
   edit sections: Sections,
+  edit visits: Visits,
   markers: [Marker?],
   layout: Layout,
   parameters: [Parameter],
@@ -81,12 +82,14 @@ fn empty_holes(
   claim has_emptied(old sections, sections, layout.plans()[index].sites)
 
   proof plan_of_parameter(layout, index)
+  visits.forget_all()
   first_region = layout.place_of(index).region
   for done, hole in layout.rules[layout.rule_of(index)].holes {
     invariant has_emptied(old sections, sections, layout.plans()[index].sites[..done])
+    invariant visits_agree(sections, visits, layout, parameters)
 
     region = first_region + hole.place.region
-    catch_up(edit sections, region, markers, layout, parameters)
+    catch_up(edit sections, edit visits, region, markers, layout, parameters)
     spec caught_up = sections
     sections.empty_hole(region)
     proof emptying_a_hole(caught_up, sections, layout, parameters, region)
@@ -94,9 +97,12 @@ fn empty_holes(
 }
 
 // Makes the switches around a region agree with their conditions, since binding doesn't keep them
-// up while a block is complete. A section that has blockers agrees, and so do all those around it.
+// up while a block is complete. It stops at a section that has blockers, or that it has passed for
+// an earlier hole, since that agrees, and so do all those around it. So a clearing passes each
+// section at most once.
 fn catch_up(
   edit sections: Sections,
+  edit visits: Visits,
   region: u32,
   markers: [Marker?],
   layout: Layout,
@@ -105,17 +111,23 @@ fn catch_up(
   proved require region <= layout.edges.size and are_parameters_of(layout, parameters)
   proved require are_markers_of(layout, markers) and are_apart(layout.plans())
   proved require knows_switches(sections, layout, parameters)
+  proved require visits_agree(sections, visits, layout, parameters)
   claim knows_switches(sections, layout, parameters) and has_emptied(old sections, sections, [])
   claim agrees_around(sections, layout, parameters, region)
+  claim visits_agree(sections, visits, layout, parameters)
 
   var inside = region
   while sections.start_if_unblocked(inside) is some(start) {
-    invariant every around in starts_around(layout.edges, region) {
-      starts_around(layout.edges, inside).has(around)
-        or agrees(sections, layout, parameters, around)
+    invariant agrees_up_to(sections, layout, parameters, region, inside)
+    invariant visits_agree(sections, old visits, layout, parameters)
+    invariant every passed in 0..layout.edges.size {
+      if visits.has(passed) and not (old visits).has(passed) {
+        inside <= passed and agrees_up_to(sections, layout, parameters, passed + 1, inside)
+      }
     }
 
     proof start_of_a_region(sections, layout.edges, inside)
+    if not visits.add(start) { return }
     marker = markers[start] else panic("every section has a marker")
     proof switch_of_a_marker(layout, parameters, marker, start)
     spec before = sections

@@ -49,6 +49,31 @@ spec fn has_switched_off(before: Sections, after: Sections, sites: [Site]) -> Bo
   }
 }
 
+// Whether the sections that a clearing has passed agree, and so do all those around them.
+spec fn visits_agree(
+  sections: Sections,
+  visits: Visits,
+  layout: Layout,
+  parameters: [Parameter],
+) -> Bool {
+  every passed in 0..layout.edges.size {
+    if visits.has(passed) { agrees_around(sections, layout, parameters, passed + 1) }
+  }
+}
+
+// Whether the sections around a region agree, apart from those that are around an outer one too.
+spec fn agrees_up_to(
+  sections: Sections,
+  layout: Layout,
+  parameters: [Parameter],
+  region: Int,
+  outer: Int,
+) -> Bool {
+  every around in starts_around(layout.edges, region) {
+    starts_around(layout.edges, outer).has(around) or agrees(sections, layout, parameters, around)
+  }
+}
+
 // Setting a switch by its condition spoils no other.
 proof fn catching_up(
   before: Sections,
