@@ -1,4 +1,4 @@
-// Times clearing in blocks that are too deep to record, but that another tool could write.
+// Times single calls on blocks that are too deep to record, but that another tool could write.
 import crc
 import cursor { put_length_prefixed }
 import leb128
@@ -19,6 +19,8 @@ fn Design.add_hole(edit self, name: Str, distance: Int, form: [u8]) {
   leb128.put(edit hole, u64(@records.size + distance))
   @holes.get_or_insert(name, []).push(hole + form)
 }
+
+const negated: List<u8> = [1]
 
 fn Design.open(edit self, name: Str, form: [u8] = [0]) {
   @add_hole(name, 0, form)
@@ -87,6 +89,29 @@ fn check_hidden_holes_in_deep_sections() {
       or not commands.all(c => c is :rect(at, _) and at.x == 5 and at.y == 0) {
     panic("every rectangle is drawn at 5,0")
   }
+}
+
+// One flag switches each outer section on, and the one inside it off.
+fn check_opposite_switches_in_deep_sections() {
+  count = 40_000
+  var design = Design {}
+  for _ in 0..count { design.open("on") }
+  for _ in 0..count {
+    design.open("off")
+    design.open("off", negated)
+    design.add_rect()
+    for _ in 0..2 { design.close() }
+  }
+
+  for _ in 0..count { design.close() }
+
+  var block = load(design.save())
+  block.clear("x")
+  start = Clock.monotonic()
+  if block.bind("off", :flag(true)) != 2 * count { panic("each of the pairs has two markers") }
+  took = Clock.monotonic() - start
+  if took > 500ms { panic("binding off took {took}") }
+  if not decode(block.submit()).is_empty() { panic("the unfilled holes are still hidden") }
 }
 
 // Random shapes: a few towers of sections, with small parts at some of their levels.
@@ -193,4 +218,5 @@ fn check_random_shapes() {
 fn main() {
   check_random_shapes()
   check_hidden_holes_in_deep_sections()
+  check_opposite_switches_in_deep_sections()
 }
