@@ -2,7 +2,7 @@
 import crc
 import cursor { put_length_prefixed }
 import leb128
-import patchblock { Block, decode, load }
+import patchblock { Block, Refusal, Value, decode, load }
 import random { Rng }
 
 // A saved block in the making. Its parameters are the flags "on" and "off", which are true and
@@ -117,7 +117,7 @@ fn check_opposite_switches_in_deep_sections() {
 // Random shapes: a few towers of sections, with small parts at some of their levels.
 
 // What a section is switched by. `long` is a formula of x with as many steps as the size.
-type Switch = on | off | x | long
+type Switch = on | off | not_off | x | long
 
 // The order that a parameter's holes are saved in, after its earliest.
 type Order = forward | backward | shuffled
@@ -126,7 +126,7 @@ data Shape {
   towers: Int,
   base: Switch,
   levels: Switch,
-  part: Switch?,  // A part is a rectangle, which may have a section of its own.
+  part: List<Switch>,  // A part is a rectangle, inside these sections of its own.
   has_parts_throughout: Bool,
   order: Order,
 }
@@ -136,9 +136,9 @@ const size = 15_000
 fn random_shape(edit rng: Rng) -> Shape {
   Shape {
     towers: [1, 3, 10][rng.below(3)],
-    base: Switch.all[rng.below(4)],
-    levels: Switch.all[rng.below(3)],
-    part: [Switch.on, :off, :x].get(rng.below(4)),
+    base: Switch.all[rng.below(5)],
+    levels: Switch.all[rng.below(4)],
+    part: List.filled_by(rng.below(4), _ => Switch.all[rng.below(4)]),
     has_parts_throughout: rng.below(2) == 0,
     order: Order.all[rng.below(3)],
   }
@@ -146,6 +146,7 @@ fn random_shape(edit rng: Rng) -> Shape {
 
 fn Design.open_on(edit self, switch: Switch) {
   if switch is :on | :off { return @open(switch.name) }
+  if switch is :not_off { return @open("off", negated) }
 
   // Each step is `over(1)`, and the section is on for answers from 0 to 9.
   steps = if switch is :long { size } else { 0 }
@@ -155,10 +156,10 @@ fn Design.open_on(edit self, switch: Switch) {
   @open("x", form + [0, 18, 0])
 }
 
-fn Design.add_part(edit self, switch: Switch?) {
-  if switch is some(own) { @open_on(own) }
+fn Design.add_part(edit self, switches: [Switch]) {
+  for switch in switches { @open_on(switch) }
   @add_rect()
-  if switch is not none { @close() }
+  for _ in switches { @close() }
 }
 
 fn Shape.design(self, edit rng: Rng) -> Design {
@@ -186,32 +187,44 @@ fn Shape.design(self, edit rng: Rng) -> Design {
   design
 }
 
-// A busy machine can hold up any one call, so this has three tries.
-fn clears_within(block: Block, name: Str, limit: Duration) -> Bool {
+// Makes the call on a copy. A busy machine can hold up any one call, so it has three tries.
+fn is_within(limit: Duration, block: Block, call: fn(edit Block) -> Size fails Refusal) -> Bool {
   for _ in 0..3 {
-    var cleared = copy block
+    var changed = copy block
     start = Clock.monotonic()
-    if cleared.clear(name) == 0 { panic("{name} had a value") }
+    if call(edit changed) == 0 { panic("the call changes some holes") }
     if Clock.monotonic() - start <= limit { return true }
   }
 
   false
 }
 
-// Clearing takes a small part of loading's time, or many times more if it grows with the square.
+// A call takes a small part of loading's time, or many times more if it grows with the square.
+fn check_shape(shape: Shape, saved: [u8]) {
+  start = Clock.monotonic()
+  var block = load(saved)
+  limit = (Clock.monotonic() - start) * 2 + 10ms
+  for listing in block.list() {
+    if not is_within(limit, block, (edit b) => b.clear(listing.name)) {
+      panic("clearing {listing.name} is slower than loading, in {shape}")
+    }
+  }
+
+  // Binding only has to keep track of the sections while a hole is unfilled.
+  block.clear("x")
+  for listing in block.list() {
+    other: Value = if listing.value() is some(:flag(was)) { :flag(not was) } else { :number(5) }
+    if not is_within(limit, block, (edit b) => b.bind(listing.name, other)) {
+      panic("binding {listing.name} is slower than loading, in {shape}")
+    }
+  }
+}
+
 fn check_random_shapes() {
   var rng = random.new(2027)
-  for _ in 0..200 {
+  for _ in 0..300 {
     shape = random_shape(edit rng)
-    saved = shape.design(edit rng).save()
-    start = Clock.monotonic()
-    block = load(saved)
-    loading = Clock.monotonic() - start
-    for listing in block.list() {
-      if not clears_within(block, listing.name, loading * 2 + 10ms) {
-        panic("clearing {listing.name} is slower than loading, in {shape}")
-      }
-    }
+    check_shape(shape, shape.design(edit rng).save())
   }
 }
 
