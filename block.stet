@@ -497,16 +497,42 @@ fn update_sections(
   claim is_update(old sections, sections, layout.plans()[index].sites, old parameter)
 
   proof plan_of_parameter(layout, index)
+  spec sites = layout.plans()[index].sites
   first_region = layout.place_of(index).region
-  for done, hole in layout.rules[parameter.rule_index()].holes {
-    invariant is_update(old sections, sections, layout.plans()[index].sites[..done], parameter)
+  holes = layout.rules[parameter.rule_index()].holes
 
-    // A marker that's still unfilled keeps its switch from being passed up. In the other order, all
-    // the sections around it could be unblocked and then blocked again, which is slow if they're
-    // deep.
+  // Deep sections would be slow if they were blocked and unblocked again for each hole. So once a
+  // switch has blocked some, those that would unblock any are put off until the end. A marker
+  // that's still unfilled keeps its switch from being passed up, so it's filled afterward.
+  var has_blocked = false, has_put_off = false
+  for done, hole in holes {
+    invariant is_partial_update(old sections, sections, sites[..done], parameter)
+    invariant has_put_off or are_switched(sections, sites[..done], parameter.number)
+
     region = first_region + hole.place.region
-    if hole.patch is :marker(test) { sections.switch(region, test.passes(parameter.number)) }
+    if hole.patch is :marker(test) {
+      is_on = test.passes(parameter.number)
+      passes_up = sections.would_pass_up(region, is_on)
+      if passes_up and is_on { has_blocked = true }
+      if passes_up and not is_on and has_blocked {
+        has_put_off = true
+      } else {
+        sections.switch(region, is_on)
+      }
+    }
+
     if not parameter.is_bound() { sections.fill_hole(region) }
+  }
+
+  if has_put_off {
+    for done, hole in holes {
+      invariant is_partial_update(old sections, sections, sites, parameter)
+      invariant are_switched(sections, sites[..done], parameter.number)
+
+      if hole.patch is :marker(test) {
+        sections.switch(first_region + hole.place.region, test.passes(parameter.number))
+      }
+    }
   }
 
   parameter.rule = i32(parameter.rule_index())

@@ -122,6 +122,14 @@ internal inline fn Sections.switch(edit self, region: u32, is_on: Bool) {
   }
 }
 
+// Says whether that switch would give the section's parent its first blocker, or take its last.
+internal inline fn Sections.would_pass_up(self, region: u32, is_on: Bool) -> Bool {
+  section = @tree[@of_region[region + 1]]
+  section.is_on != is_on
+    and section.blockers > 0
+    and @tree[section.parent].blockers == if is_on { 0 } else { 1 }
+}
+
 // Changes a section's count, and passes the change up for as long as it makes a difference.
 inline fn Sections.count_blocker(edit self, start: u32, change: Int) {
   proved require change is 1 | -1

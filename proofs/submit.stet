@@ -120,20 +120,34 @@ spec fn is_marker_of(sections: Sections, site: Site, section: Int) -> Bool {
 
 // Whether these holes were filled, if they hadn't been, and their sections were switched.
 spec fn is_update(before: Sections, after: Sections, sites: [Site], parameter: Parameter) -> Bool {
+  is_partial_update(before, after, sites, parameter)
+    and are_switched(after, sites, parameter.number)
+}
+
+// Whether these holes were filled, if they hadn't been, and no other sections were switched.
+spec fn is_partial_update(
+  before: Sections,
+  after: Sections,
+  sites: [Site],
+  parameter: Parameter,
+) -> Bool {
   filled = if parameter.is_bound() { [] } else { sites }
   has_same_shape(before, after)
     and after.unfilled_holes == before.unfilled_holes - filled.size
     and (every section: u32 {
       after.holes_in(section) == before.holes_in(section) - sites_in(before, filled, section)
     })
-    and (every site in sites {
-      site.patch is not :marker(_)
-        or after.is_on(before.section_of(site.region + 1)) == site.is_on_for(parameter.number)
-    })
     and every section: Int {
       after.is_on(section) == before.is_on(section)
         or any site in sites { is_marker_of(before, site, section) }
     }
+}
+
+spec fn are_switched(sections: Sections, sites: [Site], number: Int) -> Bool {
+  every site in sites {
+    site.patch is not :marker(_)
+      or sections.is_on(sections.section_of(site.region + 1)) == site.is_on_for(number)
+  }
 }
 
 proof fn markers_of_a_block(block: Block, index: Size) {
