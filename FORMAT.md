@@ -56,7 +56,12 @@ Contents are damaged unless they have just that form, with nothing after it, and
 - Each hole is in a field of its kind, which is zero and has no other hole. An alignment, `min_digits` and a record's size are never holes.
 - Every section has a hole. A text's room, or a fixed text's length, is what its record has space for when it's rounded up to 8.
 - The names all differ. Each parameter has a hole, and lists its earliest one first. The parameters are in the order of those holes.
-- For every number in a parameter's range, no step overflows, and each field's answer fits in an i32. In form 0, that means that the fields, read as i32s, change by the same amount from each value to the next.
+- For every number in a parameter's range, no step overflows, and each answer in form 1 fits in an i32. In form 0, the fields, read as i32s, only have to change by the same amount from each value to the next.
 - Each value is one that binding accepts.
 
 So whatever loads is saved again as the same bytes.
+
+## What loading can't notice
+**If you write a tool, check for yourself that a form 0 answer fits in an i32 throughout the range.** Take digits from `x` in form 0, with a factor of 1000, an addend of 0, and a range of 3,000,000 to 4,000,000. No answer fits, yet the block loads, and 3,000,000 draws -1294967296.
+
+Loading can't refuse that, because only the low 32 bits of the factor and the addend are saved. `number("x").times(1000).plus(-4_294_967_296)` is sound, is saved with the same factor and addend, and rightly draws that number. Loading only notices a field that wraps around partway through the range, as this one would from 0 to 4,000,000.

@@ -36,3 +36,4 @@ None.
 - Bytes that don't start with the whole signature aren't a saved block, even if they're one that was cut short. The version is read next, so a changed version number is an unknown version whatever the checksum says.
 - Loading refuses a number that's written in more bytes than it needs, since saving that block would give other bytes.
 - Loading accepts a number's limits that are narrower than its saved formulas need. A recording can have such limits, as when a step in the middle would overflow.
+- Rule 4 trusts the tool that wrote a saved block not to give it a form 0 formula that wraps around for every value. Such a block has to load, since a sound recording with a large addend is saved in the same way.

@@ -131,7 +131,7 @@ fn take_over(on_air: Block) -> Block {
 
 A `Listing` has the full `name`, the `kind` and the `limits`. Those are `:range(r)` for a number, from `r.low` to `r.high`, `:max_bytes(n)` for a text, and `:unlimited` for a color or a flag. Its `value()` is the one that was bound, or none.
 
-FORMAT.md describes the saved bytes. They have a checksum, and their contents are checked as well, in case a faulty tool wrote them. Later releases will load what this one saves.
+FORMAT.md describes the saved bytes. They have a checksum, and their contents are checked as well, in case a faulty tool wrote them, though that can't notice every slip. Later releases will load what this one saves.
 
 ## Speed
 These are from one core of a shared x86-64 machine.
@@ -168,7 +168,7 @@ These rules are about a block's bytes, and hold for recorded and loaded blocks a
 - that calls finish without a panic, except where a rule below says so.
 
 Binding, by `bind` or `bind_slot`:
-- Afterward, each of the parameter's holes holds the new value: its formula's answer, the color, the text, or the marker that switches its section on or off. It stays so while other parameters are bound.
+- Afterward, each of the parameter's holes holds the new value: the low 32 bits of its formula's answer, the color, the text, or the marker that switches its section on or off. It stays so while other parameters are bound.
 - No byte outside those holes changes, and nor does any other parameter. The count that's returned is the number of those holes.
 - Binding the value that a parameter already has changes nothing at all, and returns 0.
 - A text stays inside its own room, and the rest of the room is zeros.
@@ -187,7 +187,7 @@ Batches and submitting:
 
 Recording and nesting:
 - A hole is just where a fixed value for that field would be written.
-- A number's field takes exactly the values for which no step overflows and the answer fits in an i32. A parameter's limits are the values that all of its holes take, though a loaded block can bring narrower ones.
+- A recorded number's field takes exactly the values for which no step overflows and the answer fits in an i32. A parameter's limits are the values that all of its holes take, though a loaded block can bring narrower ones.
 - Every hole is inside its block, and no two overlap.
 - A nested copy has the block's own bytes, sections and holes, all moved by the same distance, under the names that the prefix and the renames give.
 - An offset, a clip or a section keeps the bytes and the holes of all that's recorded inside it.
@@ -202,7 +202,9 @@ Listing:
 Saving and loading:
 - Saved bytes are refused if they're cut at any length, if any bytes are added at the end, or if any one byte is changed.
 - The reader fails on saved bytes before it gives a command.
-- In whatever loads, the names all differ, every hole is inside the block, and no two overlap. A number that's within its parameter's limits never overflows a formula, or wraps around in a field.
+- In whatever loads, the names all differ, every hole is inside the block, and no two overlap.
+- Within a loaded number's limits, a formula that's saved as steps never overflows, and if it's a field's, its answer fits in an i32.
+- A field's formula that only adds and multiplies is saved as just a 32-bit factor and addend. All that's proved of it is that the field gets the low 32 bits of the answer, and changes by the same amount from each value within the limits to the next. So if a faulty tool wrote it, all of those values may have wrapped around. FORMAT.md has an example.
 - No bytes cause a panic in checking the checksum and the records, or in reading a parameter's name, limits and holes. For the rest of loading, that's only tested.
 
 Reading:

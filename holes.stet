@@ -127,7 +127,8 @@ internal spec fn Patch.suits(self, kind: Kind, accepts: Range) -> Bool {
   kind is :number or (kind is not :text and accepts == any_int)
 }
 
-// Whether no value from low to high would overflow a step, or wrap around in the field.
+// Whether no value from low to high would overflow a step, or give an answer that doesn't fit. A
+// linear hole has lost its steps, so this only says that its field changes evenly.
 internal spec fn Patch.fits_all(self, low: Int, high: Int) -> Bool {
   opaque
   every n in low..=high {

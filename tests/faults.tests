@@ -2,8 +2,8 @@
 
 import crc
 import leb128
-import patchblock { Block, Listing, Value, decode, load, record }
-import ./cards { filled_card, red }
+import patchblock { Block, Listing, Value, decode, load, number, record }
+import ./cards { drawn, filled_card, red, white }
 import ./sample { saved_sample }
 
 fn contents_of(saved: [u8]) -> List<u8> { saved[20..saved.size - 4] }
@@ -90,6 +90,31 @@ test "limits that would let a number wrap around are damage" {
   expect not is_refused(image_with([number_with('a', low, high, [hole])]))
   expect load(image_with([number_with('a', low - 1, high, [hole])])) fails :damaged
   expect load(image_with([number_with('a', low, high + 1, [hole])])) fails :damaged
+}
+
+test "a sound formula with a large addend is saved and loaded" {
+  milliseconds = number("t").plus(-1_800_000_000).times(1000)
+  var block = load(record((edit r) => r.digits(0, 0, 9, white, milliseconds)).save())
+  block.bind("t", :number(1_800_000_060))
+  expect drawn(block) == ["digits 0,0 9px #ffffffff left 60000"]
+}
+
+// Digits from x in form 0, with a factor of 1000 and an addend of 0.
+fn thousands_with(low: Int, high: Int) -> List<u8> {
+  var contents: List<u8> = [40]
+  contents.put_le32s([4, 40, 0, 0, 9, white.rgba, 0, 0, 1, 0], word => u32(word))
+  sealed(concat([contents, [1], number_with('x', low, high, [[28, 0, 0xd0, 0x0f, 0]], high)]))
+}
+
+test "a formula that wraps around for every value loads, since a sound one looks the same" {
+  formula = number("x").times(1000).plus(-4_294_967_296)
+  sound = record((edit r) => r.digits(0, 0, 9, white, formula))
+  var block = load(each(thousands_with(3_000_000, 4_000_000), sound.save()))
+  block.bind("x", :number(3_000_000))
+  expect drawn(block) == ["digits 0,0 9px #ffffffff left -1294967296"]
+
+  expect sound.save().contains([28, 0, 0xd0, 0x0f, 0])
+  expect load(thousands_with(0, 4_000_000)) fails :damaged
 }
 
 test "limits that would let a condition overflow are damage" {
