@@ -65,6 +65,8 @@ A prefix brings no separator, so end it with one of your own. Otherwise two copi
 
 The submitted bytes are records aligned to 8, described at the top of wire.stet. A block must be smaller than 4 GiB. There's no checksum, so damage that leaves valid records isn't noticed.
 
+**All of a section that's off is still sent.** Its fixed contents, and every value that's bound in it, are in the submitted bytes for anyone who has them to read. To keep a secret out, such as a result under embargo, make it a hole and leave it unbound, or clear it before you submit.
+
 ## Clearing
 To use a graphic again, clear the values that have to be typed afresh, and keep the rest.
 

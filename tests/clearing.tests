@@ -119,3 +119,14 @@ test "a cleared value leaves no trace, even in a section that's off" {
   for listing in block.list() { block.clear(listing.name) }
   expect block.save() == card().save()
 }
+
+test "a hidden value is sent until it's cleared" {
+  var block = record((edit r) => {
+    r.section(flag("reveal"), (edit s) => s.text(0, 0, 24, white, text("winner", 16)))
+  })
+
+  block.bind_all([("winner", :text("Zoë")), ("reveal", :flag(false))])
+  expect block.submit().contains("Zoë")
+  expect block.clear("winner") == 1
+  expect not block.submit().contains("Zoë")
+}
