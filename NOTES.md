@@ -11,7 +11,7 @@ None.
 5. A nested block draws what it would by itself, and two copies of it share only the parameters that I gave the same name. Two copies that I nest under different prefixes, neither empty, never share a parameter unless I renamed it so.
 6. Damaged bytes never crash the reader.
 7. A block that I save and load behaves as the original would, whatever I do next: the same submitted bytes, counts, refusals and unfilled names.
-8. No bytes crash or hang loading. Whatever loads can be bound without a crash, and what it submits always decodes.
+8. No bytes crash or hang loading, so long as their names weren't chosen to collide, which is trusted. Whatever loads can be bound without a crash, and what it submits always decodes.
 9. The list tells the truth: a value of the right kind is accepted exactly if it's within the listed limits, and binding a listed value back rewrites nothing.
 10. Clearing one parameter leaves every other parameter's value as it was.
 11. Once I've bound a cleared parameter again, the block draws what it would if I had bound that value without clearing.
@@ -30,7 +30,7 @@ None.
 - A nested block's value can still be changed, and fills the other holes of that name too. The recording is refused if it doesn't fit them, or if another nested block brings a different one.
 - If `bind_all` names a parameter twice, only the last value is written, though the others have to fit too.
 - When a text gets shorter, the rest of the old one is erased from the block.
-- A slot is refused by another block, unless that has the same name in the same position. That's judged by 64-bit hashes of the names.
+- A slot is refused by another block, unless that has the same name in the same position. That's judged by 64-bit hashes of the names, which are trusted not to have been chosen to collide.
 - A negative width, height or size is passed to the renderer as it is.
 - Later releases have to load what this one saves.
 - Bytes that don't start with the whole signature aren't a saved block, even if they're one that was cut short. The version is read next, so a changed version number is an unknown version whatever the checksum says.
