@@ -86,6 +86,8 @@ fn empty_holes(
   first_region = layout.place_of(index).region
   for done, hole in layout.rules[layout.rule_of(index)].holes {
     invariant has_emptied(old sections, sections, layout.plans()[index].sites[..done])
+
+    // Emptying a hole changes no switch, so what was caught up for an earlier one still agrees.
     invariant visits_agree(sections, visits, layout, parameters)
 
     region = first_region + hole.place.region

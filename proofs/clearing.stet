@@ -28,8 +28,6 @@ proof fn switch_of_a_marker(layout: Layout, parameters: [Parameter], marker: Mar
   spec parameter = parameters[marker.parameter]
   claim is_switched_on(layout, parameters, start)
     == (parameter.is_bound() and marker.site(layout).is_on_for(parameter.number))
-
-  markers_are_unique(layout.plans(), marker.parameter)
 }
 
 // Whether these holes were counted as unfilled, and no others were.
