@@ -225,7 +225,7 @@ The proofs stop at the bytes. That those decode to the commands of a fresh recor
 - that the list is in the order of the first holes;
 - that saved bytes load, that the block then behaves as the original and is saved as the same bytes, and that those don't depend on earlier values;
 - that loading never hangs, and that whatever loads can be bound and cleared without a panic, and submits bytes that decode. Its memory was only measured by hand;
-- how long a clearing takes. test/deep.stet times it against loading, on deep blocks of many shapes;
+- how long a clearing or a binding takes. test/deep.stet times them against loading, on deep blocks of many shapes;
 - that a slot from a block with other names works just if its own name is in the same position. tests/slots.tests tries that on names that are made of the same pieces.
 
 tests/model.tests builds random scenes with nested blocks and sections, every condition, and holes in every field of every command. After each binding or clearing, it compares the commands with a fresh recording's, and the refusals, counts and unfilled names with a plain version's.
