@@ -1,10 +1,5 @@
 import ./formula { Test, any_int }
-
-fn bytes_of(words: [Int]) -> List<u8> {
-  var bytes = List<u8>()
-  bytes.put_le32s(words, word => u32.wrap(word))
-  bytes
-}
+import ./tests/handwritten { bytes_of }
 
 fn is_accepted(words: [Int]) -> Bool {
   records = bytes_of(words)

@@ -1,11 +1,6 @@
 import random { Rng }
 import ./patchblock { decode, replay }
-
-fn bytes_of(words: [Int]) -> List<u8> {
-  var bytes = List<u8>()
-  for word in words { bytes.put_le32(u32.wrap(word)) }
-  bytes
-}
+import ./tests/handwritten { bytes_of }
 
 const hi = 0x6968  // The bytes of "hi".
 

@@ -1,4 +1,4 @@
-// A name card, and other things that the tests of listing and saving share.
+// A name card, two colors and a way to read what a block draws, for any test in this folder.
 
 import patchblock { Block, color, decode, flag, number, record, rgb, text }
 

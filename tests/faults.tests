@@ -1,18 +1,13 @@
 // Loads bytes that were damaged on the way, and ones that a faulty tool gave a correct checksum.
 
-import crc
 import leb128
 import patchblock { Block, Listing, Value, decode, load, number, record }
 import ./cards { drawn, filled_card, red, white }
-import ./sample { saved_sample }
-
-fn contents_of(saved: [u8]) -> List<u8> { saved[20..saved.size - 4] }
-
-fn sealed(contents: [u8], version: u32 = 1) -> List<u8> {
-  var bytes = concat(["PATCHBLK", version.le_bytes(), u64(contents.size).le_bytes(), contents])
-  bytes.put_le32(crc.crc32(0, bytes))
-  bytes
+import ./handwritten {
+  bytes_of, computed_hole, contents_of, linear_hole, number_marker, number_parameter, over,
+  saved_block, sealed, times,
 }
+import ./sample { saved_sample }
 
 fn card_with(sound: [u8], faulty: [u8]) -> List<u8> {
   contents = contents_of(filled_card().save())
@@ -66,30 +61,19 @@ test "parameters have different names" {
 
 // An image whose x and y are zero, with these parameters.
 fn image_with(parameters: [List<u8>]) -> List<u8> {
-  var contents: List<u8> = [32]
-  contents.put_le32s([2, 32, 0, 0, 1, 1, 1, 0], word => u32(word))
-  sealed(concat([contents, [u8(parameters.size)], parameters.join([])]))
+  saved_block(bytes_of([2, 32, 0, 0, 1, 1, 1, 0]), parameters)
 }
 
-fn number_with(name: u8, low: Int, high: Int, holes: [List<u8>], value: Int = 0) -> List<u8> {
-  var bytes: List<u8> = [1, name, 0]
-  leb128.put_zigzag(edit bytes, low)
-  leb128.put_zigzag(edit bytes, high)
-  bytes.extend(concat([[u8(holes.size)], holes.join([]), [1]]))
-  leb128.put_zigzag(edit bytes, value)
-  bytes
-}
-
-const x_hole: List<u8> = [8, 0, 2, 0]
-const y_hole: List<u8> = [12, 0, 2, 0]
+const x_at = 8
+const x_hole = linear_hole(x_at)
+const y_hole = linear_hole(12)
 
 test "limits that would let a number wrap around are damage" {
-  // These are times 2, and times 2 over 1.
-  hole: List<u8> = if each(true, false) { [8, 0, 4, 0] } else { [8, 1, 2, 1, 4, 2, 2] }
+  hole = each(linear_hole(x_at, factor: 2), computed_hole(x_at, [times(2), over(1)]))
   (low, high) = (-(1 << 30), (1 << 30) - 1)
-  expect not is_refused(image_with([number_with('a', low, high, [hole])]))
-  expect load(image_with([number_with('a', low - 1, high, [hole])])) fails :damaged
-  expect load(image_with([number_with('a', low, high + 1, [hole])])) fails :damaged
+  expect not is_refused(image_with([number_parameter("a", low, high, [hole])]))
+  expect load(image_with([number_parameter("a", low - 1, high, [hole])])) fails :damaged
+  expect load(image_with([number_parameter("a", low, high + 1, [hole])])) fails :damaged
 }
 
 test "a sound formula with a large addend is saved and loaded" {
@@ -99,11 +83,12 @@ test "a sound formula with a large addend is saved and loaded" {
   expect drawn(block) == ["digits 0,0 9px #ffffffff left 60000"]
 }
 
+const thousands_hole = linear_hole(28, factor: 1000)
+
 // Digits from x in form 0, with a factor of 1000 and an addend of 0.
 fn thousands_with(low: Int, high: Int) -> List<u8> {
-  var contents: List<u8> = [40]
-  contents.put_le32s([4, 40, 0, 0, 9, white.rgba, 0, 0, 1, 0], word => u32(word))
-  sealed(concat([contents, [1], number_with('x', low, high, [[28, 0, 0xd0, 0x0f, 0]], high)]))
+  digits = bytes_of([4, 40, 0, 0, 9, white.rgba, 0, 0, 1, 0])
+  saved_block(digits, [number_parameter("x", low, high, [thousands_hole], high)])
 }
 
 test "a formula that wraps around for every value loads, since a sound one looks the same" {
@@ -113,33 +98,36 @@ test "a formula that wraps around for every value loads, since a sound one looks
   block.bind("x", :number(3_000_000))
   expect drawn(block) == ["digits 0,0 9px #ffffffff left -1294967296"]
 
-  expect sound.save().contains([28, 0, 0xd0, 0x0f, 0])
+  expect sound.save().contains(thousands_hole)
   expect load(thousands_with(0, 4_000_000)) fails :damaged
 }
 
+// An empty section, which is on while twice the number is 0.
+fn section_up_to(high: Int) -> List<u8> {
+  marker = number_marker(0, [times(2)], low: 0, high: 0)
+  saved_block(bytes_of([9, 8]), [number_parameter("a", 0, high, [marker])])
+}
+
 test "limits that would let a condition overflow are damage" {
-  // An empty section, which is on while twice the number is 0.
-  start: List<u8> = [8, 9, 0, 0, 0, 8, 0, 0, 0, 1]
-  hole: List<u8> = [0, 2, 1, 1, 4, 0, 0, 0]
-  expect not is_refused(sealed(start + number_with('a', 0, (1 << 62) - 1, [hole])))
-  expect load(sealed(start + number_with('a', 0, 1 << 62, [hole]))) fails :damaged
+  expect not is_refused(section_up_to((1 << 62) - 1))
+  expect load(section_up_to(1 << 62)) fails :damaged
 }
 
 test "a value that binding would refuse is damage" {
-  expect not is_refused(image_with([number_with('a', 0, 5, [x_hole], 5)]))
-  expect load(image_with([number_with('a', 0, 5, [x_hole], 6)])) fails :damaged
+  expect not is_refused(image_with([number_parameter("a", 0, 5, [x_hole], 5)]))
+  expect load(image_with([number_parameter("a", 0, 5, [x_hole], 6)])) fails :damaged
   expect not is_refused(card_with(concat([[4], "Zoë"]), concat([[12], "Confidential"])))
   expect load(card_with(concat([[4], "Zoë"]), concat([[13], "Confidential!"]))) fails :damaged
 }
 
 test "each parameter has holes of its own, and they're in order" {
-  (x, y) = (number_with('x', 0, 1, [x_hole]), number_with('y', 0, 1, [y_hole]))
+  (x, y) = (number_parameter("x", 0, 1, [x_hole]), number_parameter("y", 0, 1, [y_hole]))
   expect not is_refused(image_with([x, y]))
   expect load(image_with([y, x])) fails :damaged
-  expect load(image_with([number_with('a', 0, 1, [])])) fails :damaged
-  expect load(image_with([number_with('a', 0, 1, [y_hole, x_hole])])) fails :damaged
-  expect load(image_with([number_with('a', 0, 1, [x_hole, y_hole, y_hole])])) fails :damaged
-  expect load(image_with([number_with('a', 0, 1, [x_hole, y_hole]), y])) fails :damaged
+  expect load(image_with([number_parameter("a", 0, 1, [])])) fails :damaged
+  expect load(image_with([number_parameter("a", 0, 1, [y_hole, x_hole])])) fails :damaged
+  expect load(image_with([number_parameter("a", 0, 1, [x_hole, y_hole, y_hole])])) fails :damaged
+  expect load(image_with([number_parameter("a", 0, 1, [x_hole, y_hole]), y])) fails :damaged
 }
 
 fn bind_extreme(edit block: Block, listing: Listing, is_high: Bool) {
