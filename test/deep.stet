@@ -1,31 +1,27 @@
-// Times single calls on blocks that are too deep to record, but that another tool could write.
-import crc
-import cursor { put_length_prefixed }
-import leb128
+// Times calls on blocks that are too deep to record, but that another tool could write.
 import patchblock { Block, Refusal, Value, decode, load }
 import random { Rng }
+import /tests/handwritten {
+  bytes_of, flag_marker, flag_parameter, linear_hole, number_marker, number_parameter, over,
+  saved_block,
+}
 
-// A saved block in the making. Its parameters are the flags "on" and "off", which are true and
-// false, and the number "x", which is 5.
+// Sections and rectangles, and the holes in them by their parameters' names. "x" is a number from 0
+// to 9, which is 5. The others are flags, which are true if their names start with "on".
 type Design {
   records: List<u8> = [],
   open_sections: List<Int> = [],
   holes: Map<Text, List<List<u8>>> = Map(),
 }
 
-// The hole is this far into the next record. Its form is what FORMAT.md has after the offset.
-fn Design.add_hole(edit self, name: Str, distance: Int, form: [u8]) {
-  var hole = List<u8>()
-  leb128.put(edit hole, u64(@records.size + distance))
-  @holes.get_or_insert(name, []).push(hole + form)
+fn Design.open(edit self, flag: Str, is_negated: Bool = false) {
+  @open_with(flag, flag_marker(@records.size, is_negated))
 }
 
-const negated: List<u8> = [1]
-
-fn Design.open(edit self, name: Str, form: [u8] = [0]) {
-  @add_hole(name, 0, form)
+fn Design.open_with(edit self, name: Str, take marker: List<u8>) {
+  @holes.get_or_insert(name, []).push(marker)
   @open_sections.push(@records.size)
-  @records.put_le32s([9, 0], word => u32(word))
+  @records.append(bytes_of([9, 0]))
 }
 
 fn Design.close(edit self) {
@@ -35,26 +31,55 @@ fn Design.close(edit self) {
 
 // Adds a 1 by 1 rectangle at x,0.
 fn Design.add_rect(edit self) {
-  @add_hole("x", 8, [0, 2, 0])
-  @records.put_le32s([1, 32, 0, 0, 1, 1, 0, 0], word => u32(word))
+  @holes.get_or_insert("x", []).push(linear_hole(@records.size + 8))
+  @records.append(bytes_of([1, 32, 0, 0, 1, 1, 0, 0]))
 }
 
 fn Design.save(self) -> List<u8> {
-  var contents = List<u8>()
-  put_length_prefixed(edit contents, @records)
-  leb128.put(edit contents, u64(@holes.size))
-  for name, holes in @holes {
-    put_length_prefixed(edit contents, name)
-    if name == "x" { contents.extend([0, 0, 18]) } else { contents.push(3) }  // x is from 0 to 9.
-    leb128.put(edit contents, u64(holes.size))
-    contents.extend(holes.join([]))
-    contents.extend([1, if name == "x" { 10 } else { u8(Int(name == "on")) }])
+  saved_block(@records, @holes.map((name, holes) => if name == "x" {
+    number_parameter(name, 0, 9, holes, value: 5)
+  } else {
+    flag_parameter(name, holes, value: name.starts_with("on"))
+  }))
+}
+
+// Sections inside one another, each on a flag of its own.
+
+const tower_height = 300_000
+
+fn saved_tower() -> List<u8> {
+  var design = Design {}
+  for level in 0..tower_height { design.open("on{level}") }
+  for _ in 0..tower_height { design.close() }
+  design.save()
+}
+
+// This takes a fraction of a second, or minutes if the time grows with the square of the depth.
+fn check_tower_loading(saved: [u8]) {
+  start = Clock.monotonic()
+  loaded = load(saved)
+  if Clock.monotonic() - start > 20s { panic("deep sections don't hang loading") }
+  if not decode(loaded.submit()).is_empty() { panic("the sections have no commands") }
+  if loaded.save() != saved { panic("a loaded block is saved as the same bytes") }
+}
+
+// So does this, whether it starts with the outermost section or the innermost.
+fn check_tower_clearing(saved: [u8]) {
+  loaded = load(saved)
+  var inward = copy loaded, outward = copy loaded
+  start = Clock.monotonic()
+  for level in 0..tower_height {
+    inward.clear("on{level}")
+    outward.clear("on{tower_height - 1 - level}")
   }
 
-  var bytes = concat(["PATCHBLK", u32(1).le_bytes(), u64(contents.size).le_bytes(), contents])
-  bytes.put_le32(crc.crc32(0, bytes))
-  bytes
+  if Clock.monotonic() - start > 20s { panic("deep sections don't hang clearing") }
+  if inward.unfilled() != ["on0"] or outward.unfilled() != ["on0"] {
+    panic("only the outermost marker is drawn")
+  }
 }
+
+// Many sections side by side, inside as many others.
 
 fn refused_names(block: Block) -> List<Text> {
   _ = block.submit() catch unfilled { return unfilled.names }
@@ -98,7 +123,7 @@ fn check_opposite_switches_in_deep_sections() {
   for _ in 0..count { design.open("on") }
   for _ in 0..count {
     design.open("off")
-    design.open("off", negated)
+    design.open("off", is_negated: true)
     design.add_rect()
     for _ in 0..2 { design.close() }
   }
@@ -146,14 +171,10 @@ fn random_shape(edit rng: Rng) -> Shape {
 
 fn Design.open_on(edit self, switch: Switch) {
   if switch is :on | :off { return @open(switch.name) }
-  if switch is :not_off { return @open("off", negated) }
+  if switch is :not_off { return @open("off", is_negated: true) }
 
-  // Each step is `over(1)`, and the section is on for answers from 0 to 9.
-  steps = if switch is :long { size } else { 0 }
-  var form: List<u8> = [2]
-  leb128.put(edit form, u64(steps))
-  for _ in 0..steps { form.extend([2, 2]) }
-  @open("x", form + [0, 18, 0])
+  steps = List.filled(if switch is :long { size } else { 0 }, over(1))
+  @open_with("x", number_marker(@records.size, steps, low: 0, high: 9))
 }
 
 fn Design.add_part(edit self, switches: [Switch]) {
@@ -232,4 +253,8 @@ fn main() {
   check_random_shapes()
   check_hidden_holes_in_deep_sections()
   check_opposite_switches_in_deep_sections()
+
+  tower = saved_tower()
+  check_tower_loading(tower)
+  check_tower_clearing(tower)
 }

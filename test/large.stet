@@ -1,12 +1,8 @@
-// Tries a block that's far wider, and one that's far deeper, than the generated tests reach.
-import crc
-import cursor { put_length_prefixed }
-import leb128
+// Records blocks that are far wider, and nested far deeper, than the generated tests reach.
 import patchblock { Block, decode, flag, load, number, record }
 
 const rows = 100_000
 const depth = 1000
-const saved_depth = 300_000
 
 fn row() -> Block {
   record((edit r) => r.section(flag("on"), (edit s) => s.image(number("x"), 0, 0, 0, number("id"))))
@@ -58,7 +54,7 @@ fn check_wide() {
   check_wide_clearing(edit block)
 }
 
-fn check_deep() {
+fn check_nested() {
   var block = row()
   for _ in 0..depth {
     block = record((edit r) => r.section(flag("on"), (edit s) => s.nest(block)))
@@ -79,55 +75,7 @@ fn check_deep() {
   if block.unfilled() != ["on"] { panic("only the outermost marker is drawn") }
 }
 
-// Sections inside one another, each on a flag that's true. Recording so many would take too long,
-// but another tool could write them.
-fn saved_sections() -> List<u8> {
-  var contents = List<u8>()
-  leb128.put(edit contents, 8 * saved_depth)
-  for level in 0..saved_depth {
-    contents.put_le32s([9, 8 * (saved_depth - level)], word => u32(word))
-  }
-
-  leb128.put(edit contents, saved_depth)
-  for level in 0..saved_depth {
-    put_length_prefixed(edit contents, "on{level}")
-    for item in [3, 1, 8 * level, 0, 1, 1] { leb128.put(edit contents, u64(item)) }
-  }
-
-  var bytes = concat(["PATCHBLK", u32(1).le_bytes(), u64(contents.size).le_bytes(), contents])
-  bytes.put_le32(crc.crc32(0, bytes))
-  bytes
-}
-
-// This takes a fraction of a second, or minutes if the time grows with the square of the depth.
-fn check_deep_loading() {
-  saved = saved_sections()
-  start = Clock.monotonic()
-  loaded = load(saved)
-  if Clock.monotonic() - start > 20s { panic("deep sections don't hang loading") }
-  if not decode(loaded.submit()).is_empty() { panic("the sections have no commands") }
-  if loaded.save() != saved { panic("a loaded block is saved as the same bytes") }
-}
-
-// So does this, whether it starts with the outermost section or the innermost.
-fn check_deep_clearing() {
-  loaded = load(saved_sections())
-  var inward = copy loaded, outward = copy loaded
-  start = Clock.monotonic()
-  for level in 0..saved_depth {
-    inward.clear("on{level}")
-    outward.clear("on{saved_depth - 1 - level}")
-  }
-
-  if Clock.monotonic() - start > 20s { panic("deep sections don't hang clearing") }
-  if inward.unfilled() != ["on0"] or outward.unfilled() != ["on0"] {
-    panic("only the outermost marker is drawn")
-  }
-}
-
 fn main() {
   check_wide()
-  check_deep()
-  check_deep_loading()
-  check_deep_clearing()
+  check_nested()
 }
