@@ -103,3 +103,24 @@ test "a cleared condition is missing, and hides the holes in its section" {
   block.bind("outer", :flag(false))
   expect drawn(block) == [1, 4]
 }
+
+test "one flag switches some sections on and others off, around unfilled holes" {
+  var block = record((edit r) => r.section(flag("show"), (edit shown) => {
+    for _ in 0..2 {
+      shown.section(flag("live"), (edit live) => {
+        live.section(flag("live").negated(), (edit s) => s.image(0, 0, 0, 0, number("id")))
+      })
+    }
+
+    shown.section(flag("live"), (edit live) => live.image(0, 0, 0, 0, number("badge")))
+  }))
+
+  expect block.bind_all([("show", :flag(true)), ("live", :flag(false))]) == 6
+  expect drawn(block).is_empty()
+  expect block.bind("live", :flag(true)) == 5
+  expect block.submit() fails Unfilled { names: ["badge"] }
+  expect block.bind("badge", :number(7)) == 1
+  expect drawn(block) == [7]
+  expect block.clear("live") == 5
+  expect block.submit() fails Unfilled { names: ["live"] }
+}

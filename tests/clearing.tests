@@ -120,13 +120,27 @@ test "a cleared value leaves no trace, even in a section that's off" {
   expect block.save() == card().save()
 }
 
-test "a hidden value is sent until it's cleared" {
+fn hidden_winner() -> Block {
   var block = record((edit r) => {
     r.section(flag("reveal"), (edit s) => s.text(0, 0, 24, white, text("winner", 16)))
   })
 
   block.bind_all([("winner", :text("Zoë")), ("reveal", :flag(false))])
+  block
+}
+
+test "a hidden value is sent until it's cleared" {
+  var block = hidden_winner()
   expect block.submit().contains("Zoë")
   expect block.clear("winner") == 1
   expect not block.submit().contains("Zoë")
+}
+
+test "clearing a section's flag doesn't erase the values in it" {
+  var block = hidden_winner()
+  expect block.clear("reveal") == 1
+  expect block.submit() fails Unfilled { names: ["reveal"] }
+  expect block.bind("reveal", :flag(false)) == 1
+  expect drawn(block).is_empty()
+  expect block.submit().contains("Zoë")
 }

@@ -83,11 +83,12 @@ test "a sound formula with a large addend is saved and loaded" {
   expect drawn(block) == ["digits 0,0 9px #ffffffff left 60000"]
 }
 
-const thousands_hole = linear_hole(28, factor: 1000)
+const digits = bytes_of([4, 40, 0, 0, 9, white.rgba, 0, 0, 1, 0])
+const value_at = 28
+const thousands_hole = linear_hole(value_at, factor: 1000)
 
 // Digits from x in form 0, with a factor of 1000 and an addend of 0.
 fn thousands_with(low: Int, high: Int) -> List<u8> {
-  digits = bytes_of([4, 40, 0, 0, 9, white.rgba, 0, 0, 1, 0])
   saved_block(digits, [number_parameter("x", low, high, [thousands_hole], high)])
 }
 
@@ -202,4 +203,24 @@ test "so are contents with several slips" (slips: List<(u16, Slip)>) {
     contents.replace_range(at, at + 1, written)
     if expect_refused_or_sound(contents) { sound = contents }
   }
+}
+
+fn refusal_of(take block: Block, x: Int) -> Text {
+  _ = block.bind("x", :number(x)) catch refusal { return "{refusal}" }
+  "accepted"
+}
+
+test "limits that are narrower than a formula needs are kept, through nesting and saving" {
+  narrow = load(saved_block(digits, [number_parameter("x", 0, 9, [linear_hole(value_at)], none)]))
+  expect refusal_of(narrow, 10) == "x must be from 0 to 9"
+
+  var block = record((edit r) => {
+    r.nest(narrow)
+    r.digits(0, 0, 9, white, number("x"))
+  })
+
+  expect refusal_of(block, 10) == "x must be from 0 to 9"
+  expect block.bind("x", :number(9)) == 2
+  expect block.clear("x") == 2
+  expect refusal_of(load(block.save()), -1) == "x must be from 0 to 9"
 }

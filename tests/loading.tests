@@ -80,3 +80,16 @@ test "a revised design takes over the values on air" {
 
   expect drawn(revised) == ["rect 0,0 165x8 #ff0000ff"]
 }
+
+fn reason_for(bytes: [u8]) -> Text {
+  _ = load(bytes) catch reason { return "{reason}" }
+  "loaded"
+}
+
+test "the signature is judged first, then the version, and then the rest" {
+  var saved = filled_card().save()
+  expect reason_for(saved[..7]) == "the bytes aren't a saved block"
+  expect reason_for(saved[..8]) == "the saved block is damaged"
+  saved[8] = 2
+  expect reason_for(saved) == "the saved block has version 2, which isn't known"
+}
