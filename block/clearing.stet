@@ -14,20 +14,6 @@ pub fn Block.clear(edit self, name: Str) -> ignorable Size fails Refusal {
   @clear_at(@index_of(name))
 }
 
-// Does what `clear` does, without looking up a name.
-pub fn Block.clear_slot(edit self, slot: Slot) -> ignorable Size fails Refusal {
-  claim if fails {
-    identical(self, old self)
-  } else {
-    is_clearing(old self, self, slot.index, result)
-  }
-
-  claim if slot.names_hash == old @names_hash { succeeds }
-
-  if not @takes(slot) { fail :foreign_slot }
-  @clear_at(slot.index)
-}
-
 fn Block.clear_at(edit self, index: Size) -> Size {
   claim is_clearing(old self, self, index, result)
 

@@ -1,0 +1,75 @@
+// Lends a block's bytes to a renderer, unless an unfilled hole would be drawn.
+
+part of block
+
+// The parameters that need values before a block can be submitted.
+pub data Unfilled { names: List<Text> }
+
+Unfilled is Shown {
+  fn text(self) -> Text { "no value has been bound for {@names.join(", ")}" }
+}
+
+// Returns the bytes for a renderer, without copying them. There's no other way to get at them.
+pub fn Block.submit(self) -> [u8] fails Unfilled {
+  claim fails == any index in 0..@parameters.size { @is_missing(index) }
+  claim if succeeds { result == @bytes[spare_size..] }
+  claim if fails Unfilled(unfilled) { @lists_missing(unfilled.names, @parameters.size) }
+
+  proof blocked_by_missing_parameters(self)
+  if @sections.is_blocked() { fail Unfilled { names: @unfilled() } }
+  @records()
+}
+
+// Returns the names of the parameters that keep the block from being submitted.
+pub fn Block.unfilled(self) -> List<Text> {
+  claim @lists_missing(result, @parameters.size)
+
+  active = @sections.active_regions()
+  var names = List<Text>()
+  for index, parameter in @parameters {
+    invariant @lists_missing(names, index)
+
+    if parameter.is_bound() { continue }
+    proof plan_of_parameter(@layout, index)
+    proof drawn_sites(self, index)
+    first = @layout.place_of(index)
+    if @rule_of(index).holes.any(hole => active[first.region + hole.place.region]) {
+      names.push(@layout.name_of(index))
+    }
+  }
+
+  names
+}
+
+// The claims above are written in terms of these definitions.
+
+// Whether this parameter has no value, and has a hole that would be drawn.
+spec fn Block.is_missing(self, index: Int) -> Bool {
+  0 <= index < @parameters.size
+    and not @parameters[index].is_bound()
+    and any site in @layout.plans()[index].sites { @is_drawn(site.region) }
+}
+
+spec fn Block.is_drawn(self, region: Int) -> Bool {
+  every start in starts_around(@layout.edges, region) {
+    is_switched_on(@layout, @parameters, start)
+  }
+}
+
+// Whether the section that starts at this edge has a condition that's bound, and holds.
+spec fn is_switched_on(layout: Layout, parameters: [Parameter], start: Int) -> Bool {
+  any index, parameter in parameters {
+    index < layout.size() and parameter.is_bound() and any site in layout.plans()[index].sites {
+      site.region == start and site.is_on_for(parameter.number)
+    }
+  }
+}
+
+// Whether these are the names of the missing parameters among the first few, in order.
+spec fn Block.lists_missing(self, names: [Text], count: Int) -> Bool {
+  require 0 <= count <= @layout.size()
+
+  names.map(name => name.bytes) == range_list(0, count)
+    .filter(index => @is_missing(index))
+    .map(index => @layout.plans()[index].name)
+}
