@@ -9,6 +9,7 @@ import ./formula { Range, any_int }
 import ./holes { Hole, Kind, text_at, write_text }
 import ./layout { Layout, Preset, Rule, names_of_plans, plan_of_parameter }
 import ./name_index { hash_of }
+import ./parameter { Parameter }
 import ./plans {
   Plan, Site, are_apart, are_laid_out, gathered, keeping_the_holes, markers_are_unique,
   own_holes_are_apart, patching,
@@ -58,13 +59,6 @@ pub type Block {
   claim @names_hash == @layout.names_hash
   claim @shortcuts.size == @layout.rules.size
   claim every index, rule in @layout.rules { rule.is_served_by(@shortcuts[index]) }
-
-// `number` is its value as a number, which for a text is the length. `at` is where its first hole
-// is. `rule` is an index into the layout's rules, with its bits flipped while there's no value.
-data Parameter { number: Int = 0, at: u32, rule: i32 }
-
-inline fn Parameter.is_bound(self) -> Bool { @rule >= 0 }
-inline fn Parameter.rule_index(self) -> Size { max(@rule, ~@rule) }
 
 // Which hole of which parameter switches a section.
 data Marker { parameter: u32, hole: u32 }

@@ -154,7 +154,9 @@ internal inline fn Layout.place_of(self, index: Size) -> Place {
   @scopes[origin.scope].place.plus(@entries[origin.entry].place)
 }
 
-internal inline fn Layout.rule_of(self, index: Size) -> u32 { @entries[@origins[index].entry].rule }
+internal inline fn Layout.rule_index(self, index: Size) -> u32 {
+  @entries[@origins[index].entry].rule
+}
 
 // Also returns the nested blocks' values, by their parameters' new indexes.
 internal fn lay_out(take mentions: List<Mention>, take edges: List<Edge>) -> (Layout, List<Preset>)
@@ -336,7 +338,7 @@ fn Layout.unshare(edit self, index: u32) {
   claim @size() == old @size() and @origins[index].scope == own_scope
   claim @place_of(index) == (old self).place_of(index)
 
-  origin = @own_origin(@name_of(index), @place_of(index), copy @rules[@rule_of(index)])
+  origin = @own_origin(@name_of(index), @place_of(index), copy @rules[@rule_index(index)])
   spec names = spellings(@scopes, @entries, @origins)
   @origins[index] = origin
   prove spellings(@scopes, @entries, @origins) == names
@@ -475,7 +477,7 @@ fn Layout.add_from(edit self, inner: Layout, index: u32, take name: Text, place:
     }) and only_added(old self, self)
   }
 
-  rule = inner.rules[inner.rule_of(index)]
+  rule = inner.rules[inner.rule_index(index)]
   @add(name, place.plus(inner.place_of(index)), rule.kind, rule.accepts, rule.holes)
 }
 
@@ -507,7 +509,7 @@ fn Layout.share(edit self, inner: Frozen<Layout>, edit shared: Map<u64, Shared>)
         and @plan_of_entry(first_entry + at) == inner.plans()[at]
     }
 
-    inner_rule = inner.rule_of(index)
+    inner_rule = inner.rule_index(index)
     rule = new_rules[inner_rule] else {
       @rules.push(inner.rules[inner_rule])
       u32(@rules.size - 1)

@@ -22,7 +22,7 @@ fn blank_records(block: Block) -> List<u8> {
   layout = block.layout
   var records = copy block.records()
   for index in 0..layout.size() {
-    for hole in layout.rules[layout.rule_of(index)].holes {
+    for hole in layout.rules[layout.rule_index(index)].holes {
       hole.patch.erase(edit records, layout.place_of(index).at + hole.place.at)
     }
   }
@@ -32,7 +32,7 @@ fn blank_records(block: Block) -> List<u8> {
 
 fn put_parameter(edit out: List<u8>, block: Block, index: Size) {
   listing = block.listing_at(index)
-  rule = block.layout.rules[block.layout.rule_of(index)]
+  rule = block.layout.rules[block.layout.rule_index(index)]
   put_length_prefixed(edit out, listing.name)
   put(edit out, u64(Int(rule.kind)))
   if rule.kind is :number { put_range(edit out, rule.accepts) }

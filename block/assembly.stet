@@ -24,7 +24,7 @@ internal fn Block.assemble(take records: List<u8>, take layout: Layout, presets:
   var markers = List<Marker?>.filled(layout.edges.size, none)
   spec blank = sections
   parameters = List.filled_by(layout.size(), index => {
-    (first, rule) = (layout.place_of(index), layout.rule_of(index))
+    (first, rule) = (layout.place_of(index), layout.rule_index(index))
     proof plan_of_parameter(layout, index)
     for done, hole in layout.rules[rule].holes {
       invariant has_added(blank, sections, layout, index, layout.plans()[index].sites[..done])
@@ -36,7 +36,7 @@ internal fn Block.assemble(take records: List<u8>, take layout: Layout, presets:
       }
     }
 
-    Parameter { at: spare_size + first.at, rule: ~i32(rule) }
+    Parameter.unfilled(spare_size + first.at, rule)
   })
 
   proof tracking_starts(blank, sections, layout, parameters)

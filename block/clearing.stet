@@ -20,7 +20,7 @@ fn Block.clear_at(edit self, index: Size) -> Size {
   parameter = @parameters[index]
   if not parameter.is_bound() { return 0 }
 
-  holes = @layout.rules[parameter.rule].holes
+  holes = @layout.rules[parameter.rule_index()].holes
   proof own_holes_are_apart(@layout.plans(), index)
   erase_holes(edit @bytes, parameter.at, holes, proof_only(@layout.plans()[index]))
   proof writing_in_the_holes(old self, @bytes, index)
@@ -31,7 +31,7 @@ fn Block.clear_at(edit self, index: Size) -> Size {
   spec emptied = @sections
   switch_off(edit @sections, @layout, index)
 
-  @parameters[index] = Parameter { at: parameter.at, rule: ~parameter.rule }
+  @parameters[index].clear()
   proof tracking_a_clearing(old self, emptied, @sections, index, @parameters[index])
   holes.size
 }
@@ -70,7 +70,7 @@ fn empty_holes(
   proof plan_of_parameter(layout, index)
   visits.forget_all()
   first_region = layout.place_of(index).region
-  for done, hole in layout.rules[layout.rule_of(index)].holes {
+  for done, hole in layout.rules[layout.rule_index(index)].holes {
     invariant has_emptied(old sections, sections, layout.plans()[index].sites[..done])
 
     // Emptying a hole changes no switch, so what was caught up for an earlier one still agrees.
@@ -135,7 +135,7 @@ fn Marker.is_on(self, layout: Layout, parameters: [Parameter]) -> Bool {
 
   parameter = parameters[@parameter]
   parameter.is_bound()
-    and layout.rules[parameter.rule].holes[@hole].patch is :marker(test)
+    and layout.rules[parameter.rule_index()].holes[@hole].patch is :marker(test)
     and test.passes(parameter.number)
 }
 
@@ -146,7 +146,7 @@ fn switch_off(edit sections: Sections, layout: Layout, index: Size) {
 
   proof plan_of_parameter(layout, index)
   first_region = layout.place_of(index).region
-  for done, hole in layout.rules[layout.rule_of(index)].holes {
+  for done, hole in layout.rules[layout.rule_index(index)].holes {
     invariant has_switched_off(old sections, sections, layout.plans()[index].sites[..done])
 
     if hole.patch is :marker(_) { sections.switch(first_region + hole.place.region, false) }

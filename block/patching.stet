@@ -15,7 +15,7 @@ inline fn Block.patch_by_shortcut(edit self, index: Size, number: Int) -> Size? 
   }
 
   edit parameter = @parameters[index]
-  shortcut = try @shortcuts.get(parameter.rule)
+  shortcut = try parameter.shortcut_if_bound(@shortcuts)
   if not shortcut.has(number) { return none }
   proof plan_with_a_shortcut(@layout, index, shortcut, number)
   proof holes_of_a_value(old self, index)
@@ -57,7 +57,8 @@ fn Block.patch_words(edit self, index: Size, kind: Kind, number: Int) -> Size? {
   count = rule.holes.size
   if not parameter.is_bound() or (has_marker and not @sections.is_complete()) {
     proof markers_of_a_block(old self, index)
-    update_sections(edit @sections, edit parameter, @layout, index)
+    update_sections(edit @sections, @layout, index, parameter.number, parameter.is_bound())
+    if not parameter.is_bound() { parameter.mark_bound() }
     proof tracking_an_update(old self, @sections, index, @parameters[index])
   } else {
     proof tracking_needs_no_update(old self, index, @parameters[index])
@@ -92,7 +93,8 @@ fn Block.patch_text(edit self, index: Size, text: [u8]) -> Size? {
   proof filling_the_holes(old self, @bytes, index, text.size, text)
   count = rule.holes.size
   if not parameter.is_bound() {
-    update_sections(edit @sections, edit parameter, @layout, index)
+    update_sections(edit @sections, @layout, index, parameter.number, parameter.is_bound())
+    if not parameter.is_bound() { parameter.mark_bound() }
     proof tracking_an_update(old self, @sections, index, @parameters[index])
   } else {
     proof tracking_needs_no_update(old self, index, @parameters[index])
@@ -101,34 +103,34 @@ fn Block.patch_text(edit self, index: Size, text: [u8]) -> Size? {
   count
 }
 
-// Tells the sections about a parameter's new value, and marks it as bound.
+// Tells the sections about a parameter's new value.
 fn update_sections(
   edit sections: Sections,
-  edit parameter: Parameter,
   layout: Layout,
   index: Size,
+  number: Int,
+  was_bound: Bool,
 ) {
-  proved require index < layout.size() and parameter.rule_index() == layout.rule_of(index)
+  proved require index < layout.size()
   proved require has_own_sections(sections, layout.plans()[index].sites)
-  claim parameter == Parameter { ..old parameter, rule: i32((old parameter).rule_index()) }
-  claim is_update(old sections, sections, layout.plans()[index].sites, old parameter)
+  claim is_update(old sections, sections, layout.plans()[index].sites, number, was_bound)
 
   proof plan_of_parameter(layout, index)
   spec sites = layout.plans()[index].sites
   first_region = layout.place_of(index).region
-  holes = layout.rules[parameter.rule_index()].holes
+  holes = layout.rules[layout.rule_index(index)].holes
 
   // Deep sections would be slow if they were blocked and unblocked again for each hole. So once a
   // switch has blocked some, those that would unblock any are put off until the end. A marker
   // that's still unfilled keeps its switch from being passed up, so it's filled afterward.
   var has_blocked = false, has_put_off = false
   for done, hole in holes {
-    invariant is_partial_update(old sections, sections, sites[..done], parameter)
-    invariant has_put_off or are_switched(sections, sites[..done], parameter.number)
+    invariant is_partial_update(old sections, sections, sites[..done], was_bound)
+    invariant has_put_off or are_switched(sections, sites[..done], number)
 
     region = first_region + hole.place.region
     if hole.patch is :marker(test) {
-      is_on = test.passes(parameter.number)
+      is_on = test.passes(number)
       passes_up = sections.would_pass_up(region, is_on)
       if passes_up and is_on { has_blocked = true }
       if passes_up and not is_on and has_blocked {
@@ -138,21 +140,19 @@ fn update_sections(
       }
     }
 
-    if not parameter.is_bound() { sections.fill_hole(region) }
+    if not was_bound { sections.fill_hole(region) }
   }
 
   if has_put_off {
     for done, hole in holes {
-      invariant is_partial_update(old sections, sections, sites, parameter)
-      invariant are_switched(sections, sites[..done], parameter.number)
+      invariant is_partial_update(old sections, sections, sites, was_bound)
+      invariant are_switched(sections, sites[..done], number)
 
       if hole.patch is :marker(test) {
-        sections.switch(first_region + hole.place.region, test.passes(parameter.number))
+        sections.switch(first_region + hole.place.region, test.passes(number))
       }
     }
   }
-
-  parameter.rule = i32(parameter.rule_index())
 }
 
 // Returns whether any of the holes was a section's marker.

@@ -119,9 +119,14 @@ spec fn is_marker_of(sections: Sections, site: Site, section: Int) -> Bool {
 }
 
 // Whether these holes were filled, if they hadn't been, and their sections were switched.
-spec fn is_update(before: Sections, after: Sections, sites: [Site], parameter: Parameter) -> Bool {
-  is_partial_update(before, after, sites, parameter)
-    and are_switched(after, sites, parameter.number)
+spec fn is_update(
+  before: Sections,
+  after: Sections,
+  sites: [Site],
+  number: Int,
+  was_bound: Bool,
+) -> Bool {
+  is_partial_update(before, after, sites, was_bound) and are_switched(after, sites, number)
 }
 
 // Whether these holes were filled, if they hadn't been, and no other sections were switched.
@@ -129,9 +134,9 @@ spec fn is_partial_update(
   before: Sections,
   after: Sections,
   sites: [Site],
-  parameter: Parameter,
+  was_bound: Bool,
 ) -> Bool {
-  filled = if parameter.is_bound() { [] } else { sites }
+  filled = if was_bound { [] } else { sites }
   has_same_shape(before, after)
     and after.unfilled_holes == before.unfilled_holes - filled.size
     and (every section: u32 {
@@ -221,10 +226,13 @@ proof fn tracking_an_update(block: Block, sections: Sections, index: Size, param
 
   spec sites = block.layout.plans()[index].sites
 
-  require is_update(block.sections, sections, sites, Parameter {
-    ..block.parameters[index],
-    number: parameter.number,
-  })
+  require is_update(
+    block.sections,
+    sections,
+    sites,
+    parameter.number,
+    block.parameters[index].is_bound(),
+  )
 
   spec parameters = block.parameters.with_item_at(index, parameter)
   claim is_tracked(sections, block.layout, parameters)
