@@ -19,7 +19,26 @@ internal fn Place.minus(self, earlier: Place) -> Place {
   Place { at: @at - earlier.at, region: @region - earlier.region }
 }
 
+// Its place is counted from its parameter's first hole.
 internal data Hole { place: Place, patch: Patch }
+
+// A hole that knows where it is in the whole block.
+internal data PlacedHole { first: Place, hole: read Hole }
+
+internal inline fn PlacedHole.at(self) -> u32 { @first.at + @hole.place.at }
+internal inline fn PlacedHole.region(self) -> u32 { @first.region + @hole.place.region }
+internal inline fn PlacedHole.patch(self) -> read Patch { @hole.patch }
+
+// The holes of one parameter, whose first is at this place.
+internal data PlacedHoles { first: Place, rest: [Hole] }
+
+pub PlacedHoles is Iterator {
+  inline fn next(edit self) -> PlacedHole? {
+    hole = try @rest.first()
+    @rest = @rest[1..]
+    PlacedHole { first: @first, hole }
+  }
+}
 
 internal type Patch =
   | linear(Linear)  // Most holes are this kind, which takes one multiplication to fill.

@@ -9,7 +9,7 @@
 part proofs/layout
 
 import ./formula { Range }
-import ./holes { Hole, Kind, Patch, Place }
+import ./holes { Hole, Kind, Patch, Place, PlacedHoles }
 import ./name_index { NameIndex, chained, hash_of }
 import ./plans {
   Plan, Site, are_moved, gathered, gathering_more, have_distinct_names, moving_a_merge,
@@ -156,6 +156,12 @@ internal inline fn Layout.place_of(self, index: Size) -> Place {
 
 internal inline fn Layout.rule_index(self, index: Size) -> u32 {
   @entries[@origins[index].entry].rule
+}
+
+internal inline fn Layout.rule_of(self, index: Size) -> read Rule { @rules[@rule_index(index)] }
+
+internal inline fn Layout.holes_of(self, index: Size) -> PlacedHoles {
+  PlacedHoles { first: @place_of(index), rest: @rule_of(index).holes }
 }
 
 // Also returns the nested blocks' values, by their parameters' new indexes.
@@ -338,7 +344,7 @@ fn Layout.unshare(edit self, index: u32) {
   claim @size() == old @size() and @origins[index].scope == own_scope
   claim @place_of(index) == (old self).place_of(index)
 
-  origin = @own_origin(@name_of(index), @place_of(index), copy @rules[@rule_index(index)])
+  origin = @own_origin(@name_of(index), @place_of(index), copy @rule_of(index))
   spec names = spellings(@scopes, @entries, @origins)
   @origins[index] = origin
   prove spellings(@scopes, @entries, @origins) == names
@@ -477,7 +483,7 @@ fn Layout.add_from(edit self, inner: Layout, index: u32, take name: Text, place:
     }) and only_added(old self, self)
   }
 
-  rule = inner.rules[inner.rule_index(index)]
+  rule = inner.rule_of(index)
   @add(name, place.plus(inner.place_of(index)), rule.kind, rule.accepts, rule.holes)
 }
 

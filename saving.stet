@@ -19,12 +19,9 @@ internal fn save(block: Block) -> List<u8> {
 
 // A value is only saved with its parameter, so its holes can't disagree with it.
 fn blank_records(block: Block) -> List<u8> {
-  layout = block.layout
   var records = copy block.records()
-  for index in 0..layout.size() {
-    for hole in layout.rules[layout.rule_index(index)].holes {
-      hole.patch.erase(edit records, layout.place_of(index).at + hole.place.at)
-    }
+  for index in 0..block.layout.size() {
+    for hole in block.layout.holes_of(index) { hole.patch().erase(edit records, hole.at()) }
   }
 
   records
@@ -32,15 +29,15 @@ fn blank_records(block: Block) -> List<u8> {
 
 fn put_parameter(edit out: List<u8>, block: Block, index: Size) {
   listing = block.listing_at(index)
-  rule = block.layout.rules[block.layout.rule_index(index)]
+  rule = block.layout.rule_of(index)
   put_length_prefixed(edit out, listing.name)
   put(edit out, u64(Int(rule.kind)))
   if rule.kind is :number { put_range(edit out, rule.accepts) }
 
   put(edit out, u64(rule.holes.size))
-  for hole in rule.holes {
-    put(edit out, block.layout.place_of(index).at + hole.place.at)
-    put_patch(edit out, rule.kind, hole.patch)
+  for hole in block.layout.holes_of(index) {
+    put(edit out, hole.at())
+    put_patch(edit out, rule.kind, hole.patch())
   }
 
   put_bool(edit out, listing.value() is not none)

@@ -24,19 +24,18 @@ internal fn Block.assemble(take records: List<u8>, take layout: Layout, presets:
   var markers = List<Marker?>.filled(layout.edges.size, none)
   spec blank = sections
   parameters = List.filled_by(layout.size(), index => {
-    (first, rule) = (layout.place_of(index), layout.rule_index(index))
     proof plan_of_parameter(layout, index)
-    for done, hole in layout.rules[rule].holes {
+    for done, hole in layout.holes_of(index) {
       invariant has_added(blank, sections, layout, index, layout.plans()[index].sites[..done])
 
-      region = first.region + hole.place.region
+      region = hole.region()
       sections.add_hole(region)
-      if hole.patch is :marker(_) {
+      if hole.patch() is :marker(_) {
         markers[region] = Marker { parameter: u32(index), hole: u32(done) }
       }
     }
 
-    Parameter.unfilled(spare_size + first.at, rule)
+    Parameter.unfilled(spare_size + layout.place_of(index).at, layout.rule_index(index))
   })
 
   proof tracking_starts(blank, sections, layout, parameters)

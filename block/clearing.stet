@@ -20,7 +20,7 @@ fn Block.clear_at(edit self, index: Size) -> Size {
   parameter = @parameters[index]
   if not parameter.is_bound() { return 0 }
 
-  holes = @layout.rules[parameter.rule_index()].holes
+  holes = @rule_of(index).holes
   proof own_holes_are_apart(@layout.plans(), index)
   erase_holes(edit @bytes, parameter.at, holes, proof_only(@layout.plans()[index]))
   proof writing_in_the_holes(old self, @bytes, index)
@@ -69,14 +69,13 @@ fn empty_holes(
 
   proof plan_of_parameter(layout, index)
   visits.forget_all()
-  first_region = layout.place_of(index).region
-  for done, hole in layout.rules[layout.rule_index(index)].holes {
+  for done, hole in layout.holes_of(index) {
     invariant has_emptied(old sections, sections, layout.plans()[index].sites[..done])
 
     // Emptying a hole changes no switch, so what was caught up for an earlier one still agrees.
     invariant visits_agree(sections, visits, layout, parameters)
 
-    region = first_region + hole.place.region
+    region = hole.region()
     catch_up(edit sections, edit visits, region, markers, layout, parameters)
     spec caught_up = sections
     sections.empty_hole(region)
@@ -145,11 +144,10 @@ fn switch_off(edit sections: Sections, layout: Layout, index: Size) {
   claim has_switched_off(old sections, sections, layout.plans()[index].sites)
 
   proof plan_of_parameter(layout, index)
-  first_region = layout.place_of(index).region
-  for done, hole in layout.rules[layout.rule_index(index)].holes {
+  for done, hole in layout.holes_of(index) {
     invariant has_switched_off(old sections, sections, layout.plans()[index].sites[..done])
 
-    if hole.patch is :marker(_) { sections.switch(first_region + hole.place.region, false) }
+    if hole.patch() is :marker(_) { sections.switch(hole.region(), false) }
   }
 }
 

@@ -117,19 +117,17 @@ fn update_sections(
 
   proof plan_of_parameter(layout, index)
   spec sites = layout.plans()[index].sites
-  first_region = layout.place_of(index).region
-  holes = layout.rules[layout.rule_index(index)].holes
 
   // Deep sections would be slow if they were blocked and unblocked again for each hole. So once a
   // switch has blocked some, those that would unblock any are put off until the end. A marker
   // that's still unfilled keeps its switch from being passed up, so it's filled afterward.
   var has_blocked = false, has_put_off = false
-  for done, hole in holes {
+  for done, hole in layout.holes_of(index) {
     invariant is_partial_update(old sections, sections, sites[..done], was_bound)
     invariant has_put_off or are_switched(sections, sites[..done], number)
 
-    region = first_region + hole.place.region
-    if hole.patch is :marker(test) {
+    region = hole.region()
+    if hole.patch() is :marker(test) {
       is_on = test.passes(number)
       passes_up = sections.would_pass_up(region, is_on)
       if passes_up and is_on { has_blocked = true }
@@ -144,13 +142,11 @@ fn update_sections(
   }
 
   if has_put_off {
-    for done, hole in holes {
+    for done, hole in layout.holes_of(index) {
       invariant is_partial_update(old sections, sections, sites, was_bound)
       invariant are_switched(sections, sites[..done], number)
 
-      if hole.patch is :marker(test) {
-        sections.switch(first_region + hole.place.region, test.passes(number))
-      }
+      if hole.patch() is :marker(test) { sections.switch(hole.region(), test.passes(number)) }
     }
   }
 }

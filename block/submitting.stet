@@ -32,8 +32,7 @@ pub fn Block.unfilled(self) -> List<Text> {
     if parameter.is_bound() { continue }
     proof plan_of_parameter(@layout, index)
     proof drawn_sites(self, index)
-    first = @layout.place_of(index)
-    if @rule_of(index).holes.any(hole => active[first.region + hole.place.region]) {
+    if @layout.holes_of(index).any(hole => active[hole.region()]) {
       names.push(@layout.name_of(index))
     }
   }

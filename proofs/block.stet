@@ -81,14 +81,14 @@ proof fn holes_of_a_value(block: Block, index: Size) {
 
 proof fn plan_with_a_shortcut(layout: Layout, index: Size, shortcut: Shortcut, number: Int) {
   require index < layout.size(), any_int.covers(number)
-  require layout.rules[layout.rule_index(index)].is_served_by(shortcut), shortcut.has(number)
+  require layout.rule_of(index).is_served_by(shortcut), shortcut.has(number)
 
   spec plan = layout.plans()[index]
   claim plan.allows(:number, number) and plan.sites.size == 1
   claim plan.sites[0].patch is :linear(_) | :computed(_)
   claim plan.sites[0].patch.word(number) == shortcut.word_for(number)
 
-  prove layout.rules[layout.rule_index(index)].is_served_at(shortcut, number)
+  prove layout.rule_of(index).is_served_at(shortcut, number)
 }
 
 // A batch is bound from its end. Its first value either loses to a later one, or goes to a

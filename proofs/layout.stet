@@ -131,7 +131,7 @@ internal proof fn plan_of_parameter(layout: Layout, index: Size) {
   require index < layout.size()
 
   spec plan = layout.plans()[index]
-  spec rule = layout.rules[layout.rule_index(index)]
+  spec rule = layout.rule_of(index)
   claim plan.kind == rule.kind and plan.low == rule.accepts.low and plan.high == rule.accepts.high
   claim plan.sites.size == rule.holes.size and plan.sites.size > 0
   claim every site in plan.sites { site.patch.suits(rule.kind, rule.accepts) }
