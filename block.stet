@@ -11,17 +11,16 @@ import ./layout { Layout, Preset, Rule, names_of_plans, plan_of_parameter }
 import ./name_index { hash_of }
 import ./parameter { Parameter }
 import ./plans {
-  Plan, Site, are_apart, are_laid_out, gathered, keeping_the_holes, markers_are_unique,
-  own_holes_are_apart, patching,
+  Plan, Site, are_laid_out, gathered, keeping_the_holes, own_holes_are_apart, patching,
 }
 import ./recorder { Mistake, Recorder }
 import ./saving
-import ./sections {
-  Sections, active_region, blocked_by_active_holes, has_same_shape, has_same_switches,
-  hole_behind_blockers, sections_of_starts, start_of_a_region, starts_around, starts_of_a_region,
-}
+import ./sections { active_region, blocked_by_active_holes, starts_around }
 import ./shortcut { Shortcut }
-import ./visits { Visits }
+import ./tracker {
+  Tracker, count_in, counted_sites, is_switched_on, is_tracked, tracking_needs_no_update,
+  tracking_starts, unfilled_sites,
+}
 import ./wire { Color, Opcode, alignment, word_size }
 
 // `patch_by_shortcut` needs one word, and this keeps the records aligned.
@@ -33,9 +32,7 @@ pub type Block {
   parameters: List<Parameter>,
   shortcuts: List<Shortcut>,  // There's one for each rule.
   names_hash: u64,            // This is the layout's, kept where it's quicker to reach.
-  sections: Sections,
-  markers: List<Marker?>,  // There's a place for each edge, which is filled if it's a start.
-  visits: Visits,          // This only means something during a clearing.
+  tracker: Tracker,
 }
   claim @bytes.size >= spare_size and @bytes.load_le32(0) == 0
 
@@ -52,20 +49,14 @@ pub type Block {
   }
 
   // The sections know which holes are unfilled, and which of the markers around those are on.
-  claim is_tracked(@sections, @layout, @parameters)
-  claim are_markers_of(@layout, @markers)
+  claim @tracker.tracks(@layout, @parameters)
 
   // What's kept to make binding quicker agrees with the layout.
   claim @names_hash == @layout.names_hash
   claim @shortcuts.size == @layout.rules.size
   claim every index, rule in @layout.rules { rule.is_served_by(@shortcuts[index]) }
 
-// Which hole of which parameter switches a section.
-data Marker { parameter: u32, hole: u32 }
-
-inline fn Block.rule_of(self, index: Size) -> read Rule {
-  @layout.rules[@parameters[index].rule_index()]
-}
+inline fn Block.rule_of(self, index: Size) -> read Rule { @parameters[index].rule_in(@layout) }
 
 // Says whether the block has a parameter of this name.
 pub fn Block.has(self, name: Str) -> Bool {

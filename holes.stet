@@ -1,6 +1,7 @@
 // The places in a block that parameters fill, and how each is written.
 
 import ./formula { Linear, Range, Step, Test, any_i32, any_int, evaluate, exact, fits, low_word }
+import ./sections { edge_after }
 import ./shortcut { Shortcut }
 import ./wire { Opcode, word_size }
 
@@ -28,14 +29,23 @@ internal data PlacedHole { first: Place, hole: read Hole }
 internal inline fn PlacedHole.at(self) -> u32 { @first.at + @hole.place.at }
 internal inline fn PlacedHole.region(self) -> u32 { @first.region + @hole.place.region }
 internal inline fn PlacedHole.patch(self) -> read Patch { @hole.patch }
+internal inline fn PlacedHole.is_marker(self) -> Bool { @hole.patch is :marker(_) }
+
+// Returns the edge where a marker's section starts.
+internal inline fn PlacedHole.section_start(self) -> u32 { edge_after(@region()) }
+
+// Says whether a marker enters its section, as these records stand.
+internal inline fn PlacedHole.enters(self, records: [u8]) -> Bool {
+  records.load_le32(@at()) == Opcode.enter.code()
+}
 
 // The holes of one parameter, whose first is at this place.
-internal data PlacedHoles { first: Place, rest: [Hole] }
+internal data PlacedHoles { first: Place, holes: [Hole], done: Size = 0 }
 
 pub PlacedHoles is Iterator {
   inline fn next(edit self) -> PlacedHole? {
-    hole = try @rest.first()
-    @rest = @rest[1..]
+    hole = try @holes.get(@done)
+    @done += 1
     PlacedHole { first: @first, hole }
   }
 }

@@ -161,7 +161,7 @@ internal inline fn Layout.rule_index(self, index: Size) -> u32 {
 internal inline fn Layout.rule_of(self, index: Size) -> read Rule { @rules[@rule_index(index)] }
 
 internal inline fn Layout.holes_of(self, index: Size) -> PlacedHoles {
-  PlacedHoles { first: @place_of(index), rest: @rule_of(index).holes }
+  PlacedHoles { first: @place_of(index), holes: @rule_of(index).holes }
 }
 
 // Also returns the nested blocks' values, by their parameters' new indexes.

@@ -1,6 +1,7 @@
 // What a block keeps for each parameter: whether it has a value, and what binding needs to reach
 // its holes.
 
+import ./layout { Layout, Rule }
 import ./shortcut { Shortcut }
 
 internal type Parameter {
@@ -19,6 +20,13 @@ internal inline fn Parameter.unfilled(at: u32, rule_index: u32) -> Parameter {
 internal inline fn Parameter.is_bound(self) -> Bool { @packed_rule >= 0 }
 
 internal inline fn Parameter.rule_index(self) -> Size { max(@packed_rule, ~@packed_rule) }
+
+// This is quicker than asking the layout for it.
+internal inline fn Parameter.rule_in(self, layout: Layout) -> read Rule {
+  from layout
+
+  layout.rules[@rule_index()]
+}
 
 // Picks its shortcut from those of all the rules.
 internal inline fn Parameter.shortcut_if_bound(self, shortcuts: [Shortcut]) -> read Shortcut? {
@@ -39,4 +47,10 @@ internal inline fn Parameter.clear(edit self) {
 
   @number = 0
   @packed_rule = ~@packed_rule
+}
+
+// The tracker's claims are written in terms of this definition.
+
+internal spec fn Parameter.cleared(self) -> Parameter {
+  Parameter.unfilled(@at, u32(@rule_index()))
 }

@@ -187,3 +187,8 @@ internal spec fn Site.is_marker_at(self, start: Int) -> Bool {
 internal spec fn Site.is_on_for(self, number: Int) -> Bool {
   @patch is :marker(test) and test.holds_for(number)
 }
+
+// Whether this is a marker, which enters its section in these bytes.
+internal spec fn Site.enters(self, bytes: [u8]) -> Bool {
+  @patch is :marker(_) and word_at(bytes, @at) == Opcode.enter.code()
+}

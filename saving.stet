@@ -30,12 +30,13 @@ fn blank_records(block: Block) -> List<u8> {
 fn put_parameter(edit out: List<u8>, block: Block, index: Size) {
   listing = block.listing_at(index)
   rule = block.layout.rule_of(index)
+  holes = block.layout.holes_of(index)
   put_length_prefixed(edit out, listing.name)
   put(edit out, u64(Int(rule.kind)))
   if rule.kind is :number { put_range(edit out, rule.accepts) }
 
   put(edit out, u64(rule.holes.size))
-  for hole in block.layout.holes_of(index) {
+  for hole in holes {
     put(edit out, hole.at())
     put_patch(edit out, rule.kind, hole.patch())
   }

@@ -1,17 +1,28 @@
-// Tracks which sections are switched on, and whether any unfilled hole would be drawn.
+// Counts the unfilled holes in a tree of sections, to tell whether any of them would be drawn.
+// tracker.stet decides when to change the counts and the switches.
 //
-// The starts and ends of sections cut a block into regions, which are numbered from 0. A hole is
-// known by its region and not its section, so that nesting a block adds one number to them all.
+// An *edge* is where a section starts or ends. They're numbered from 0, and a *start* is the number
+// of one where a section starts. The edges cut a block into *regions*, which are numbered from 0
+// too. A hole is known by its region and not its section, so that nesting a block adds one number
+// to them all. A *section* is an index in the tree, which only this module's code uses.
+//
+// A section's *marker* is the hole in the bytes that enters or skips it. It's in the region before
+// the section's start, so it belongs to the section around that. A *switch* is this module's note
+// of whether a section is on.
 
 part proofs/sections
 
 internal type Edge = start | end
 
+internal inline fn region_before(edge: u32) -> u32 { edge }
+inline fn region_after(edge: u32) -> u32 { edge + 1 }
+internal inline fn edge_after(region: u32) -> u32 { region }
+
 // The part of a block that's outside every section counts as section 0.
 const top_level: u32 = 0
 
 // A section's blockers are the unfilled holes directly in it, and the sections directly in it that
-// are switched on and have blockers of their own. `start` is the region just before it.
+// are switched on and have blockers of their own.
 type Section { parent: u32, start: u32, is_on: Bool = false, blockers: u32 = 0 }
 
 // A section always comes after its parent.
@@ -51,8 +62,6 @@ internal fn Sections.new(edges: [Edge]) -> Sections {
 
 internal fn Sections.is_blocked(self) -> Bool { @tree[top_level].blockers > 0 }
 
-// While this is true, binding needn't call `switch`. Whatever empties a hole has to catch up on the
-// sections around it first.
 internal inline fn Sections.is_complete(self) -> Bool { @unfilled_holes == 0 }
 
 // Holes are all added before any section is switched on, so there's no change to pass up.
@@ -91,8 +100,7 @@ internal fn Sections.empty_hole(edit self, region: u32) {
   @count_blocker(@of_region[region], 1)
 }
 
-// Returns the region just before this region's section, unless that has blockers or is the top
-// level.
+// Returns the start of this region's section, unless that has blockers or is the top level.
 internal fn Sections.start_if_unblocked(self, region: u32) -> u32? {
   spec section = @section_of(region)
 
@@ -103,9 +111,8 @@ internal fn Sections.start_if_unblocked(self, region: u32) -> u32? {
   if index == top_level or @tree[index].blockers > 0 { none } else { @tree[index].start }
 }
 
-// Switches the section that starts where this region ends.
-internal inline fn Sections.switch(edit self, region: u32, is_on: Bool) {
-  spec switched = (old self).section_of(region + 1)
+internal inline fn Sections.switch(edit self, start: u32, is_on: Bool) {
+  spec switched = (old self).section_of(start + 1)
 
   proved require switched != top_level
   claim has_same_shape(old self, self) and @unfilled_holes == old @unfilled_holes
@@ -114,7 +121,7 @@ internal inline fn Sections.switch(edit self, region: u32, is_on: Bool) {
     @is_on(section) == if section == switched { is_on } else { (old self).is_on(section) }
   }
 
-  edit section = @tree[@of_region[region + 1]]
+  edit section = @tree[@of_region[region_after(start)]]
   if section.is_on == is_on { return }
   section.is_on = is_on
   if section.blockers > 0 {
@@ -122,36 +129,28 @@ internal inline fn Sections.switch(edit self, region: u32, is_on: Bool) {
   }
 }
 
-// Says whether that switch would give the section's parent its first blocker, or take its last.
-internal inline fn Sections.would_pass_up(self, region: u32, is_on: Bool) -> Bool {
-  section = @tree[@of_region[region + 1]]
-  section.is_on != is_on
-    and section.blockers > 0
-    and @tree[section.parent].blockers == if is_on { 0 } else { 1 }
-}
-
 // Changes a section's count, and passes the change up for as long as it makes a difference.
-inline fn Sections.count_blocker(edit self, start: u32, change: Int) {
+inline fn Sections.count_blocker(edit self, section: u32, change: Int) {
   proved require change is 1 | -1
   claim has_same_shape(old self, self)
     and has_same_switches(old self, self)
     and @unfilled_holes == old @unfilled_holes
-  claim every section: u32 {
-    @holes_in(section) == (old self).holes_in(section) + change * Int(section == start)
+  claim every other: u32 {
+    @holes_in(other) == (old self).holes_in(other) + change * Int(other == section)
   }
 
-  var index = start
+  var index = section
   loop {
     invariant every other: u32 {
       @holes_in(other) + (if other == index { change } else { 0 })
-        == (old self).holes_in(other) + (if other == start { change } else { 0 })
+        == (old self).holes_in(other) + (if other == section { change } else { 0 })
     }
 
-    edit section = @tree[index]
-    was_blocked = section.blockers > 0
-    section.blockers = u32(Int(section.blockers) + change)
-    if was_blocked == (section.blockers > 0) or index == top_level or not section.is_on { return }
-    index = section.parent
+    edit reached = @tree[index]
+    was_blocked = reached.blockers > 0
+    reached.blockers = u32(Int(reached.blockers) + change)
+    if was_blocked == (reached.blockers > 0) or index == top_level or not reached.is_on { return }
+    index = reached.parent
   }
 }
 

@@ -20,25 +20,12 @@ internal fn Block.assemble(take records: List<u8>, take layout: Layout, presets:
     result.layout.plans() == layout.plans() and result.has_records(records)
   }
 
-  var sections = Sections(layout.edges)
-  var markers = List<Marker?>.filled(layout.edges.size, none)
-  spec blank = sections
+  tracker = Tracker(layout)
   parameters = List.filled_by(layout.size(), index => {
-    proof plan_of_parameter(layout, index)
-    for done, hole in layout.holes_of(index) {
-      invariant has_added(blank, sections, layout, index, layout.plans()[index].sites[..done])
-
-      region = hole.region()
-      sections.add_hole(region)
-      if hole.patch() is :marker(_) {
-        markers[region] = Marker { parameter: u32(index), hole: u32(done) }
-      }
-    }
-
     Parameter.unfilled(spare_size + layout.place_of(index).at, layout.rule_index(index))
   })
 
-  proof tracking_starts(blank, sections, layout, parameters)
+  proof tracking_starts(tracker, layout, parameters)
   var bytes = records
   bytes.reserve_exact(spare_size)
   bytes.replace_range(0, 0, [0; spare_size])
@@ -47,9 +34,7 @@ internal fn Block.assemble(take records: List<u8>, take layout: Layout, presets:
     parameters,
     shortcuts: layout.rules.map(rule => rule.shortcut()),
     names_hash: layout.names_hash,
-    sections,
-    markers,
-    visits: Visits(layout.edges.size),
+    tracker,
     layout: Frozen.of(layout),
   }
 

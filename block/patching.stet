@@ -29,7 +29,7 @@ inline fn Block.patch_by_shortcut(edit self, index: Size, number: Int) -> Size? 
   parameter.number = number
   proof writing_in_the_holes(old self, @bytes, index)
   proof filling_the_holes(old self, @bytes, index, number, [])
-  proof tracking_needs_no_update(old self, index, @parameters[index])
+  proof tracking_needs_no_update(@tracker, @layout, old @parameters, index, @parameters[index])
   changes
 }
 
@@ -43,7 +43,7 @@ fn Block.patch_words(edit self, index: Size, kind: Kind, number: Int) -> Size? {
   }
 
   edit parameter = @parameters[index]
-  rule = @layout.rules[parameter.rule_index()]
+  rule = parameter.rule_in(@layout)
   proof plan_of_parameter(@layout, index)
   if not rule.allows(kind, number) { return none }
   if parameter.is_bound() and parameter.number == number { return 0 }
@@ -55,13 +55,15 @@ fn Block.patch_words(edit self, index: Size, kind: Kind, number: Int) -> Size? {
   proof writing_in_the_holes(old self, @bytes, index)
   proof filling_the_holes(old self, @bytes, index, number, [])
   count = rule.holes.size
-  if not parameter.is_bound() or (has_marker and not @sections.is_complete()) {
-    proof markers_of_a_block(old self, index)
-    update_sections(edit @sections, @layout, index, parameter.number, parameter.is_bound())
-    if not parameter.is_bound() { parameter.mark_bound() }
-    proof tracking_an_update(old self, @sections, index, @parameters[index])
+  if not parameter.is_bound() {
+    parameter.mark_bound()
+    @tracker.note_filling(@layout, index, @bytes[spare_size..], proof_only(old @parameters))
+  } else if has_marker {
+    // This does nothing in a complete block, whose switches only matter after a clearing, which
+    // catches up on them.
+    @tracker.note_change(@layout, index, @bytes[spare_size..], proof_only(old @parameters))
   } else {
-    proof tracking_needs_no_update(old self, index, @parameters[index])
+    proof tracking_needs_no_update(@tracker, @layout, old @parameters, index, @parameters[index])
   }
 
   count
@@ -77,7 +79,7 @@ fn Block.patch_text(edit self, index: Size, text: [u8]) -> Size? {
   }
 
   edit parameter = @parameters[index]
-  rule = @layout.rules[parameter.rule_index()]
+  rule = parameter.rule_in(@layout)
   proof plan_of_parameter(@layout, index)
   if not rule.allows(:text, text.size) { return none }
   if parameter.is_bound()
@@ -93,62 +95,13 @@ fn Block.patch_text(edit self, index: Size, text: [u8]) -> Size? {
   proof filling_the_holes(old self, @bytes, index, text.size, text)
   count = rule.holes.size
   if not parameter.is_bound() {
-    update_sections(edit @sections, @layout, index, parameter.number, parameter.is_bound())
-    if not parameter.is_bound() { parameter.mark_bound() }
-    proof tracking_an_update(old self, @sections, index, @parameters[index])
+    parameter.mark_bound()
+    @tracker.note_filling(@layout, index, @bytes[spare_size..], proof_only(old @parameters))
   } else {
-    proof tracking_needs_no_update(old self, index, @parameters[index])
+    proof tracking_needs_no_update(@tracker, @layout, old @parameters, index, @parameters[index])
   }
 
   count
-}
-
-// Tells the sections about a parameter's new value.
-fn update_sections(
-  edit sections: Sections,
-  layout: Layout,
-  index: Size,
-  number: Int,
-  was_bound: Bool,
-) {
-  proved require index < layout.size()
-  proved require has_own_sections(sections, layout.plans()[index].sites)
-  claim is_update(old sections, sections, layout.plans()[index].sites, number, was_bound)
-
-  proof plan_of_parameter(layout, index)
-  spec sites = layout.plans()[index].sites
-
-  // Deep sections would be slow if they were blocked and unblocked again for each hole. So once a
-  // switch has blocked some, those that would unblock any are put off until the end. A marker
-  // that's still unfilled keeps its switch from being passed up, so it's filled afterward.
-  var has_blocked = false, has_put_off = false
-  for done, hole in layout.holes_of(index) {
-    invariant is_partial_update(old sections, sections, sites[..done], was_bound)
-    invariant has_put_off or are_switched(sections, sites[..done], number)
-
-    region = hole.region()
-    if hole.patch() is :marker(test) {
-      is_on = test.passes(number)
-      passes_up = sections.would_pass_up(region, is_on)
-      if passes_up and is_on { has_blocked = true }
-      if passes_up and not is_on and has_blocked {
-        has_put_off = true
-      } else {
-        sections.switch(region, is_on)
-      }
-    }
-
-    if not was_bound { sections.fill_hole(region) }
-  }
-
-  if has_put_off {
-    for done, hole in layout.holes_of(index) {
-      invariant is_partial_update(old sections, sections, sites, was_bound)
-      invariant are_switched(sections, sites[..done], number)
-
-      if hole.patch() is :marker(test) { sections.switch(hole.region(), test.passes(number)) }
-    }
-  }
 }
 
 // Returns whether any of the holes was a section's marker.

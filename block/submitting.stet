@@ -16,7 +16,7 @@ pub fn Block.submit(self) -> [u8] fails Unfilled {
   claim if fails Unfilled(unfilled) { @lists_missing(unfilled.names, @parameters.size) }
 
   proof blocked_by_missing_parameters(self)
-  if @sections.is_blocked() { fail Unfilled { names: @unfilled() } }
+  if @tracker.sections.is_blocked() { fail Unfilled { names: @unfilled() } }
   @records()
 }
 
@@ -24,20 +24,35 @@ pub fn Block.submit(self) -> [u8] fails Unfilled {
 pub fn Block.unfilled(self) -> List<Text> {
   claim @lists_missing(result, @parameters.size)
 
-  active = @sections.active_regions()
+  active = @tracker.sections.active_regions()
   var names = List<Text>()
   for index, parameter in @parameters {
     invariant @lists_missing(names, index)
 
     if parameter.is_bound() { continue }
-    proof plan_of_parameter(@layout, index)
     proof drawn_sites(self, index)
-    if @layout.holes_of(index).any(hole => active[hole.region()]) {
-      names.push(@layout.name_of(index))
-    }
+    if has_active_hole(@layout, index, active) { names.push(@layout.name_of(index)) }
   }
 
   names
+}
+
+fn has_active_hole(layout: Layout, index: Size, active: [Bool]) -> Bool {
+  proved require index < layout.size()
+
+  spec sites = layout.plans()[index].sites
+
+  proved require every site in sites { 0 <= site.region < active.size }
+  claim result == any site in sites { active[site.region] }
+
+  proof plan_of_parameter(layout, index)
+  for done, hole in layout.holes_of(index) {
+    invariant every site in sites[..done] { not active[site.region] }
+
+    if active[hole.region()] { return true }
+  }
+
+  false
 }
 
 // The claims above are written in terms of these definitions.
@@ -52,15 +67,6 @@ spec fn Block.is_missing(self, index: Int) -> Bool {
 spec fn Block.is_drawn(self, region: Int) -> Bool {
   every start in starts_around(@layout.edges, region) {
     is_switched_on(@layout, @parameters, start)
-  }
-}
-
-// Whether the section that starts at this edge has a condition that's bound, and holds.
-spec fn is_switched_on(layout: Layout, parameters: [Parameter], start: Int) -> Bool {
-  any index, parameter in parameters {
-    index < layout.size() and parameter.is_bound() and any site in layout.plans()[index].sites {
-      site.region == start and site.is_on_for(parameter.number)
-    }
   }
 }
 
