@@ -6,7 +6,7 @@
 // entry and a rule of its own. A loaded block's parameters are all in scope 1, and share their
 // rules.
 
-part proofs/layout
+part layout/nesting, proofs/layout
 
 import ./formula { Range }
 import ./holes { Hole, Kind, Patch, Place, PlacedHoles }
@@ -178,11 +178,12 @@ internal fn lay_out(take mentions: List<Mention>, take edges: List<Edge>) -> (La
   var layout = Layout { edges, scopes, index: NameIndex(max_names) }
   layout.origins.reserve_exact(max_names)
 
-  var presets = List<Preset>(), nesting = Nesting { prefix_sizes: List.filled(max_names, 0) }
+  var presets = List<Preset>()
+  var shared = Map<u64, Shared>(), prefixes = UsedPrefixes(max_names), scratch = List<u8>()
   for done, mention in take mentions {
     invariant layout.plans() == gathered(plans_of((old mentions)[..done]))
       and layout.edges == old edges
-    invariant layout.has_copies(nesting.shared)
+    invariant layout.has_copies(shared)
 
     spec earlier = plans_of((old mentions)[..done])
     prove plans_of((old mentions)[..done + 1]) == earlier + mention.plans()
@@ -192,11 +193,8 @@ internal fn lay_out(take mentions: List<Mention>, take edges: List<Edge>) -> (La
         _ = layout.add(name, place, kind, accepts, [Hole { place: Place {}, patch }])
       }
       :nest(nest) => {
-        layout.add_nest(nest, place, edit nesting)
         proof gathering_more(earlier, nest.plans(place))
-        for preset in take nest.presets {
-          presets.push(Preset { ..preset, index: nesting.new_indexes[preset.index] })
-        }
+        presets.append(layout.add_nest(nest, place, edit shared, edit prefixes, edit scratch))
       }
     }
   }
@@ -372,162 +370,6 @@ fn Rule.merge(edit self, name: Str, distance: Place, kind: Kind, accepts: Range,
 
     @holes.push(Hole { ..hole, place: distance.plus(hole.place) })
   }
-}
-
-// What's kept from one nest to the next.
-data Nesting {
-  shared: Map<u64, Shared> = Map(),  // By the hash of the layout's names.
-  new_indexes: List<u32> = [],       // Where the latest nest's parameters went.
-  names: List<u8> = [],              // Its parameters' new names, end to end.
-
-  // For each parameter, the size of the prefix that made its name, or 0 if none has. Two prefixes
-  // of one name are the same if their sizes are.
-  prefix_sizes: List<Size>,
-}
-
-data Shared { layout: Frozen<Layout>, first_entry: u32 }
-
-fn Layout.add_nest(edit self, nest: Nest, place: Place, edit nesting: Nesting) fails Mistake {
-  proved require nest.is_well_formed() and @has_copies(nesting.shared)
-  claim if succeeds {
-    @plans() == with_plans((old self).plans(), nest.plans(place))
-      and @has_copies(nesting.shared)
-      and @edges == old @edges
-  }
-
-  inner = nest.layout
-  first_entry = @share(inner, edit nesting.shared)
-  scope = u32(@scopes.size)
-  spec unscoped = self
-  @scopes.push(Scope { prefix: nest.prefix, place })
-  prove spellings(@scopes, @entries, @origins) == spellings(unscoped.scopes, @entries, @origins)
-  prove @plans() == unscoped.plans()
-  spec scoped = self
-
-  // The names are all spelled first, because hashing bytes that were only just written is slow.
-  edit names = nesting.names
-  names.clear()
-  for done, entry in @entries[first_entry..][..inner.size()] {
-    invariant names == prefixed_names(nest.prefix, inner.plans()[..done])
-
-    names.extend(nest.prefix)
-    names.extend(entry.stem)
-  }
-
-  nesting.new_indexes.clear()
-  var renames = nest.renames[..], start = 0
-  for inner_index in 0..u32(inner.size()) {
-    invariant @plans() == with_plans((old self).plans(), nest.plans(place)[..inner_index])
-    invariant only_added(scoped, self)
-    invariant start <= names.size
-      and names[start..] == prefixed_names(nest.prefix, inner.plans()[inner_index..])
-    invariant renames.size <= nest.renames.size
-      and renames == nest.renames[nest.renames.size - renames.size..]
-    invariant every at, rename in nest.renames {
-      (rename.0 < inner_index) == (at < nest.renames.size - renames.size)
-    }
-
-    entry = first_entry + inner_index
-    name = names[start..][..nest.prefix.size + @entries[entry].stem.size]
-    start += name.size
-    spec plan = nest.plans(place)[inner_index]
-    prove name == nest.prefix.bytes + inner.plans()[inner_index].name
-    prove plan == Plan {
-      ..inner.plans()[inner_index].moved(place.at, place.region),
-      name: nest.new_name(inner_index),
-    }
-
-    prove with_plans((old self).plans(), nest.plans(place)[..inner_index + 1])
-      == with_plan(@plans(), plan)
-    if renames.first() is some((renamed, new_name)) and renamed == inner_index {
-      prove plan.name == new_name
-      nesting.new_indexes.push(@add_from(inner, inner_index, new_name, place))
-      renames = renames[1..]
-      continue
-    }
-
-    prove plan.name == name
-    prove @plan_from(Origin { scope, entry }) == plan by {
-      shared = @entries[entry]
-      rule = @rules[shared.rule]
-      moving_a_plan(
-        shared.stem, rule.kind, rule.accepts, rule.holes, shared.place.at, shared.place.region,
-        place.at, place.region,
-      )
-    }
-
-    hash = hash_of(name)
-    index = if @find_hashed(name, hash) is some(known) {
-      @add_from(inner, inner_index, @name_of(known), place)
-    } else {
-      proof new_name_is_added(@plans(), plan)
-      @add_parameter(hash, Origin { scope, entry })
-    }
-
-    nesting.new_indexes.push(index)
-    if not nest.prefix.is_empty() {
-      earlier = replace(edit nesting.prefix_sizes[index], nest.prefix.size)
-      if earlier != 0 and earlier != nest.prefix.size { fail :clashing_prefixes(@name_of(index)) }
-    }
-  }
-}
-
-// Adds a nested parameter without sharing anything.
-fn Layout.add_from(edit self, inner: Layout, index: u32, take name: Text, place: Place) -> u32
-    fails Mistake {
-  proved require index < inner.size()
-  claim if succeeds {
-    @plans() == with_plan((old self).plans(), Plan {
-      ..inner.plans()[index].moved(place.at, place.region),
-      name,
-    }) and only_added(old self, self)
-  }
-
-  rule = inner.rule_of(index)
-  @add(name, place.plus(inner.place_of(index)), rule.kind, rule.accepts, rule.holes)
-}
-
-// Returns where the entries for another layout's parameters start, and adds them if they're new.
-fn Layout.share(edit self, inner: Frozen<Layout>, edit shared: Map<u64, Shared>) -> u32 {
-  proved require @has_copies(shared)
-  claim @has_copies(shared) and @has_copy(inner, result)
-  claim @plans() == (old self).plans() and @edges == old @edges
-
-  if shared.get(inner.names_hash) is some(known) and known.layout == inner {
-    return known.first_entry
-  }
-
-  // A rule that's no longer used is left behind, or deep nesting would pile them up.
-  first_entry = u32(@entries.size)
-  var new_rules = List<u32?>.filled(inner.rules.size, none)
-  @entries.reserve(inner.size())
-  for index in 0..inner.size() {
-    invariant @entries.size == first_entry + index and @entries[..first_entry] == old @entries
-    invariant @rules.size >= old @rules.size and @rules[..old @rules.size] == old @rules
-    invariant new_rules.size == inner.rules.size and every at, known in new_rules {
-      if known is some(rule) {
-        old @rules.size <= rule < @rules.size and @rules[rule] == inner.rules[at]
-      }
-    }
-
-    invariant every at in 0..index {
-      old @rules.size <= @entries[first_entry + at].rule < @rules.size
-        and @plan_of_entry(first_entry + at) == inner.plans()[at]
-    }
-
-    inner_rule = inner.rule_index(index)
-    rule = new_rules[inner_rule] else {
-      @rules.push(inner.rules[inner_rule])
-      u32(@rules.size - 1)
-    }
-
-    new_rules[inner_rule] = rule
-    @entries.push(Entry { stem: inner.name_of(index), place: inner.place_of(index), rule })
-  }
-
-  prove spellings(@scopes, @entries, @origins) == spellings(@scopes, old @entries, @origins)
-  shared[inner.names_hash] = Shared { layout: inner, first_entry }
-  first_entry
 }
 
 // The claims above are written in terms of these definitions.

@@ -87,6 +87,45 @@ spec fn prefixed_names(prefix: [u8], plans: [Plan]) -> [u8] {
   plans.flat_map(plan => prefix + plan.name)
 }
 
+// Whether these are the nest's renames of the parameters from this one on.
+spec fn Renames.are_left_of(self, nest: Nest, index: Int) -> Bool {
+  passed = nest.renames.size - @rest.size
+  passed >= 0
+    and @rest == nest.renames[passed..]
+    and every at, rename in nest.renames { (rename.0 < index) == (at < passed) }
+}
+
+// A shared entry, in the nest's scope, has the plan that the nest gives it, under its prefixed
+// name.
+proof fn plan_of_a_nested_parameter(
+  layout: Layout,
+  earlier: [Plan],
+  nest: Nest,
+  place: Place,
+  index: Size,
+  origin: Origin,
+) {
+  require index < nest.layout.size(),
+    origin.scope < layout.scopes.size,
+    origin.entry < layout.entries.size
+  require layout.scopes[origin.scope] == Scope { prefix: nest.prefix, place }
+  require layout.plan_of_entry(origin.entry) == nest.layout.plans()[index]
+
+  spec plans = nest.plans(place)
+  spec inner = nest.layout.plans()[index]
+  claim plans[index] == Plan { ..inner.moved(place.at, place.region), name: nest.new_name(index) }
+  claim layout.plan_from(origin) == Plan { ..plans[index], name: nest.prefix.bytes + inner.name }
+  claim with_plans(earlier, plans[..index + 1])
+    == with_plan(with_plans(earlier, plans[..index]), plans[index])
+
+  entry = layout.entries[origin.entry]
+  rule = layout.rules[entry.rule]
+  moving_a_plan(
+    entry.stem, rule.kind, rule.accepts, rule.holes, entry.place.at, entry.place.region, place.at,
+    place.region,
+  )
+}
+
 proof fn only_own_plan_changed(before: Layout, after: Layout, index: Int) {
   require 0 <= index < before.size() and before.origins[index].scope == own_scope
   require after.origins == before.origins,
