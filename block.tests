@@ -19,7 +19,7 @@ fn fixed_meter(x: Int, share: Int, team: Color) -> Block {
   })
 }
 
-fn bound_meter() -> Block {
+pub fn bound_meter() -> Block {
   var block = meter()
   block.bind("x", :number(5))
   block.bind("share", :number(60))
@@ -35,19 +35,6 @@ test "a patched block has the bytes of a fresh recording" {
   expect block.bind("share", :number(120)) == 2
   expect block.bind("team", :color(blue)) == 2
   expect block.submit() == fixed_meter(-70, 120, blue).submit()
-}
-
-test "only a changed parameter's holes are written" {
-  // Writing the same bytes again wouldn't show, so the block is scribbled on first.
-  var block = bound_meter()
-  block.bytes.fill(0xee)
-  expect block.bind("x", :number(5)) == 0
-  expect block.bytes.all(byte => byte == 0xee)
-
-  expect block.bind("x", :number(6)) == 2
-  records = block.records()
-  written = List.filled_by(records.size, at => at).filter(at => records[at] != 0xee)
-  expect written == [8, 9, 10, 11, 40, 41, 42, 43]
 }
 
 test "a block can't be submitted until its holes are filled" {
@@ -189,23 +176,6 @@ test "a refusal says what would have been accepted" {
   ]
 }
 
-test "a number with one hole is only written when it changes" {
-  var block = record((edit r) => r.image(0, number("y").clamp(0, 50).times(3).over(2), 0, 0, 0))
-  y = block.slot("y")
-  block.bind_slot(y, :number(1))
-  block.bytes[spare_size..].fill(0xee)
-  scribbled = copy block
-  expect block.bind_slot(y, :number(1)) == 0
-  expect block == scribbled
-
-  // The last of these is beyond the formula's shortcut.
-  for (value, word) in [(9, 13), (-9, 0), (51, 75), (1 << 40, 75)] {
-    expect block.bind_slot(y, :number(value)) == 1
-    expect block.records().load_le32(12) == u32(word)
-    expect block.records().count(byte => byte != 0xee) == 4
-  }
-}
-
 test "a slot works on another block that has its name in the same position" {
   x = bound_meter().slot("x")
   var other = record((edit r) => r.image(number("x").plus(1), 0, 0, 0, 0))
@@ -217,3 +187,11 @@ test "a slot works on another block that has its name in the same position" {
   moved.bind_all([("share", :number(0)), ("x", :number(0))])
   expect moved.bind_slot(x, :number(1)) fails :foreign_slot
 }
+
+// These are only for block/scribbling.tests, which says why it breaks a block's claims.
+
+pub fn scribble_on_all(edit block: Block, byte: u8) { block.bytes.fill(byte) }
+
+pub fn scribble_on_records(edit block: Block, byte: u8) { block.bytes[spare_size..].fill(byte) }
+
+pub fn all_bytes_of(block: Block) -> [u8] { block.bytes }
