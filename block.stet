@@ -1,5 +1,5 @@
 // A finished recording, whose holes are patched in place. This file has what a block holds, and
-// each job that's done on one has a part in block/.
+// each job that's done on one has a part in block/. tracker.stet keeps its sections up to date.
 
 part block/assembly, block/batches, block/binding, block/clearing, block/listing, block/patching
 part block/presets, block/slots, block/submitting

@@ -3,7 +3,7 @@
 part of layout
 
 // Returns the nested block's values, by their parameters' new indexes. The scratch is only room for
-// spelling names, which saves each nest an allocation.
+// spelling names, which saves each nest an allocation. It's inline so that the nest isn't moved.
 inline fn Layout.add_nest(
   edit self,
   take nest: Nest,
@@ -30,6 +30,7 @@ inline fn Layout.add_nest(
     proof_only(inner.plans()),
   )
 
+  // The renames, the names and the presets are each in the order of the parameters.
   var renames = Renames { rest: nest.renames }, name_start = 0, next_preset = 0
   for inner_index in 0..u32(inner.size()) {
     invariant @plans() == with_plans((old self).plans(), (old nest).plans(place)[..inner_index])

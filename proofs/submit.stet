@@ -4,52 +4,54 @@ part of block
 
 // While a parameter has no value, the sections know which of its holes would be drawn.
 proof fn drawn_sites(block: Block, index: Size) {
+  spec sections = block.tracker.sections
+
   require index < block.parameters.size, not block.parameters[index].is_bound()
+
   claim every site in block.layout.plans()[index].sites {
-    block.is_drawn(site.region)
-      == block.tracker.sections.is_active(block.tracker.sections.section_of(site.region))
+    block.is_drawn(site.region) == sections.is_active(sections.section_of(site.region))
   } by {
-    active_region(block.tracker.sections, block.layout.edges, site.region)
+    active_region(sections, block.layout.edges, site.region)
     counted_sites(
-      block.tracker.sections,
+      sections,
       block.layout,
       block.parameters,
       block.parameters.size,
-      block.tracker.sections.section_of(site.region),
+      sections.section_of(site.region),
     )
-    prove block.tracker.sections.holes_in(block.tracker.sections.section_of(site.region)) > 0
+    prove sections.holes_in(sections.section_of(site.region)) > 0
   }
 
-  unfold is_tracked(block.tracker.sections, block.layout, block.parameters)
+  unfold is_tracked(sections, block.layout, block.parameters)
 }
 
 proof fn missing_parameter_blocks(block: Block, index: Size) {
+  spec sections = block.tracker.sections
+
   require block.is_missing(index)
+
   claim any section: u32 {
-    block.tracker.sections.is_active(section) and block.tracker.sections.holes_in(section) > 0
+    sections.is_active(section) and sections.holes_in(section) > 0
   }
 
-  unfold is_tracked(block.tracker.sections, block.layout, block.parameters)
+  unfold is_tracked(sections, block.layout, block.parameters)
   drawn_sites(block, index)
   if block.layout.plans()[index].sites.first_where(site => block.is_drawn(site.region))
       is some(site) {
-    section = u32(block.tracker.sections.section_of(site.region))
-    counted_sites(
-      block.tracker.sections, block.layout, block.parameters, block.parameters.size, section,
-    )
+    section = u32(sections.section_of(site.region))
+    counted_sites(sections, block.layout, block.parameters, block.parameters.size, section)
   }
 }
 
 proof fn active_hole_is_missing(block: Block, section: u32) {
-  require block.tracker.sections.is_active(section), block.tracker.sections.holes_in(section) > 0
+  spec sections = block.tracker.sections
+
+  require sections.is_active(section), sections.holes_in(section) > 0
+
   claim any index in 0..block.parameters.size { block.is_missing(index) }
 
   prove every index in 0..block.parameters.size {
-    if count_in(
-      block.tracker.sections,
-      unfilled_sites(block.layout, block.parameters, index),
-      section,
-    ) > 0 {
+    if count_in(sections, unfilled_sites(block.layout, block.parameters, index), section) > 0 {
       block.is_missing(index)
     }
   } by {
@@ -58,18 +60,19 @@ proof fn active_hole_is_missing(block: Block, section: u32) {
 }
 
 proof fn blocked_by_missing_parameters(block: Block) {
-  claim block.tracker.sections.is_blocked()
-    == any index in 0..block.parameters.size { block.is_missing(index) }
+  spec sections = block.tracker.sections
 
-  blocked_by_active_holes(block.tracker.sections)
+  claim sections.is_blocked() == any index in 0..block.parameters.size { block.is_missing(index) }
+
+  blocked_by_active_holes(sections)
   prove every index in 0..block.parameters.size {
-    if block.is_missing(index) { block.tracker.sections.is_blocked() }
+    if block.is_missing(index) { sections.is_blocked() }
   } by {
     missing_parameter_blocks(block, index)
   }
 
   prove every section: u32 {
-    if block.tracker.sections.is_active(section) and block.tracker.sections.holes_in(section) > 0 {
+    if sections.is_active(section) and sections.holes_in(section) > 0 {
       any index in 0..block.parameters.size { block.is_missing(index) }
     }
   } by {
