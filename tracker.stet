@@ -41,7 +41,6 @@ internal fn Tracker.new(layout: Layout) -> Tracker {
     proof plan_of_parameter(layout, index)
     for done, hole in layout.holes_of(index) {
       invariant has_added(blank, sections, layout, index, layout.plans()[index].sites[..done])
-      invariant are_owners_of(layout, owners)
 
       sections.add_hole(hole.region())
       if hole.is_marker() {
@@ -71,6 +70,7 @@ internal fn Tracker.note_filling(
   proof plan_of_parameter(layout, index)
   proof markers_have_own_sections(self, layout, before, index)
   for done, hole in layout.holes_of(index) {
+    // The holes so far are counted as filled, and just their sections have been switched.
     invariant has_filled(old @sections, @sections, sites[..done])
     invariant switched_only(old @sections, @sections, sites[..done])
     invariant are_switched(@sections, sites[..done], records)
@@ -131,6 +131,8 @@ fn Tracker.copy_markers(edit self, layout: Layout, index: Size, records: [u8]) {
     invariant has_filled(old @sections, @sections, [])
     invariant switched_only(old @sections, @sections, sites)
     invariant are_entered_ones_on(@sections, sites, records)
+
+    // With both passes done, the markers so far agree with their switches either way.
     invariant are_switched(@sections, sites[..done], records)
 
     if hole.is_marker() and not hole.enters(records) {
@@ -176,9 +178,7 @@ fn Tracker.empty_holes(edit self, layout: Layout, parameters: [Parameter], index
 
   proof plan_of_parameter(layout, index)
   @visits.forget_all()
-  for done, hole in layout.holes_of(index) {
-    invariant has_emptied(old @sections, @sections, layout.plans()[index].sites[..done])
-
+  for hole in layout.holes_of(index) {
     // Emptying a hole changes no switch, so what was caught up for an earlier one still agrees.
     invariant visits_agree(@sections, @visits, layout, parameters)
 

@@ -21,7 +21,6 @@ fn Block.clear_at(edit self, index: Size) -> Size {
   if not parameter.is_bound() { return 0 }
 
   holes = parameter.rule_in(@layout).holes
-  proof own_holes_are_apart(@layout.plans(), index)
   erase_holes(edit @bytes, parameter.at, holes, proof_only(@layout.plans()[index]))
   proof writing_in_the_holes(old self, @bytes, index)
 

@@ -67,7 +67,6 @@ inline fn Layout.add_scope(edit self, prefix: Str, place: Place) -> u32 {
     and @edges == old @edges
 
   @scopes.push(Scope { prefix, place })
-  prove spellings(@scopes, @entries, @origins) == spellings(old @scopes, @entries, @origins)
   u32(@scopes.size - 1)
 }
 
@@ -84,9 +83,7 @@ inline fn spell_names(
   claim names == prefixed_names(prefix, plans)
 
   names.clear()
-  for done, entry in entries {
-    invariant names == prefixed_names(prefix, plans[..done])
-
+  for entry in entries {
     names.extend(prefix)
     names.extend(entry.stem)
   }

@@ -117,13 +117,6 @@ proof fn plan_of_a_nested_parameter(
   claim layout.plan_from(origin) == Plan { ..plans[index], name: nest.prefix.bytes + inner.name }
   claim with_plans(earlier, plans[..index + 1])
     == with_plan(with_plans(earlier, plans[..index]), plans[index])
-
-  entry = layout.entries[origin.entry]
-  rule = layout.rules[entry.rule]
-  moving_a_plan(
-    entry.stem, rule.kind, rule.accepts, rule.holes, entry.place.at, entry.place.region, place.at,
-    place.region,
-  )
 }
 
 proof fn only_own_plan_changed(before: Layout, after: Layout, index: Int) {
