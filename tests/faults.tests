@@ -4,10 +4,12 @@ import leb128
 import patchblock { Block, Listing, Value, decode, load, number, record }
 import ./cards { drawn, filled_card, red, white }
 import ./handwritten {
-  bytes_of, computed_hole, contents_of, linear_hole, number_marker, number_parameter, over,
-  saved_block, sealed, times,
+  bytes_of, computed_hole, linear_hole, number_marker, number_parameter, over, saved_block, sealed,
+  times,
 }
 import ./sample { saved_sample }
+
+fn contents_of(saved: [u8]) -> List<u8> { saved[20..saved.size - 4] }
 
 fn card_with(sound: [u8], faulty: [u8]) -> List<u8> {
   contents = contents_of(filled_card().save())

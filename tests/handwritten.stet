@@ -18,8 +18,6 @@ pub fn sealed(contents: [u8], version: u32 = 1) -> List<u8> {
   bytes
 }
 
-pub fn contents_of(saved: [u8]) -> List<u8> { saved[20..saved.size - 4] }
-
 pub fn saved_block(records: [u8], parameters: [List<u8>]) -> List<u8> {
   sealed(sized(records) + listed(parameters))
 }
