@@ -62,8 +62,6 @@ internal fn Sections.new(edges: [Edge]) -> Sections {
 
 internal fn Sections.is_blocked(self) -> Bool { @tree[top_level].blockers > 0 }
 
-internal inline fn Sections.is_complete(self) -> Bool { @unfilled_holes == 0 }
-
 // Holes are all added before any section is switched on, so there's no change to pass up.
 internal inline fn Sections.add_hole(edit self, region: u32) {
   proved require @are_all_off()

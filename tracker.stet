@@ -10,7 +10,6 @@
 
 part proofs/tracker
 
-import hint
 import ./layout { Layout, plan_of_parameter }
 import ./parameter { Parameter }
 import ./plans { Site, are_apart, markers_are_unique }
@@ -52,23 +51,52 @@ internal fn Tracker.new(layout: Layout) -> Tracker {
   Tracker { sections, owners, visits: Visits { last_rounds: List.filled(layout.edges.size, 0) } }
 }
 
-// Binding. It has just written the parameter's markers in the records, so the switches are copied
-// from there. The claims are also given the parameters as they were before it.
+// Binding.
 
-// An unfilled parameter has been given a value.
-internal fn Tracker.note_filling(
+// While this is true, there's no unfilled hole anywhere, so every switch can be left to go stale.
+internal inline fn Tracker.is_complete(self) -> Bool { @sections.unfilled_holes == 0 }
+
+// Whether a parameter was unfilled, or had another value.
+internal type Binding = first | again
+
+// A parameter's holes have just been written, so its switches are copied from the markers in the
+// records. The claims are also given the parameters as they were before that.
+internal fn Tracker.note_binding(
   edit self,
   layout: Layout,
   index: Size,
+  binding: Binding,
   records: [u8],
   before: ProofOnly<List<Parameter>>,
 ) {
-  proved require @tracks(layout, before) and index < before.size and not before[index].is_bound()
+  proved require @tracks(layout, before) and index < before.size
+  proved require (binding is :again) == before[index].is_bound()
   claim @tracks_binding(layout, before, index, records)
 
-  spec sites = layout.plans()[index].sites
-  proof plan_of_parameter(layout, index)
   proof markers_have_own_sections(self, layout, before, index)
+  if binding is :again {
+    // Switching on can only add blockers, and switching off can only take them away. So with all of
+    // one before any of the other, a deep section isn't blocked and unblocked for each marker.
+    @copy_markers(layout, index, records, is_on: true)
+    @copy_markers(layout, index, records, is_on: false)
+  } else {
+    @fill_holes(layout, index, records)
+  }
+
+  proof tracking_a_binding(old self, self, layout, before, index, records)
+}
+
+// Counts a parameter's holes as filled, and copies its markers.
+fn Tracker.fill_holes(edit self, layout: Layout, index: Size, records: [u8]) {
+  proved require index < layout.size()
+
+  spec sites = layout.plans()[index].sites
+
+  proved require has_own_sections(@sections, sites)
+  claim has_filled(old @sections, @sections, sites) and @owners == old @owners
+  claim switched_only(old @sections, @sections, sites) and are_switched(@sections, sites, records)
+
+  proof plan_of_parameter(layout, index)
   for done, hole in layout.holes_of(index) {
     // The holes so far are counted as filled, and just their sections have been switched.
     invariant has_filled(old @sections, @sections, sites[..done])
@@ -79,64 +107,26 @@ internal fn Tracker.note_filling(
     if hole.is_marker() { @sections.switch(hole.section_start(), hole.enters(records)) }
     @sections.fill_hole(hole.region())
   }
-
-  proof tracking_a_binding(old self, self, layout, before, index, records)
 }
 
-// A parameter that has markers has been given another value.
-internal inline fn Tracker.note_change(
-  edit self,
-  layout: Layout,
-  index: Size,
-  records: [u8],
-  before: ProofOnly<List<Parameter>>,
-) {
-  proved require @tracks(layout, before) and index < before.size and before[index].is_bound()
-  claim @tracks_binding(layout, before, index, records)
-
-  // With no unfilled hole anywhere, every switch can be left to go stale.
-  if @sections.is_complete() {
-    proof tracking_a_complete_block(self, layout, before, index, records)
-    return
-  }
-
-  proof markers_have_own_sections(self, layout, before, index)
-  @copy_markers(layout, index, records)
-  proof tracking_a_binding(old self, self, layout, before, index, records)
-}
-
-// Switching on can only add blockers, and switching off can only take them away. So with all of one
-// before any of the other, a deep section isn't blocked and unblocked again for each marker.
-fn Tracker.copy_markers(edit self, layout: Layout, index: Size, records: [u8]) {
+// Copies just those of a parameter's markers that are on, or just those that are off.
+fn Tracker.copy_markers(edit self, layout: Layout, index: Size, records: [u8], is_on: Bool) {
   proved require index < layout.size()
 
   spec sites = layout.plans()[index].sites
 
   proved require has_own_sections(@sections, sites)
   claim has_filled(old @sections, @sections, []) and switched_only(old @sections, @sections, sites)
-  claim are_switched(@sections, sites, records) and @owners == old @owners
+  claim has_copied(old @sections, @sections, sites, records, is_on) and @owners == old @owners
 
-  hint.no_inline()  // Inside `patch_words`, this would slow the bindings that don't need it.
   proof plan_of_parameter(layout, index)
-  holes = layout.holes_of(index)
-  for done, hole in holes {
+  for done, hole in layout.holes_of(index) {
     invariant has_filled(old @sections, @sections, [])
-    invariant switched_only(old @sections, @sections, sites)
-    invariant are_entered_ones_on(@sections, sites[..done], records)
+    invariant switched_only(old @sections, @sections, sites[..done])
+    invariant has_copied(old @sections, @sections, sites[..done], records, is_on)
 
-    if hole.is_marker() and hole.enters(records) { @sections.switch(hole.section_start(), true) }
-  }
-
-  for done, hole in holes {
-    invariant has_filled(old @sections, @sections, [])
-    invariant switched_only(old @sections, @sections, sites)
-    invariant are_entered_ones_on(@sections, sites, records)
-
-    // With both passes done, the markers so far agree with their switches either way.
-    invariant are_switched(@sections, sites[..done], records)
-
-    if hole.is_marker() and not hole.enters(records) {
-      @sections.switch(hole.section_start(), false)
+    if hole.is_marker() and hole.enters(records) == is_on {
+      @sections.switch(hole.section_start(), is_on)
     }
   }
 }

@@ -57,12 +57,12 @@ fn Block.patch_words(edit self, index: Size, kind: Kind, number: Int) -> Size? {
   count = rule.holes.size
   if not parameter.is_bound() {
     parameter.mark_bound()
-    @tracker.note_filling(@layout, index, @bytes[spare_size..], proof_only(old @parameters))
-  } else if has_marker {
-    // This does nothing in a complete block, whose switches only matter after a clearing, which
-    // catches up on them.
-    @tracker.note_change(@layout, index, @bytes[spare_size..], proof_only(old @parameters))
+    @tracker.note_binding(@layout, index, :first, @bytes[spare_size..], proof_only(old @parameters))
+  } else if has_marker and not @tracker.is_complete() {
+    @tracker.note_binding(@layout, index, :again, @bytes[spare_size..], proof_only(old @parameters))
   } else {
+    // A switch only matters around an unfilled hole, so those of a complete block can go stale. A
+    // clearing catches up on them before it empties a hole.
     proof tracking_needs_no_update(@tracker, @layout, old @parameters, index, @parameters[index])
   }
 
@@ -96,7 +96,7 @@ fn Block.patch_text(edit self, index: Size, text: [u8]) -> Size? {
   count = rule.holes.size
   if not parameter.is_bound() {
     parameter.mark_bound()
-    @tracker.note_filling(@layout, index, @bytes[spare_size..], proof_only(old @parameters))
+    @tracker.note_binding(@layout, index, :first, @bytes[spare_size..], proof_only(old @parameters))
   } else {
     proof tracking_needs_no_update(@tracker, @layout, old @parameters, index, @parameters[index])
   }

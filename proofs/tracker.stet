@@ -196,9 +196,19 @@ spec fn are_switched(sections: Sections, sites: [Site], records: [u8]) -> Bool {
   }
 }
 
-spec fn are_entered_ones_on(sections: Sections, sites: [Site], records: [u8]) -> Bool {
+// Whether that's so of the markers that are on, or of those that are off, and the rest were left.
+spec fn has_copied(
+  before: Sections,
+  after: Sections,
+  sites: [Site],
+  records: [u8],
+  is_on: Bool,
+) -> Bool {
   every site in sites {
-    not site.enters(records) or sections.is_on(sections.section_of(site.region + 1))
+    section = before.section_of(site.region + 1)
+    site.patch is not :marker(_)
+      or after.is_on(section)
+        == if site.enters(records) == is_on { is_on } else { before.is_on(section) }
   }
 }
 
@@ -298,24 +308,6 @@ internal proof fn tracking_needs_no_update(
     prove every section: u32 { tracker.sections.holes_in(section) == 0 } by {
       counted_sites(tracker.sections, layout, parameters, changed.size, none)
     }
-  }
-}
-
-proof fn tracking_a_complete_block(
-  tracker: Tracker,
-  layout: Layout,
-  parameters: [Parameter],
-  index: Size,
-  records: [u8],
-) {
-  require tracker.tracks(layout, parameters), tracker.sections.unfilled_holes == 0
-  require index < parameters.size, parameters[index].is_bound()
-  claim every bound: Parameter {
-    if is_written(bound, layout, index, records) {
-      tracker.tracks(layout, parameters.with_item_at(index, bound))
-    }
-  } by {
-    tracking_needs_no_update(tracker, layout, parameters, index, bound)
   }
 }
 
