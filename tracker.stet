@@ -121,6 +121,7 @@ fn Tracker.copy_markers(edit self, layout: Layout, index: Size, records: [u8], i
 
   proof plan_of_parameter(layout, index)
   for done, hole in layout.holes_of(index) {
+    // No count of holes changes, and just the markers so far have been copied.
     invariant has_filled(old @sections, @sections, [])
     invariant switched_only(old @sections, @sections, sites[..done])
     invariant has_copied(old @sections, @sections, sites[..done], records, is_on)
